@@ -1,0 +1,57 @@
+// What the operator records about a cabin, and how it's written on a line.
+import bytes { Bytes }
+import time
+
+const blanks = ascii_set(" \t")
+
+// The name of a cabin, an inspector or a transaction.
+pub type Name = Text where is_name(it)
+
+// Free text that stays on its line when it's printed.
+pub type Notes = Text where is_printable(it)
+
+pub type Outcome = passed | failed
+
+pub data Inspection { date: time.Date, inspector: Name, outcome: Outcome, notes: Notes }
+pub Inspection is Bytes { is_saved = true }
+
+pub table Mistake | message: Str {
+  bad_name        | "expected a name: one word, with no control characters"
+  bad_date        | "expected a date, such as 2027-01-31"
+  bad_outcome     | "expected the outcome: passed or failed"
+  bad_notes       | "the notes have a control character"
+}
+
+fn is_printable(text: Str) -> Bool { text.char_list().all(char => not char.is_unsafe_to_print()) }
+
+fn is_name(text: Str) -> Bool {
+  not text.is_empty() and not text.has(' ') and is_printable(text)
+}
+
+// Returns the first word of a line, and what follows it. Either may be empty.
+pub fn split_word(line: Str) -> (Str, Str) {
+  trimmed = line.trim()
+  end = trimmed.find_in(blanks) else trimmed.size
+  (trimmed[..end], trimmed[end..].trim())
+}
+
+pub fn parse_name(word: Str) -> Name { Name.of(word) else fail Mistake.bad_name }
+
+// Reads "DATE INSPECTOR OUTCOME [NOTES]".
+pub fn parse(line: Str) -> Inspection {
+  (date, after_date) = split_word(line)
+  (inspector, after_inspector) = split_word(after_date)
+  (outcome, notes) = split_word(after_inspector)
+  Inspection {
+    date: time.Date.parse(date) else fail Mistake.bad_date,
+    inspector: parse_name(inspector),
+    outcome: Outcome.from_name(outcome) else fail Mistake.bad_outcome,
+    notes: Notes.of(notes) else fail Mistake.bad_notes,
+  }
+}
+
+// Returns the inspection in the form that `parse` reads.
+pub fn Inspection.line(self) -> Text {
+  fields = "{@date} {@inspector} {@outcome.name}"
+  if @notes.is_empty() { fields } else { "{fields} {@notes}" }
+}
