@@ -1,0 +1,141 @@
+// The write-ahead log.
+//
+// It's kept in segment files, each named for the position of its first record. Records wait in
+// memory until a flush, which writes them as one frame and syncs it. So only the very last frame
+// can be torn, and a bad frame anywhere else is damage.
+import bytes
+import io
+import ./files { Damaged, Series }
+import ./frame
+import ./record { Position, Record }
+
+// A large transaction is flushed as it goes, so that it doesn't have to fit in memory.
+const max_waiting_bytes = 256 << 10
+
+pub type Wal {
+  folder: Path,
+  segment_bytes: Size,  // A segment that has reached this size gets no more frames.
+  segment: OpenSegment? = none,
+  waiting: List<u8> = [],
+  pub readonly durable: Position,  // Every record before this position is on the disk.
+  pub readonly next: Position,
+}
+  claim @durable <= @next
+
+type OpenSegment { file: io.File, start: Position, size: Size }
+
+// What a segment file holds. Any bytes after `intact_size` are a torn frame.
+type Segment { records: List<Record>, intact_size: Size }
+
+// Checks the log from position `from`, and repairs its end. The caller knows that the records
+// before `synced` were on the disk, so it's damage if any of those is gone.
+pub fn open(folder: Path, from: Position, synced: Position, segment_bytes: Size) -> Wal {
+  starts = segments_from(folder, from)
+  var end = starts.first() else from
+  for index, start in starts {
+    if start != end { fail missing_records(end) }
+    path = Series.log_segment.path(folder, start)
+    contents = io.read(path)
+    segment = parse_segment(start, contents)
+    end = start + segment.records.size
+
+    // The last run may have ended before a sync, or after one that failed. Such bytes read back
+    // but no later sync is sure to save them, so they're written to a new file.
+    is_in_doubt = end > synced or segment.intact_size < contents.size
+    if index == starts.size - 1 and end >= synced and is_in_doubt {
+      io.save(path, contents[..segment.intact_size])
+    }
+  }
+
+  if end < synced { fail missing_records(end) }
+  Wal { folder, segment_bytes, durable: end, next: end }
+}
+
+// Passes each record from position `from` on to `visit`, in order. Call `open` first.
+pub fn replay<E>(folder: Path, from: Position, visit: fn(Position, Record) fails E) {
+  for start in segments_from(folder, from) {
+    segment = parse_segment(start, io.read(Series.log_segment.path(folder, start)))
+    for index, logged in segment.records {
+      if start + index >= from { visit(start + index, logged) }
+    }
+  }
+}
+
+// Adds a record, and returns its position. It isn't durable until a flush.
+pub fn Wal.append(edit self, logged: Record) -> Position {
+  claim if succeeds { result == old @next and @next == result + 1 }
+
+  if @waiting.size >= max_waiting_bytes { @flush() }
+  bytes.encode_to(logged, edit @waiting)
+  @next += 1
+  @next - 1
+}
+
+// Makes every record durable. After a failure, the log has to be opened again.
+pub fn Wal.flush(edit self) {
+  claim @next == old @next
+  claim if succeeds { @durable == @next }
+  claim if @durable != old @durable { io.File.sync returned _ }
+  claim before io.File.sync(_) { io.File.write_at returned _ }
+
+  if @durable == @next { return }
+  var segment = @segment.take() else start_segment(@folder, @durable)
+  framed = frame.encode(segment.start, segment.size, @waiting)
+  segment.file.write_at(segment.size, framed)
+  segment.file.sync()
+  segment.size += framed.size
+  if segment.size < @segment_bytes { @segment = segment }
+  @waiting.clear()
+  @durable = @next
+}
+
+// If a segment with this start is there already, it has no records, and `open` left it empty.
+fn start_segment(folder: Path, start: Position) -> OpenSegment {
+  OpenSegment { file: io.open_to_write(Series.log_segment.path(folder, start)), start, size: 0 }
+}
+
+// Returns how many of the first segments hold only records from before this position.
+fn count_segments_before(starts: [Position], position: Position) -> Size {
+  claim result == 0 or result < starts.size
+
+  // The first segment that's left doesn't start too late, and the next one would.
+  claim if result > 0 { starts[result] <= position }
+  claim every index in result + 1..starts.size { starts[index] > position }
+
+  starts.find_last_where(start => start <= position) else 0
+}
+
+// Returns the starts of the segments that hold the records from this position on.
+fn segments_from(folder: Path, from: Position) -> List<Position> {
+  starts = Series.log_segment.numbers(folder)
+  needed = starts[count_segments_before(starts, from)..]
+  is_there = if needed.first() is some(first) { first <= from } else { from == 0 }
+  if not is_there { fail missing_records(from) }
+  copy needed
+}
+
+fn parse_segment(start: Position, contents: [u8]) -> Segment {
+  var records = List<Record>(), offset: Size = 0
+  while frame.body_at(start, offset, contents) is some(body) {
+    var at = 0
+    while at < body.size {
+      records.push(bytes.try_decode_at<Record>(body, edit at) else fail bad_frame(start, offset))
+    }
+
+    offset += frame.header_size + body.size
+  }
+
+  for later in offset + 1..contents.size {
+    if frame.body_at(start, later, contents) is not none { fail bad_frame(start, offset) }
+  }
+
+  Segment { records, intact_size: offset }
+}
+
+fn bad_frame(start: Position, offset: Size) -> Damaged {
+  Damaged { what: "{Series.log_segment.file_name(start)} can't be read at byte {offset}" }
+}
+
+fn missing_records(position: Position) -> Damaged {
+  Damaged { what: "the log has no record at position {position}" }
+}

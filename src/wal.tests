@@ -1,0 +1,92 @@
+import system { FakeDisk }
+import ./page
+
+with Fs, Disk, FileInfo, FileControl = FakeDisk.new()
+
+const first_segment = "store/log-0000000000000000"
+
+// Logs and flushes `:commit(n)` for each of the next positions n.
+fn add_records(edit log: Wal, count: Int) {
+  for _ in 0..count {
+    _ = log.append(:commit(log.next))
+    log.flush()
+  }
+}
+
+fn write_log(count: Int, segment_bytes: Size = 1000) {
+  io.make_folders("store")
+  var log = open("store", 0, 0, segment_bytes)
+  add_records(edit log, count)
+}
+
+fn replayed(from: Position) -> List<Position> {
+  var positions = List<Position>()
+  replay("store", from, (position, logged) => {
+    expect logged == :commit(position)
+    positions.push(position)
+  })
+
+  positions
+}
+
+test "the log is replayed from any position, across segments and runs" {
+  write_log(4, segment_bytes: 30)
+  write_log(3, segment_bytes: 30)
+  expect Series.log_segment.numbers("store").size > 2
+  for from in 0..=7 {
+    expect open("store", from, from, 30).next == 7
+    expect replayed(from) == [0, 1, 2, 3, 4, 5, 6][from..]
+  }
+}
+
+test "a torn last frame is cut off, and the log goes on from there" {
+  write_log(3)
+  whole = io.read(first_segment)
+  io.save(first_segment, whole[..whole.size - each(1..=frame.header_size)])
+  write_log(2)
+  expect replayed(0) == [0, 1, 2, 3]
+}
+
+test "a bad frame with a good one after it is damage, and the file is left alone" {
+  write_log(3)
+  var contents = io.read(first_segment)
+  contents[each(0..contents.size / 3 * 2)] ^= 1
+  io.save(first_segment, contents)
+  expect open("store", 0, 0, 1000) fails Damaged { .. }
+  expect io.read(first_segment) == contents
+}
+
+test "a missing segment is damage" {
+  write_log(3, segment_bytes: 1)
+  io.remove(Series.log_segment.path("store", each(0, 1, 2)))
+  expect open("store", 0, 3, 1) fails Damaged { .. }
+}
+
+test "records that read back after a failed sync outlast a later power cut" {
+  io.make_folders("store")
+  var log = open("store", 0, 0, 1000)
+  add_records(edit log, 1)
+  Disk.failing_syncs = 1
+  expect add_records(edit log, 1) fails io.Error { .. }
+  Disk.lose_added_bytes()
+  write_log(1)
+  seen = replayed(0)
+  Disk.restart(0)
+  expect open("store", 0, 0, 1000).next == seen.size
+  expect replayed(0) == seen
+}
+
+test "a long run of records is flushed without being asked" {
+  io.make_folders("store")
+  var log = open("store", 0, 0, 1000)
+  for _ in 0..4 {
+    bytes_added = List.filled(100_000, u8(1))
+    _ = log.append(:change(0, :add(page.Piece {
+      transaction: 0,
+      is_last: true,
+      bytes: bytes_added,
+    })))
+  }
+
+  expect log.durable == 3
+}
