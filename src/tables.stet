@@ -1,0 +1,94 @@
+// What the engine knows about its pages and transactions at one position of the log.
+//
+// A running engine and a recovery both keep the tables up to date through `Tables.note`, and a
+// checkpoint is a copy of them.
+import bytes { Bytes }
+import ./inspection { Name }
+import ./page { PageNumber, Transaction }
+import ./record { Position, Record }
+
+pub type Tables {
+  pub readonly position: Position = 0,  // The tables reflect every record before this one.
+  pub readonly page_count: Size = 0,
+  pub readonly newest_pages: Map<Name, PageNumber> = Map(),  // by cabin
+
+  // Each open transaction, with the pages that hold its pieces. That's all that undo needs, so an
+  // open transaction doesn't hold back the log.
+  pub readonly open: Map<Transaction, Set<PageNumber>> = Map(),
+
+  // Each page whose changes may not be safe in the page file, and where it first became dirty.
+  pub readonly dirty: Map<PageNumber, Position> = Map(),
+}
+  claim every _, first in @dirty { first < @position }
+  claim every transaction, _ in @open { transaction < @position }
+
+pub Tables is Bytes { is_saved = true }
+
+pub fn Tables.new() -> Tables { Tables {} }
+
+// Returns true if the engine could log this record next.
+pub fn Tables.allows(self, logged: Record) -> Bool {
+  match logged {
+    :begin => true
+    :commit(transaction) => @open.has(transaction)
+    :abort(transaction) => @open.get(transaction) is some(pages) and pages.is_empty()
+    :change(number, change) => match change {
+      :create(cabin, previous) => number == @page_count and previous == @newest_pages.get(cabin)
+      :image(_) => number < @page_count
+      :add(piece) => @dirty.has(number) and @open.has(piece.transaction)
+      :undo(transaction) => @dirty.has(number) and @open.has(transaction)
+    }
+  }
+}
+
+// Takes account of the record at `position`.
+pub fn Tables.note(edit self, logged: Record) {
+  require @allows(logged)
+  claim @position == old @position + 1
+
+  // A changed page is dirty, and a dirty page keeps the position where it first became so.
+  claim if logged is :change(number, _) { @dirty.has(number) }
+  claim every number, first in old @dirty { @dirty.get(number) == first }
+
+  // A transaction stays open until it commits, or until nothing of it is left to undo.
+  claim every transaction, pages in old @open {
+    @open.has(transaction)
+      or logged == :commit(transaction)
+      or (logged == :abort(transaction) and pages.is_empty())
+  }
+
+  // A page that a transaction adds to is listed for undo, until that transaction is undone there.
+  claim if logged is :change(number, :add(piece)) { @has_piece(piece.transaction, number) }
+  claim every transaction: Transaction {
+    every number: PageNumber {
+      if (old self).has_piece(transaction, number) {
+        @has_piece(transaction, number)
+          or logged == :commit(transaction)
+          or logged == :change(number, :undo(transaction))
+      }
+    }
+  }
+
+  match logged {
+    :begin => @open[@position] = Set()
+    :commit(transaction) | :abort(transaction) => _ = @open.swap_remove(transaction)
+    :change(number, change) => {
+      if not @dirty.has(number) { @dirty[number] = @position }
+      match change {
+        :create(cabin, _) => {
+          @newest_pages[cabin] = number
+          @page_count += 1
+        }
+        :image(_) => {}
+        :add(piece) => _ = @open[piece.transaction].add(number)
+        :undo(transaction) => _ = @open[transaction].swap_remove(number)
+      }
+    }
+  }
+
+  @position += 1
+}
+
+spec fn Tables.has_piece(self, transaction: Transaction, number: PageNumber) -> Bool {
+  @open.get(transaction) is some(pages) and pages.has(number)
+}
