@@ -4,6 +4,8 @@ import io
 // A file doesn't hold what the engine wrote there. No crash can cause this.
 pub data Damaged { what: Text }
 
+pub fn pages_path(folder: Path) -> Path { "{folder}/pages" }
+
 // A kind of file that there are several of, each with a number in its name.
 pub table Series | prefix: Str {
   log_segment    | "log-"

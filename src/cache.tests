@@ -1,0 +1,50 @@
+import system { FakeDisk }
+import ./page { Piece }
+
+with Fs, Disk, FileInfo, FileControl = FakeDisk.new()
+
+fn new_log() -> Wal {
+  io.make_folders("store")
+  wal.open("store", 0, 0, 1000)
+}
+
+// Creates a page, and adds one piece whose transaction is the page's number.
+fn fill(edit cache: Cache, number: PageNumber, edit log: Wal) {
+  piece = Piece { transaction: number, is_last: true, bytes: [1] }
+  for change in [Change.create("A", none), :add(piece)] {
+    cache.apply(log.append(:change(number, change)), number, change, edit log)
+  }
+}
+
+test "evicted pages come back as they were, and the cache stays within its capacity" {
+  var log = new_log()
+  capacity = each(1, 2, 9)
+  var cache = open("store", 0, capacity)
+  for number in 0..5 { fill(edit cache, number, edit log) }
+  for number in [0, 4, 0, 1, 3, 2, 2, 4] {
+    expect cache.with_page(number, edit log, found => found.pieces[0].transaction) == number
+    expect cache.slots.size <= capacity
+  }
+
+  expect io.read("store/pages").size == 5 * 4096
+}
+
+test "a page is written only after its records are durable" {
+  var log = new_log()
+  var cache = open("store", 0, 1)
+  fill(edit cache, 0, edit log)
+  expect cache.is_unwritten(0) and log.durable == 0
+
+  Disk.failing_syncs = 1
+  expect cache.write(0, edit log) fails io.Error { .. }
+  expect io.read("store/pages").all(byte => byte == 0)
+}
+
+test "a page that's damaged or missing is reported" {
+  var log = new_log()
+  io.save("store/pages", List.filled(4096, u8(1)))
+  expect open("store", 2, 1) fails Damaged { .. }
+
+  var cache = open("store", 1, 1)
+  expect cache.with_page(0, edit log, _ => true) fails Damaged { .. }
+}
