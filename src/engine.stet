@@ -1,0 +1,127 @@
+// The storage engine: transactions that record inspections, and the histories that they make.
+//
+// After any failure, drop the engine and open the store again.
+part recovery
+
+import bytes
+import io
+import ./cache { Cache, Capacity }
+import ./files { Damaged }
+import ./inspection { Inspection, Name }
+import ./page { Page, PageNumber, Piece, Transaction }
+import ./record { Change, Position, Record }
+import ./tables { Tables }
+import ./wal { Wal }
+
+pub data Settings { cache_pages: Capacity = 1024, segment_bytes: Size = 1 << 20 }
+
+pub type Engine { log: Wal, cache: Cache, tables: Tables }
+
+pub fn Engine.begin(edit self) -> Transaction { @append(:begin) }
+
+// Adds an inspection to the end of a cabin's history. It's hidden until the transaction commits.
+pub fn Engine.record(edit self, transaction: Transaction, cabin: Name, inspected: Inspection) {
+  encoded = bytes.encode(inspected)
+  var rest = encoded[..]
+  while not rest.is_empty() {
+    (number, room) = @page_with_room(cabin)
+    size = min(room, rest.size)
+    @change_page(number, :add(Piece {
+      transaction,
+      is_last: size == rest.size,
+      bytes: copy rest[..size],
+    }))
+
+    rest = rest[size..]
+  }
+}
+
+// When this returns, the transaction's inspections are permanent.
+pub fn Engine.commit(edit self, transaction: Transaction) {
+  claim if succeeds { @log.next == old @log.next + 1 and @log.durable == @log.next }
+  claim if succeeds { Wal.append(logged: Record.commit(transaction)) returned _ }
+
+  _ = @append(:commit(transaction))
+  @log.flush()
+}
+
+// Undoes a transaction. Each step is logged, so after a crash the next run does just the rest.
+pub fn Engine.abort(edit self, transaction: Transaction) {
+  for number in @tables.open[transaction].keys() { @change_page(number, :undo(transaction)) }
+  _ = @append(:abort(transaction))
+}
+
+// Returns, in order, every cabin that has a page. Its history may still be empty.
+pub fn Engine.cabins(self) -> List<Name> { @tables.newest_pages.keys().sorted() }
+
+// Passes each of a cabin's committed inspections to `visit`, in the order they were recorded.
+pub fn Engine.history<E>(edit self, cabin: Name, visit: fn(Inspection) fails E) {
+  var encoded = List<u8>()
+  chain = @pages_of(cabin)
+  for number in reverse chain {
+    for piece in @cache.with_page(number, edit @log, found => committed_pieces(found, @tables)) {
+      encoded.extend(piece.bytes)
+      if piece.is_last {
+        visit(bytes.try_decode<Inspection>(encoded) else fail bad_history(cabin))
+        encoded.clear()
+      }
+    }
+  }
+
+  if not encoded.is_empty() { fail bad_history(cabin) }
+}
+
+// An aborted transaction has no pieces left, so a piece is committed unless its transaction is
+// open.
+fn committed_pieces(found: Page, known: Tables) -> List<Piece> {
+  claim every piece in result { not known.open.has(piece.transaction) }
+  claim result == found.pieces.filter(piece => not known.open.has(piece.transaction))
+
+  found.pieces.filter(piece => not known.open.has(piece.transaction))
+}
+
+// Returns a cabin's pages, newest first.
+fn Engine.pages_of(edit self, cabin: Name) -> List<PageNumber> {
+  var chain = List<PageNumber>(), next = @tables.newest_pages.get(cabin)
+  while next is some(number) {
+    chain.push(number)
+    next = @cache.with_page(number, edit @log, found => found.previous)
+  }
+
+  chain
+}
+
+// Returns the cabin's newest page and the room in it, after adding a page if there's no room.
+fn Engine.page_with_room(edit self, cabin: Name) -> (PageNumber, Int) {
+  newest = @tables.newest_pages.get(cabin)
+  if newest is some(number) {
+    room = @cache.with_page(number, edit @log, found => found.room())
+    if room > 0 { return (number, room) }
+  }
+
+  created = PageNumber.of(@tables.page_count) else panic("a file can't have this many pages")
+  @log_and_apply(created, :create(cabin, newest))
+  (created, Page.new(newest).room())
+}
+
+// Changes a page, after logging all of it if this makes it dirty.
+fn Engine.change_page(edit self, number: PageNumber, change: Change) {
+  if not @tables.dirty.has(number) {
+    image = @cache.with_page(number, edit @log, found => copy found)
+    @log_and_apply(number, :image(image))
+  }
+
+  @log_and_apply(number, change)
+}
+
+fn Engine.log_and_apply(edit self, number: PageNumber, change: Change) {
+  position = @append(:change(number, change))
+  @cache.apply(position, number, change, edit @log)
+}
+
+fn Engine.append(edit self, logged: Record) -> Position {
+  @tables.note(logged)
+  @log.append(logged)
+}
+
+fn bad_history(cabin: Name) -> Damaged { Damaged { what: "the history of {cabin} can't be read" } }
