@@ -1,0 +1,91 @@
+// Runs statements against an open store, and prints the replies.
+import io
+import ./engine { Engine }
+import ./inspection { Name }
+import ./page { Transaction }
+import ./statement { Statement }
+
+// Why a session's input wasn't carried out in full.
+pub data BadInput { message: Text }
+
+type Session { open: Map<Name, Transaction> = Map() }
+
+// Runs the statements on standard input, and then aborts any transaction that's still open. It
+// stops at the first mistake, since a later `commit` would save a transaction with a part missing.
+pub fn run(edit store: Engine) -> BadInput? {
+  var session = Session {}, line_number = 0, problem: BadInput? = none
+  io.each_stdin_line(line => {
+    line_number += 1
+    if parse(line) is some(parsed) { session.execute(parsed, edit store) }
+  }) catch BadInput(bad) {
+    problem = BadInput { message: "line {line_number}: {bad.message}" }
+  }
+
+  unfinished = session.open.keys().sorted()
+  for name in unfinished { session.execute(:abort(name), edit store) }
+  if problem is none and not unfinished.is_empty() {
+    return BadInput { message: "the input ended without a commit of {unfinished.join(", ")}" }
+  }
+
+  problem
+}
+
+fn parse(line: [u8]) -> Statement? {
+  statement.parse(line) catch e {
+    fail BadInput {
+      message: match e {
+        statement.Mistake(mistake) => mistake.message
+        inspection.Mistake(mistake) => mistake.message
+      },
+    }
+  }
+}
+
+fn Session.execute(edit self, parsed: Statement, edit store: Engine) {
+  claim before print_committed(_) { Engine.commit returned _ }
+
+  match parsed {
+    :begin(name) => {
+      if @open.has(name) {
+        fail BadInput { message: "transaction {name} is already open" }
+      }
+
+      @open[name] = store.begin()
+    }
+    :record(name, cabin, inspected) => store.record(@transaction(name), cabin, inspected)
+    :commit(name) => {
+      store.commit(@transaction(name))
+      _ = @open.swap_remove(name)
+      print_committed(name)
+    }
+    :abort(name) => {
+      store.abort(@transaction(name))
+      _ = @open.swap_remove(name)
+      Console.print("aborted {name}")
+    }
+    :history(cabin) => {
+      count = print_history(edit store, cabin)
+      Console.print(count.with_noun("inspection", "inspections"))
+    }
+  }
+}
+
+fn Session.transaction(self, name: Name) -> Transaction {
+  @open.get(name) else fail BadInput { message: "transaction {name} isn't open" }
+}
+
+fn print_committed(name: Name) { Console.print("committed {name}") }
+
+// Prints one cabin's inspections, or every cabin's, and returns how many there were.
+pub fn print_history(edit store: Engine, only: Name?) -> Int {
+  var count = 0
+  cabins: List<Name> = if only is some(cabin) { [cabin] } else { store.cabins() }
+  for cabin in cabins {
+    store.history(cabin, inspected => {
+      Console.print("{cabin} {inspected.line()}")
+      count += 1
+    })
+  }
+
+  count
+}
