@@ -4,9 +4,10 @@
 part recovery
 
 import bytes
-import io
+import file_changes
 import ./cache { Cache, Capacity }
-import ./files { Damaged }
+import ./checkpoint { Checkpoint }
+import ./files { Damaged, Series }
 import ./inspection { Inspection, Name }
 import ./page { Page, PageNumber, Piece, Transaction }
 import ./record { Change, Position, Record }
@@ -15,7 +16,13 @@ import ./wal { Wal }
 
 pub data Settings { cache_pages: Capacity = 1024, segment_bytes: Size = 1 << 20 }
 
-pub type Engine { log: Wal, cache: Cache, tables: Tables }
+pub type Engine {
+  log: Wal,
+  cache: Cache,
+  tables: Tables,
+  checkpoint_number: Size,        // the highest that has been used
+  checkpoint_position: Position,  // where the last checkpoint began
+}
 
 pub fn Engine.begin(edit self) -> Transaction { @append(:begin) }
 
@@ -49,6 +56,39 @@ pub fn Engine.commit(edit self, transaction: Transaction) {
 pub fn Engine.abort(edit self, transaction: Transaction) {
   for number in @tables.open[transaction].keys() { @change_page(number, :undo(transaction)) }
   _ = @append(:abort(transaction))
+}
+
+// Notes the open transactions and the dirty pages, and returns them for a `checkpoint.Writer` to
+// complete. Transactions stay open, and may go on writing while it does.
+pub fn Engine.start_checkpoint(edit self) -> Checkpoint {
+  // Dirty pages are normally left in memory. But one that's in constant use would hold back the
+  // log forever, so no page stays dirty through two checkpoints.
+  @start_checkpoint_writing_before(@checkpoint_position)
+}
+
+// Starts a checkpoint that leaves the next run nothing to replay, unless the last one does that.
+pub fn Engine.start_final_checkpoint(edit self) -> Checkpoint? {
+  if @tables.replay_start() == @checkpoint_position == @tables.position { return none }
+  @start_checkpoint_writing_before(@tables.position)
+}
+
+// Starts a checkpoint, after writing the pages that became dirty before the given position.
+fn Engine.start_checkpoint_writing_before(edit self, cutoff: Position) -> Checkpoint {
+  // A checkpoint never speaks of records that a crash could still lose.
+  claim if succeeds { Wal.flush returned _ }
+
+  @log.flush()
+  for number in @tables.dirty.keys() {
+    if @tables.dirty[number] < cutoff { @cache.write(number, edit @log) }
+
+    // A written page isn't safe until the Writer's sync. If that never comes, a restart uses an
+    // earlier checkpoint, by which the page is still dirty.
+    if not @cache.is_unwritten(number) { @tables.mark_clean(number) }
+  }
+
+  @checkpoint_number += 1
+  @checkpoint_position = @tables.position
+  Checkpoint { number: @checkpoint_number, tables: copy @tables }
 }
 
 // Returns, in order, every cabin that has a page. Its history may still be empty.

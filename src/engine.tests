@@ -1,11 +1,13 @@
+import io
 import system { FakeDisk }
 
 with Fs, Disk, FileInfo, FileControl = FakeDisk.new()
 
 const small = Settings { cache_pages: 2, segment_bytes: 2000 }
 
-fn open_store(settings: Settings = small) -> (Engine, Recovery) {
+fn open_store(settings: Settings = small) -> Opened {
   io.make_folders("store")
+  create_if_missing("store")
   open("store", settings)
 }
 
@@ -24,7 +26,7 @@ fn Engine.notes_of(edit self, cabin: Name) -> List<Text> {
 }
 
 test "an inspection shows once it's committed, in the order it was recorded" {
-  var engine = open_store().0
+  var engine = open_store().engine
   slow = engine.begin()
   engine.record(slow, "A", noting("first"))
   engine.commit_one("A", "second")
@@ -35,7 +37,7 @@ test "an inspection shows once it's committed, in the order it was recorded" {
 }
 
 test "an inspection may end anywhere in a page, or span several" {
-  var engine = open_store().0
+  var engine = open_store().engine
   long = "x".repeat(each(4030..4080) + each(0, 8142))
   engine.commit_one("A", long)
   engine.commit_one("A", "next")
@@ -43,7 +45,7 @@ test "an inspection may end anywhere in a page, or span several" {
 }
 
 test "an abort removes pieces that have reached the page file" {
-  var engine = open_store().0
+  var engine = open_store().engine
   doomed = engine.begin()
   engine.record(doomed, "A", noting("x".repeat(20_000)))
   engine.commit_one("A", "kept")
@@ -53,13 +55,82 @@ test "an abort removes pieces that have reached the page file" {
 }
 
 test "a restart redoes what was committed, and undoes the rest" {
-  var engine = open_store().0
+  var engine = open_store().engine
   unfinished = engine.begin()
   engine.record(unfinished, "A", noting("x".repeat(20_000)))
   engine.commit_one("A", "kept")
   Disk.restart(each(0..4))
 
-  var (restarted, recovery) = open_store()
-  expect recovery.undone_transactions == 1
-  expect restarted.notes_of("A") == ["kept"]
+  var restarted = open_store()
+  expect restarted.recovery.undone_transactions == 1
+  expect restarted.engine.notes_of("A") == ["kept"]
+}
+
+test "a restart replays from before the checkpoint, where a page first became dirty" {
+  var opened = open_store()
+  opened.engine.commit_one("A", "before")
+  started = opened.engine.start_checkpoint()
+  opened.engine.commit_one("A", "during")
+  opened.writer.complete(started)
+  opened.engine.commit_one("A", "after")
+  expect not io.read("store/pages").contains("before")
+  Disk.restart(0)
+
+  var restarted = open_store()
+  used = restarted.recovery.checkpoint
+  expect used.number == 1 and used.tables.position == 4 and used.tables.replay_start() == 1
+  expect restarted.engine.notes_of("A") == ["before", "during", "after"]
+}
+
+test "a transaction that's open across checkpoints can still commit or be undone" {
+  var opened = open_store()
+  (kept, lost) = (opened.engine.begin(), opened.engine.begin())
+  opened.engine.record(lost, "A", noting("lost"))
+  opened.engine.record(kept, "A", noting("kept"))
+  for _ in 0..2 { opened.writer.complete(opened.engine.start_checkpoint()) }
+  expect io.read("store/pages").contains("lost")
+  opened.engine.commit(kept)
+  Disk.restart(0)
+
+  var restarted = open_store()
+  used = restarted.recovery.checkpoint.tables
+  expect used.open.size == 2 and used.replay_start() == used.position
+  expect restarted.engine.notes_of("A") == ["kept"]
+}
+
+test "a half-written checkpoint is ignored in favor of the last complete one" {
+  var opened = open_store()
+  for notes in ["one", "two"] {
+    opened.engine.commit_one("A", notes)
+    opened.writer.complete(opened.engine.start_checkpoint())
+  }
+
+  Disk.restart(0)
+  path = Series.checkpoint.path("store", 2)
+  whole = io.read(path)
+  io.save(path, whole[..each(0..whole.size)])
+
+  var restarted = open_store()
+  expect restarted.recovery.checkpoint.number == 1 and restarted.recovery.ignored_checkpoints == [2]
+  expect restarted.engine.notes_of("A") == ["one", "two"]
+  expect restarted.engine.start_checkpoint().number == 3
+}
+
+test "a torn page is rebuilt from the log" {
+  var opened = open_store()
+  opened.engine.commit_one("A", "one")
+  for _ in 0..2 { opened.writer.complete(opened.engine.start_checkpoint()) }
+  opened.engine.commit_one("A", "two")
+  Disk.restart(0)
+  io.save("store/pages", List.filled(4096, u8(9)))
+
+  var restarted = open_store()
+  expect restarted.engine.notes_of("A") == ["one", "two"]
+}
+
+test "a folder that has lost its checkpoints isn't taken for a new store" {
+  var engine = open_store().engine
+  engine.commit_one("A", "one")
+  io.remove(Series.checkpoint.path("store", 0))
+  expect open_store() fails Damaged { .. }
 }

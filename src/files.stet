@@ -6,6 +6,11 @@ pub data Damaged { what: Text }
 
 pub fn pages_path(folder: Path) -> Path { "{folder}/pages" }
 
+// Returns true if the folder has any of a store's files.
+pub fn has_store(folder: Path) -> Bool {
+  io.exists(pages_path(folder)) or Series.all.any(series => not series.numbers(folder).is_empty())
+}
+
 // A kind of file that there are several of, each with a number in its name.
 pub table Series | prefix: Str {
   log_segment    | "log-"

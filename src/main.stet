@@ -3,7 +3,7 @@ import cli
 import io
 import system
 import ./cache { Capacity }
-import ./engine { Engine, Recovery, Settings }
+import ./engine { Engine, NoStore, Opened, Recovery, Settings }
 import ./files { Damaged }
 import ./inspection { Name }
 import ./session { BadInput }
@@ -34,6 +34,7 @@ fn main() -> u8 {
     return match e {
       BadInput(bad) => report(1, bad.message)
       io.Error(error) => report(3, "{error}")
+      NoStore(_) => report(3, "there's no store in {options.folder}")
       InUse(_) => report(3, "the store is in use by another run")
       Damaged(damage) => report(4, "the store is damaged: {damage.what}")
     }
@@ -45,8 +46,11 @@ fn main() -> u8 {
 fn use_store(folder: Path, settings: Settings, command: Command) {
   if command is :run { io.make_folders(folder) }
   _lock = io.lock("{folder}/", lock_wait) catch io.Error { reason: :busy, .. } { fail InUse {} }
-  var (store, recovery) = engine.open(folder, settings)
-  if carry_out(command, edit store, recovery) is some(bad) { fail bad }
+  if command is :run { engine.create_if_missing(folder) }
+  var opened = engine.open(folder, settings)
+  problem = carry_out(command, edit opened.engine, opened.recovery)
+  if opened.engine.start_final_checkpoint() is some(last) { opened.writer.complete(last) }
+  if problem is some(bad) { fail bad }
 }
 
 fn carry_out(command: Command, edit store: Engine, recovery: Recovery) -> BadInput? {
@@ -60,7 +64,13 @@ fn carry_out(command: Command, edit store: Engine, recovery: Recovery) -> BadInp
 }
 
 fn print_recovery(recovery: Recovery) {
-  Console.print("replayed the log from position {recovery.replayed_from} to {recovery.log_end}")
+  for number in recovery.ignored_checkpoints {
+    Console.print("ignored checkpoint {number}, which isn't complete")
+  }
+
+  used = recovery.checkpoint
+  Console.print("used checkpoint {used.number}, which began at position {used.tables.position}")
+  Console.print("replayed the log from position {used.tables.replay_start()} to {recovery.log_end}")
   Console.print("undid {recovery.undone_transactions.with_noun("transaction", "transactions")}")
 }
 

@@ -1,33 +1,75 @@
-// Opening a store: replaying its log, and undoing the work that was unfinished.
+// Opening a store: replaying its log from the last complete checkpoint, and undoing the work that
+// was unfinished.
 part of engine
 
 // What a restart had to do.
-pub data Recovery { replayed_from: Position, log_end: Position, undone_transactions: Size }
+pub data Recovery {
+  checkpoint: Checkpoint,
+  ignored_checkpoints: List<Size>,  // later ones that aren't complete
+  log_end: Position,
+  undone_transactions: Size,
+}
+
+pub data Opened { engine: Engine, writer: checkpoint.Writer, recovery: Recovery }
+
+// The folder has none of a store's files.
+pub data NoStore {}
+
+// Makes an empty store in this folder, unless it has any of a store's files already.
+pub fn create_if_missing(folder: Path) {
+  if not files.has_store(folder) { checkpoint.save_first(folder) }
+}
 
 // Opens the store in this folder. The caller has to keep other runs out of it.
-pub fn open(folder: Path, settings: Settings) -> (Engine, Recovery) {
+//
+// A crash in here leaves the same checkpoint in force, so the next run just does it all again.
+pub fn open(folder: Path, settings: Settings) -> Opened {
+  if not files.has_store(folder) { fail NoStore {} }
+  _ = file_changes.remove_temps(folder)
+  numbers = Series.checkpoint.numbers(folder)
+  last = checkpoint.last_complete(folder, numbers)
+    else fail Damaged { what: "there's no complete checkpoint" }
+  start = last.tables.replay_start()
+
   // The log is checked first, so that the page file is left alone if the log is damaged.
-  log = wal.open(folder, 0, 0, settings.segment_bytes)
+  log = wal.open(folder, start, last.tables.position, settings.segment_bytes)
+  writer = checkpoint.Writer.open(folder)
   var engine = Engine {
     log,
-    cache: cache.open(folder, 0, settings.cache_pages),
-    tables: Tables.new(),
+    cache: cache.open(folder, last.tables.page_count, settings.cache_pages),
+    tables: last.tables,
+    checkpoint_number: numbers[numbers.size - 1],
+    checkpoint_position: last.tables.position,
   }
 
-  wal.replay(folder, 0, (position, logged) => engine.redo(position, logged))
+  wal.replay(folder, start, (position, logged) => engine.redo(position, logged))
   log_end = engine.log.next
 
   unfinished = engine.tables.open.keys()
   for transaction in unfinished { engine.abort(transaction) }
-  (engine, Recovery { replayed_from: 0, log_end, undone_transactions: unfinished.size })
+
+  recovery = Recovery {
+    ignored_checkpoints: numbers.filter(number => number > last.number),
+    checkpoint: last,
+    log_end,
+    undone_transactions: unfinished.size,
+  }
+
+  Opened { engine, writer, recovery }
 }
 
 // Repeats a logged record, whether or not its transaction went on to commit.
 fn Engine.redo(edit self, position: Position, logged: Record) {
-  if not @tables.allows(logged) {
-    fail Damaged { what: "log record {position} doesn't follow from those before it" }
+  // The tables already reflect the records from before the checkpoint.
+  if position >= @tables.position {
+    if not @tables.allows(logged) {
+      fail Damaged { what: "log record {position} doesn't follow from those before it" }
+    }
+
+    @tables.note(logged)
   }
 
-  @tables.note(logged)
-  if logged is :change(number, change) { @cache.apply(position, number, change, edit @log) }
+  if logged is :change(number, change) and @tables.needs_redo(number, position) {
+    @cache.apply(position, number, change, edit @log)
+  }
 }

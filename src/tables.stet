@@ -89,6 +89,31 @@ pub fn Tables.note(edit self, logged: Record) {
   @position += 1
 }
 
+// Takes a page off the dirty list. Call it only for a page whose every change has been written.
+pub fn Tables.mark_clean(edit self, number: PageNumber) { _ = @dirty.swap_remove(number) }
+
+// Returns true if the page file may lack the change to this page that was logged at this position.
+pub fn Tables.needs_redo(self, number: PageNumber, position: Position) -> Bool {
+  claim result == (@dirty.has(number) and @dirty[number] <= position)
+
+  @dirty.get(number) is some(first) and first <= position
+}
+
+// Returns the earliest log position that a restart from these tables needs.
+pub fn Tables.replay_start(self) -> Position {
+  claim result <= @position and every _, first in @dirty { result <= first }
+  claim result == @position or any _, first in @dirty { result == first }
+
+  // No change that the page file may lack is skipped.
+  claim every number: PageNumber {
+    every position: Position {
+      if @needs_redo(number, position) { result <= position }
+    }
+  }
+
+  @dirty.values().min() else @position
+}
+
 spec fn Tables.has_piece(self, transaction: Transaction, number: PageNumber) -> Bool {
   @open.get(transaction) is some(pages) and pages.has(number)
 }
