@@ -58,6 +58,8 @@ pub fn Engine.abort(edit self, transaction: Transaction) {
   _ = @append(:abort(transaction))
 }
 
+pub fn Engine.records_since_checkpoint(self) -> Int { @tables.position - @checkpoint_position }
+
 // Notes the open transactions and the dirty pages, and returns them for a `checkpoint.Writer` to
 // complete. Transactions stay open, and may go on writing while it does.
 pub fn Engine.start_checkpoint(edit self) -> Checkpoint {

@@ -2,8 +2,11 @@
 import cli
 import io
 import system
+import tasks
 import ./cache { Capacity }
-import ./engine { Engine, NoStore, Opened, Recovery, Settings }
+import ./checkpoint
+import ./checkpointer { Checkpoints, Interrupted }
+import ./engine { Engine, NoStore, Recovery, Settings }
 import ./files { Damaged }
 import ./inspection { Name }
 import ./session { BadInput }
@@ -19,9 +22,15 @@ data Options {
 }
 
 type Command =
-  | run                    // run statements from standard input, and create the store if it's new
+  | run(RunOptions)        // run statements from standard input, and create the store if it's new
   | history(cabin: Name?)  // print the committed inspections of one cabin, or of all
   | recover                // recover the store, as every command does, and say what that took
+
+data RunOptions {
+  checkpoint_every: Interval = 20_000,  // start a checkpoint after this many log records
+}
+
+type Interval = Int where it >= 1
 
 Options is cli.Cli { folder as "DIR", command as "COMMAND" }
 
@@ -29,13 +38,13 @@ data InUse {}
 
 fn main() -> u8 {
   options = cli.read<Options>("cabins") catch e { return cli.report(e) }
-  settings = Settings { cache_pages: options.cache_pages }
-  use_store(options.folder.path(), settings, options.command) catch e {
+  use_store(options.folder.path(), options) catch e {
     return match e {
       BadInput(bad) => report(1, bad.message)
       io.Error(error) => report(3, "{error}")
       NoStore(_) => report(3, "there's no store in {options.folder}")
       InUse(_) => report(3, "the store is in use by another run")
+      Interrupted(_) => report(3, "a checkpoint was interrupted")
       Damaged(damage) => report(4, "the store is damaged: {damage.what}")
     }
   }
@@ -43,24 +52,38 @@ fn main() -> u8 {
   0
 }
 
-fn use_store(folder: Path, settings: Settings, command: Command) {
-  if command is :run { io.make_folders(folder) }
+fn use_store(folder: Path, options: Options) {
+  may_create = options.command is :run(_)
+  if may_create { io.make_folders(folder) }
   _lock = io.lock("{folder}/", lock_wait) catch io.Error { reason: :busy, .. } { fail InUse {} }
-  if command is :run { engine.create_if_missing(folder) }
-  var opened = engine.open(folder, settings)
-  problem = carry_out(command, edit opened.engine, opened.recovery)
+  if may_create { engine.create_if_missing(folder) }
+  var opened = engine.open(folder, Settings { cache_pages: options.cache_pages })
+
+  var problem: BadInput? = none
+  match options.command {
+    :run(run) => problem = run_session(edit opened.engine, opened.writer, run.checkpoint_every)
+    :history(cabin) => _ = session.print_history(edit opened.engine, cabin)
+    :recover => print_recovery(opened.recovery)
+  }
+
   if opened.engine.start_final_checkpoint() is some(last) { opened.writer.complete(last) }
   if problem is some(bad) { fail bad }
 }
 
-fn carry_out(command: Command, edit store: Engine, recovery: Recovery) -> BadInput? {
-  match command {
-    :run => return session.run(edit store)
-    :history(cabin) => _ = session.print_history(edit store, cabin)
-    :recover => print_recovery(recovery)
-  }
+// Runs a session beside the checkpointer. If either fails, the other is stopped.
+fn run_session(edit store: Engine, writer: checkpoint.Writer, checkpoint_every: Int) -> BadInput? {
+  with Checkpoints = checkpointer.Handover.new() {
+    (problem, _) = tasks.all(
+      () => {
+        problem = session.run(edit store, checkpoint_every)
+        Checkpoints.close()
+        problem
+      },
+      () => checkpointer.run(writer),
+    )
 
-  none
+    problem
+  }
 }
 
 fn print_recovery(recovery: Recovery) {

@@ -102,3 +102,67 @@ test "two runs at once act as if one came after the other" with scenarios {
     )
   })
 }
+
+test "writes carry on during a checkpoint, and a kill then loses nothing" with scenarios {
+  with_tool(() => {
+    process = start_command("store run")
+    process.type_text(one_commit("before") + "begin u\nrecord u A 2027-01-06 bo passed lost\n")
+    scenarios.wait_for(1m, () => process.stdout() == "committed t\n")
+
+    // The commit needs one sync, and the checkpoint needs three.
+    scenarios.set_disk_fault(:slow(10s))
+    process.type_text("checkpoint\n" + one_commit("during") + "wait\n")
+    scenarios.wait_for(1m, () => process.stdout().count("committed") == 2)
+    expect process.stdout().lines() == [
+      "committed t",
+      "checkpoint 1 began at position 6: 1 open transaction, 1 dirty page",
+      "committed t",
+    ]
+
+    process.signal(:kill)
+    scenarios.set_disk_fault(:ok)
+    expect run_command("store recover").stdout.starts_with("used checkpoint 0,")
+    expect history() == "A 2027-01-06 ann passed before\nA 2027-01-06 ann passed during\n"
+  })
+}
+
+test "a restart replays from before the checkpoint, and undoes what was open" with scenarios {
+  with_tool(() => {
+    process = start_command("store run")
+    process.type_text(one_commit("kept") + "begin u\nrecord u A 2027-01-06 bo passed lost\n")
+    process.type_text("checkpoint\nwait\n")
+    scenarios.wait_for(1m, () => process.stdout().ends_with("checkpoints complete\n"))
+    scenarios.power_loss()
+
+    expect run_command("store recover").stdout.lines() == [
+      "used checkpoint 1, which began at position 6",
+      "replayed the log from position 1 to 6",
+      "undid 1 transaction",
+    ]
+    expect history() == "A 2027-01-06 ann passed kept\n"
+    expect run_command("store recover").stdout.contains("from position 8 to 8")
+  })
+}
+
+test "a checkpoint starts by itself, and completes while the session is idle" with scenarios {
+  with_tool(() => {
+    process = start_command("store run --checkpoint-every 4")
+    process.type_text(one_commit(""))
+    scenarios.wait(10s)
+    scenarios.power_loss()
+    expect run_command("store recover").stdout.starts_with("used checkpoint 1,")
+  })
+}
+
+test "a checkpoint that fails ends the run, and is never called complete" with scenarios {
+  with_tool(() => {
+    process = start_command("store run")
+    process.type_text(one_commit("kept"))
+    scenarios.wait_for(1m, () => process.stdout() == "committed t\n")
+    scenarios.main_host().edit_disk(disk => disk.failing_syncs = 1)
+    process.type_text(each("checkpoint\n", "checkpoint\nwait\n"))
+    expect process.wait_for_exit(1m) == 3
+    expect process.stderr().contains("store/pages") and not process.stdout().contains("complete")
+    expect history() == "A 2027-01-06 ann passed kept\n"
+  })
+}

@@ -1,5 +1,8 @@
 // Runs statements against an open store, and prints the replies.
 import io
+import tasks
+import ./checkpoint { Checkpoint }
+import ./checkpointer { Checkpoints }
 import ./engine { Engine }
 import ./inspection { Name }
 import ./page { Transaction }
@@ -12,11 +15,20 @@ type Session { open: Map<Name, Transaction> = Map() }
 
 // Runs the statements on standard input, and then aborts any transaction that's still open. It
 // stops at the first mistake, since a later `commit` would save a transaction with a part missing.
-pub fn run(edit store: Engine) -> BadInput? {
+//
+// A checkpoint starts by itself whenever `checkpoint_every` records have been logged since the
+// last.
+pub fn run(edit store: Engine, checkpoint_every: Int) -> BadInput? {
   var session = Session {}, line_number = 0, problem: BadInput? = none
   io.each_stdin_line(line => {
     line_number += 1
     if parse(line) is some(parsed) { session.execute(parsed, edit store) }
+    if store.records_since_checkpoint() >= checkpoint_every {
+      Checkpoints.submit(store.start_checkpoint())
+    }
+
+    // Input that never makes this task wait mustn't starve the checkpointer.
+    if not Checkpoints.is_idle() { _ = tasks.yield_now() }
   }) catch BadInput(bad) {
     problem = BadInput { message: "line {line_number}: {bad.message}" }
   }
@@ -67,6 +79,15 @@ fn Session.execute(edit self, parsed: Statement, edit store: Engine) {
       count = print_history(edit store, cabin)
       Console.print(count.with_noun("inspection", "inspections"))
     }
+    :checkpoint => {
+      started = store.start_checkpoint()
+      print_started(started)
+      Checkpoints.submit(started)
+    }
+    :wait => {
+      checkpointer.wait_until_idle()
+      Console.print("checkpoints complete")
+    }
   }
 }
 
@@ -75,6 +96,13 @@ fn Session.transaction(self, name: Name) -> Transaction {
 }
 
 fn print_committed(name: Name) { Console.print("committed {name}") }
+
+fn print_started(started: Checkpoint) {
+  noted = started.tables
+  open = noted.open.size.with_noun("open transaction", "open transactions")
+  dirty = noted.dirty.size.with_noun("dirty page", "dirty pages")
+  Console.print("checkpoint {started.number} began at position {noted.position}: {open}, {dirty}")
+}
 
 // Prints one cabin's inspections, or every cabin's, and returns how many there were.
 pub fn print_history(edit store: Engine, only: Name?) -> Int {

@@ -7,10 +7,13 @@ pub type Statement =
   | commit(transaction: Name)
   | abort(transaction: Name)
   | history(cabin: Name?)
+  | checkpoint
+  | wait
 
 pub table Mistake | message: Str {
   not_utf8        | "the line isn't UTF-8"
-  unknown         | "expected begin, record, commit, abort or history"
+  unknown         | "expected begin, record, commit, abort, history, checkpoint or wait"
+  extra_words     | "expected nothing more on this line"
 }
 
 // Returns none for a blank line or a comment.
@@ -23,6 +26,9 @@ pub fn parse(line: [u8]) -> Statement? {
     "commit" => :commit(parse_name(rest))
     "abort" => :abort(parse_name(rest))
     "history" => :history(if rest.is_empty() { none } else { parse_name(rest) })
+    "checkpoint" | "wait" if not rest.is_empty() => fail Mistake.extra_words
+    "checkpoint" => :checkpoint
+    "wait" => :wait
     else => fail Mistake.unknown
   }
 }
@@ -37,5 +43,6 @@ expect parse("  # begin a") is none
 expect parse(" commit  a ") == :commit("a")
 expect parse("history") == :history(none)
 expect parse("commit a b") fails inspection.Mistake.bad_name
+expect parse("checkpoint now") fails Mistake.extra_words
 expect parse("comit a") fails Mistake.unknown
 expect parse([255]) fails Mistake.not_utf8
