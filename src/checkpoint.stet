@@ -5,6 +5,7 @@ import io
 import ./files { Series }
 import ./frame
 import ./tables { Tables }
+import ./wal
 
 pub data Checkpoint { number: Size, tables: Tables }
 
@@ -16,14 +17,36 @@ pub fn Writer.open(folder: Path) -> Writer {
   Writer { folder, pages: io.open_to_write(files.pages_path(folder)) }
 }
 
-// Makes a checkpoint the one that a restart will use.
+// Makes a checkpoint the one that a restart will use, and discards what's no longer needed.
 pub fn Writer.complete(self, started: Checkpoint) {
   // The pages that the checkpoint doesn't list as dirty are on the disk before it is.
   claim before save(_, _) { io.File.sync returned _ }
   claim if succeeds { save(saved: started) returned _ }
 
+  // Nothing is discarded until the checkpoint is safe, and then nothing that it needs.
+  claim before io.remove(_, _) { save(saved: started) returned _ }
+  claim before wal.discard_before(_, position) {
+    position <= started.tables.position
+      and every _, first in started.tables.dirty { position <= first }
+  }
+
   @pages.sync()
   save(@folder, started)
+  discard_obsolete(@folder, started)
+}
+
+// Keeps the complete checkpoint before the latest too, and its part of the log. So the store can
+// still be recovered if the latest one's file is damaged.
+fn discard_obsolete(folder: Path, latest: Checkpoint) {
+  earlier = Series.checkpoint.numbers(folder).filter(number => number < latest.number)
+  spare = last_complete(folder, earlier) else return
+  for number in earlier {
+    if number != spare.number {
+      io.remove(Series.checkpoint.path(folder, number), durable: false)
+    }
+  }
+
+  wal.discard_before(folder, min(spare.tables.replay_start(), latest.tables.replay_start()))
 }
 
 // Saves checkpoint 0, which makes the folder an empty store.

@@ -134,3 +134,20 @@ test "a folder that has lost its checkpoints isn't taken for a new store" {
   io.remove(Series.checkpoint.path("store", 0))
   expect open_store() fails Damaged { .. }
 }
+
+test "old files are discarded, even while a page is always in use and a transaction stays open" {
+  var opened = open_store(Settings { segment_bytes: 1 })
+  opened.engine.record(opened.engine.begin(), "A", noting("lost"))
+  for _ in 0..20 {
+    opened.engine.commit_one("A", "kept")
+    opened.writer.complete(opened.engine.start_checkpoint())
+    expect Series.log_segment.numbers("store").size <= 3
+  }
+
+  expect Series.checkpoint.numbers("store") == [19, 20]
+  Disk.restart(0)
+  if each(false, true) { io.save(Series.checkpoint.path("store", 20), "damaged") }
+
+  var restarted = open_store()
+  expect restarted.engine.notes_of("A") == List.filled(20, "kept")
+}

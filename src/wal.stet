@@ -61,6 +61,15 @@ pub fn replay<E>(folder: Path, from: Position, visit: fn(Position, Record) fails
   }
 }
 
+// Removes the segments that hold only records from before this position. It never removes the last
+// segment, so it can run beside an open log.
+pub fn discard_before(folder: Path, position: Position) {
+  starts = Series.log_segment.numbers(folder)
+  for start in starts[..count_segments_before(starts, position)] {
+    io.remove(Series.log_segment.path(folder, start), durable: false)
+  }
+}
+
 // Adds a record, and returns its position. It isn't durable until a flush.
 pub fn Wal.append(edit self, logged: Record) -> Position {
   claim if succeeds { result == old @next and @next == result + 1 }

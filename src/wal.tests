@@ -90,3 +90,11 @@ test "a long run of records is flushed without being asked" {
 
   expect log.durable == 3
 }
+
+test "discarding keeps the segment that holds the position, and the last one" {
+  write_log(3, segment_bytes: 1)
+  position = each(0..=3)
+  discard_before("store", position)
+  expect Series.log_segment.numbers("store") == [0, 1, 2][min(position, 2)..]
+  expect open("store", position, 3, 1).next == 3
+}
