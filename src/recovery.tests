@@ -1,0 +1,150 @@
+// Crashes the engine at any change to the disk, and compares what's recovered with a plain list.
+import io
+import random
+import system { FakeDisk }
+
+with Fs, Disk, FileInfo, FileControl = FakeDisk.new()
+
+const cabin_names: List<Name> = ["A", "B", "C"]
+
+// An inspection is told from the others by its notes.
+data Entry { cabin: Name, notes: Text, transaction: Int }
+
+type Model {
+  recorded: List<Entry> = [],
+  committed: Set<Int> = Set(),
+  in_doubt: Int? = none,  // a transaction whose commit was cut short
+  transaction_count: Int = 0,
+}
+
+fn Model.history(self, cabin: Name) -> List<Text> {
+  @recorded
+    .filter(entry => entry.cabin == cabin and @committed.has(entry.transaction))
+    .map(entry => entry.notes)
+}
+
+// A commit that was cut short may have happened or not. Whichever is seen first has to stand.
+fn Model.check(edit self, edit engine: Engine) {
+  var found = List<List<Text>>()
+  for cabin in cabin_names {
+    var notes = List<Text>()
+    engine.history(cabin, inspected => notes.push(inspected.notes))
+    found.push(notes)
+  }
+
+  if @in_doubt.take() is some(doubted) and found != cabin_names.map(cabin => @history(cabin)) {
+    _ = @committed.add(doubted)
+  }
+
+  expect found == cabin_names.map(cabin => @history(cabin))
+}
+
+// Opens the store, and takes random steps in up to three transactions and one checkpoint at once.
+fn work(edit model: Model, seed: u64, step_count: Int) {
+  var rng = random.new(seed)
+  io.make_folders("store")
+  create_if_missing("store")
+  var opened = open("store", Settings { cache_pages: 1 + rng.below(5), segment_bytes: 6000 })
+  edit engine = opened.engine
+  model.check(edit engine)
+
+  var active = List<(Transaction, Int)>(), started: Checkpoint? = none
+  for _ in 0..step_count {
+    if active.size < 3 {
+      active.push((engine.begin(), model.transaction_count))
+      model.transaction_count += 1
+    }
+
+    chosen = rng.below(active.size)
+    (transaction, modeled) = active[chosen]
+    match rng.below(16) {
+      0..=7 => {
+        cabin = cabin_names[rng.below(3)]
+        notes = "{model.recorded.size}{"x".repeat([0, 0, 1500, 5000][rng.below(4)])}"
+        model.recorded.push(Entry { cabin, notes, transaction: modeled })
+        engine.record(transaction, cabin, inspection.parse("2027-01-06 ann passed {notes}"))
+      }
+      8..=10 => {
+        _ = active.remove(chosen)
+        model.in_doubt = modeled
+        engine.commit(transaction)
+        model.in_doubt = none
+        _ = model.committed.add(modeled)
+      }
+      11 => {
+        _ = active.remove(chosen)
+        engine.abort(transaction)
+      }
+      12 | 13 => started = engine.start_checkpoint()
+      14 => if started.take() is some(waiting) { opened.writer.complete(waiting) }
+      else => model.check(edit engine)
+    }
+  }
+
+  if rng.below(2) == 0 and engine.start_final_checkpoint() is some(last) {
+    opened.writer.complete(last)
+  }
+}
+
+type Fault =
+  | power_cut(seed: u8)  // Writes that weren't synced are lost, kept or torn.
+  | disk_error           // A write or a sync fails. The process ends, and the machine stays up.
+
+// Works until the fault comes, after that many changes to the disk. Returns true if it came.
+fn work_until(edit model: Model, seed: u64, steps: Int, fault: Fault, changes: Int) -> Bool {
+  Disk.garbles_torn_writes = true
+  match fault {
+    :power_cut(_) => Disk.power_loss_after = changes
+    :disk_error => Disk.failing_changes = [changes]
+  }
+
+  var has_failed = false
+  work(edit model, seed, steps) catch io.Error(_) { has_failed = true }
+  Disk.failing_changes = []
+  match fault {
+    :power_cut(losses) => Disk.restart(losses)
+    :disk_error => Disk.kill_process()
+  }
+
+  has_failed
+}
+
+// Checks the store, writes some more, and checks that all of it outlasts a power cut.
+fn check_survivor(edit model: Model) {
+  work(edit model, 1, 25)
+  Disk.restart(0)
+  work(edit model, 0, 0)
+}
+
+test "a fault at each change to the disk loses nothing and exposes nothing" {
+  set_time_limit(120s)
+  var model = Model {}
+  changes = each(0..=120)
+  has_failed =
+    work_until(edit model, 3, 60, each(Fault.power_cut(0), :power_cut(5), :disk_error), changes)
+  if changes == 120 { expect not has_failed }  // So no change was left out.
+  check_survivor(edit model)
+}
+
+test "nor does a second fault at each change that the recovery makes" {
+  set_time_limit(120s)
+  var model = Model {}
+  expect work_until(edit model, 3, 60, :power_cut(5), 70)
+  changes = each(0..=50)
+  has_failed =
+    work_until(edit model, 0, 0, each(Fault.power_cut(0), :power_cut(7), :disk_error), changes)
+  if changes == 50 { expect not has_failed }
+  check_survivor(edit model)
+}
+
+test "nor does a long series of runs that each end in a fault" (seed: u64) {
+  set_time_limit(120s)
+  var model = Model {}, rng = random.new(seed)
+  for _ in 0..8 {
+    fault: Fault = if rng.below(2) == 0 { :power_cut(u8(rng.below(256))) } else { :disk_error }
+    changes = rng.below([20, 120][rng.below(2)])
+    _ = work_until(edit model, u64(rng.below(1 << 32)), 40, fault, changes)
+  }
+
+  check_survivor(edit model)
+}
