@@ -1,5 +1,7 @@
 // These tests run the real main on a simulated machine.
-import server/scenarios { CommandResult, check_concurrent, run_command, start_command }
+import server/scenarios {
+  CommandResult, check_all_or_nothing, check_concurrent, run_command, start_command,
+}
 
 fn with_tool(scene: fn()) { scenarios.run(main, autostart: false, scene) }
 
@@ -164,5 +166,96 @@ test "a checkpoint that fails ends the run, and is never called complete" with s
     expect process.wait_for_exit(1m) == 3
     expect process.stderr().contains("store/pages") and not process.stdout().contains("complete")
     expect history() == "A 2027-01-06 ann passed kept\n"
+  })
+}
+
+// Transaction u is open through both checkpoints and never commits. With one page in memory, its
+// pieces reach the page file.
+const busy_script = """
+  begin u
+  record u A 2027-01-06 bo failed lost
+  begin t1
+  record t1 A 2027-01-06 ann passed t1
+  checkpoint
+  record t1 B 2027-01-06 ann passed t1
+  commit t1
+  record u B 2027-01-06 bo failed lost
+  begin t2
+  record t2 B 2027-01-06 ann passed t2
+  checkpoint
+  record t2 A 2027-01-06 ann passed t2
+  commit t2
+  abort u
+  """
+
+// The history once this many of the script's transactions have committed.
+fn history_after(commits: Int) -> Text {
+  var listed = ""
+  for cabin in ["A", "B"] {
+    for number in 1..=commits { listed.add("{cabin} 2027-01-06 ann passed t{number}\n") }
+  }
+
+  listed
+}
+
+test "whatever fails, what was acknowledged is kept, and nothing unfinished shows" with scenarios {
+  set_time_limit(120s)
+  with_tool(() => {
+    expect run_lines([]).exit_code == 0
+    ran = simulate(() => run_command("store --cache-pages 1 run", input: busy_script))
+    acknowledged = ran.stdout.count("committed")
+    if ran.exit_code == 0 { expect acknowledged == 2 }
+
+    // A commit may be durable before its reply is printed.
+    recovered = history()
+    expect recovered == history_after(acknowledged)
+      or (acknowledged < 2 and recovered == history_after(acknowledged + 1))
+    scenarios.power_loss()
+    expect history() == recovered
+  })
+}
+
+test "whatever fails during a recovery, the next one gives the same history" with scenarios {
+  set_time_limit(120s)
+  with_tool(() => {
+    process = start_command("store --cache-pages 1 run")
+    process.type_text(busy_script.replace("abort u", ""))
+    scenarios.wait_for(1m, () => process.stdout().contains("committed t2"))
+    process.signal(:kill)
+    _ = simulate(() => run_command("store --cache-pages 1 recover"))
+    expect history() == history_after(2)
+  })
+}
+
+test "a transaction happens whole or not at all, even if its recovery fails too" with scenarios {
+  set_time_limit(120s)
+  with_tool(() => {
+    expect run_command("store run", input: one_commit("first")).exit_code == 0
+    check_all_or_nothing(
+      "store --cache-pages 1 run --checkpoint-every 3",
+      input: one_commit("x".repeat(5000)),
+      reads: ["store history"],
+      ignored_files: ["store"],
+    )
+  })
+}
+
+test "a damaged file is reported, unless the history is still right" (file: u8, position: u16)
+    with scenarios {
+  with_tool(() => {
+    expect run_command("store run", input: busy_script).exit_code == 0
+    paths = scenarios.main_host().edit_disk(disk => disk.files.keys())
+    path = paths[Int(file) % paths.size]
+    var contents = scenarios.read_file_bytes(path) else panic("it was listed")
+    contents[Int(position) % contents.size] ^= 1
+    scenarios.write_file(path, contents)
+
+    listed = run_command("store history")
+    if listed.exit_code == 0 {
+      expect listed.stdout == history_after(2)
+    } else {
+      expect listed.exit_code == 4 and listed.stderr.starts_with("cabins: the store is damaged")
+      expect history_after(2).starts_with(listed.stdout)
+    }
   })
 }
