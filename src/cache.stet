@@ -8,7 +8,10 @@ import ./page { Page, PageNumber, page_size }
 import ./record { Change, Position }
 import ./wal { Wal }
 
-pub type Capacity = Size where it >= 1
+// A number of pages.
+pub type Capacity = Int where it >= 1
+
+pub const default_capacity = 1024
 
 pub type Cache {
   file: io.File,

@@ -14,7 +14,7 @@ import ./record { Change, Position, Record }
 import ./tables { Tables }
 import ./wal { Wal }
 
-pub data Settings { cache_pages: Capacity = 1024, segment_bytes: Size = 1 << 20 }
+pub data Settings { cache_pages: Capacity = cache.default_capacity, segment_bytes: Size = 1 << 20 }
 
 pub type Engine {
   log: Wal,

@@ -17,7 +17,7 @@ const lock_wait = 5s
 // Keeps the inspection history of cable car cabins in the folder DIR.
 data Options {
   folder: cli.File,
-  cache_pages: Capacity = 1024,  // how many 4 KB pages to keep in memory
+  cache_pages: Capacity = cache.default_capacity,  // 4 KB pages to keep in memory
   command: Command,
 }
 

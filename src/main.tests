@@ -259,3 +259,31 @@ test "a damaged file is reported, unless the history is still right" (file: u8, 
     }
   })
 }
+
+test "a folder that isn't a store is left alone" with scenarios {
+  with_tool(() => {
+    scenarios.write_file("empty/readme", "")
+    expect run_command("empty history")
+      == CommandResult { exit_code: 3, stderr: "cabins: there's no store in empty\n" }
+
+    scenarios.write_file("book/pages", "chapter one")
+    expect run_command("book run").exit_code == 4
+    expect scenarios.read_file("book/pages") == "chapter one"
+  })
+}
+
+test "recover names a half-written checkpoint, and uses the one before it" with scenarios {
+  with_tool(() => {
+    expect run_command("store run", input: one_commit("kept")).exit_code == 0
+    path = "store/checkpoint-0000000000000001"
+    whole = scenarios.read_file_bytes(path) else panic("a run ends with a checkpoint")
+    scenarios.write_file(path, whole[..whole.size / 2])
+    expect run_command("store recover").stdout.lines() == [
+      "ignored checkpoint 1, which isn't complete",
+      "used checkpoint 0, which began at position 0",
+      "replayed the log from position 0 to 4",
+      "undid 0 transactions",
+    ]
+    expect history() == "A 2027-01-06 ann passed kept\n"
+  })
+}
