@@ -24,6 +24,16 @@ pub fn create_if_missing(folder: Path) {
 //
 // A crash in here leaves the same checkpoint in force, so the next run just does it all again.
 pub fn open(folder: Path, settings: Settings) -> Opened {
+  // The replay begins no later than the checkpoint, or than any page that it lists as dirty.
+  claim if succeeds { wal.replay returned _ }
+  claim before wal.replay(_, from, _) {
+    any checkpoint.last_complete(_, _) returned found {
+      found is some(used)
+        and from <= used.tables.position
+        and every _, first in used.tables.dirty { from <= first }
+    }
+  }
+
   if not files.has_store(folder) { fail NoStore {} }
   _ = file_changes.remove_temps(folder)
   numbers = Series.checkpoint.numbers(folder)
