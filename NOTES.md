@@ -16,4 +16,29 @@
 4. A restart replays from the earliest log position that's still needed, even if that's before the
    checkpoint began, and that part of the log is never discarded.
 5. A half-written checkpoint is ignored in favor of the last complete one.
-6. If the files are damaged, I'm told so, and not shown a wrong history.
+6. If a file fails its checksum, I'm told so or it's repaired, and I'm not shown a wrong history.
+
+## Other rules
+- A history is in the order that its inspections were recorded, whatever their dates or the order of
+  their commits. Cabins are listed by name. An unknown cabin has an empty history.
+- A transaction doesn't see its own inspections until it commits.
+- A name is one word, and is compared exactly, so `c-12` isn't `C-12`. Notes are the rest of the
+  line, of any length. Neither may have control characters, and that includes a tab.
+- A date is written as 2027-01-31. Any real date is accepted, even a future one.
+- Blank lines, and lines that begin with `#`, are skipped.
+- The first mistake in the input ends the run, so that no transaction commits with a part missing.
+  Open transactions are aborted, and earlier commits stand.
+- Transactions that are open when the input ends are aborted, and the exit code is 1.
+- If a run dies or its disk fails during a commit, before `committed` is printed, the transaction may
+  have committed or not. Look at the history before recording it again.
+- Any disk error ends the run, even one in a background checkpoint.
+- One run has the store at a time, even to read. Another waits for 5 s, and then gives up.
+- Every command needs permission to write the store, and after a crash it needs some free space.
+- A checkpoint that's started while another is being written waits its turn, and a still later one
+  takes its place. So checkpoint numbers can have gaps.
+- A run that changed anything ends with a checkpoint that leaves nothing to replay.
+- The space of an aborted inspection is reused only if it's in its cabin's newest page.
+- Damage is found when the part is read, so a history may print its first lines and then fail.
+- Two kinds of damage can't be seen: after a crash, damage to the log's last write or the loss of its
+  last file, which look like the crash itself, and files that were swapped for older copies. So copy
+  or restore the whole folder at once, while no run has it.
