@@ -47,7 +47,8 @@ after how many log records a checkpoint starts by itself (20,000).
 | `wait` | Waits until the last checkpoint that was started is complete. |
 
 The exit code is 1 for a mistake in the input, 2 for a wrong command line, 3 if the store is missing
-or in use or the disk fails, and 4 if the store is damaged. NOTES.md has the smaller rules.
+or in use or the disk fails, 4 if the store is damaged, and 101 if output couldn't be written.
+NOTES.md has the smaller rules.
 
 ## How it works
 
