@@ -20,6 +20,10 @@ pub type Cache {
   slots: Map<PageNumber, Slot> = Map(),
   eviction_order: Deque<PageNumber> = Deque(),
 }
+  // Only `apply` makes a page unwritten, or alters an unwritten page or its last change.
+  claim every method except [apply] {
+    every number: PageNumber { @has_no_new_change(old self, number) }
+  }
 
 type Slot {
   page: Page,
@@ -56,6 +60,13 @@ pub fn Cache.apply(
   change: Change,
   edit log: Wal,
 ) {
+  // This is now the page's last change, so the page isn't written until it's durable.
+  claim if succeeds {
+    @slots.get(number) is some(slot) and slot.last_change == position
+  }
+
+  claim every other: PageNumber { other == number or @has_no_new_change(old self, other) }
+
   match change {
     :create(_, previous) => {
       if number == @file_pages { @grow() }
@@ -84,6 +95,16 @@ pub fn Cache.is_unwritten(self, number: PageNumber) -> Bool {
 
 // Writes a page to the file, if it has changed.
 pub fn Cache.write(edit self, number: PageNumber, edit log: Wal) {
+  claim before write_page(_, written, contents, last_change, _) {
+    written == number
+      and (old @slots).get(number) is some(slot)
+      and slot.page == contents
+      and slot.last_change == last_change
+  }
+
+  claim if succeeds { not @is_unwritten(number) }
+  claim if (old self).is_unwritten(number) and not @is_unwritten(number) { write_page returned _ }
+
   edit slot = @slots.get(number) else return
   last_change = slot.last_change else return
   write_after_log(@file, number, slot.page, last_change, edit log)
@@ -106,6 +127,11 @@ fn write_after_log(
 fn write_page(file: io.File, number: PageNumber, changed: Page, last_change: Position, log: Wal) {
   // The write-ahead rule. Without it, a crash could leave a piece that nothing knows to undo.
   proved require last_change < log.durable
+  claim if succeeds {
+    any io.File.write_at(_, at, data) returned _ {
+      at == number * page_size and data == changed.encode(number)
+    }
+  }
 
   file.write_at(number * page_size, changed.encode(number))
 }
@@ -128,7 +154,12 @@ fn Cache.load(edit self, number: PageNumber, edit log: Wal) {
 
 fn Cache.put(edit self, number: PageNumber, take contents: Page, edit log: Wal) {
   if not @slots.has(number) {
-    while @slots.size >= @capacity { @try_to_evict(edit log) }
+    while @slots.size >= @capacity {
+      invariant every other: PageNumber { @has_no_new_change(old self, other) }
+
+      @try_to_evict(edit log)
+    }
+
     @eviction_order.push_back(number)
   }
 
@@ -143,6 +174,17 @@ fn Cache.try_to_evict(edit self, edit log: Wal) {
   } else {
     @write(number, edit log)
     _ = @slots.swap_remove(number)
+  }
+}
+
+// The page is as it was in `earlier`, with the same last change, unless it has none to write.
+spec fn Cache.has_no_new_change(self, earlier: Cache, number: PageNumber) -> Bool {
+  if @slots.get(number) is some(slot) and slot.last_change is not none {
+    earlier.slots.get(number) is some(was)
+      and was.page == slot.page
+      and was.last_change == slot.last_change
+  } else {
+    true
   }
 }
 

@@ -48,3 +48,21 @@ test "a page that's damaged or missing is reported" {
   var cache = open("store", 1, 1)
   expect cache.with_page(0, edit log, _ => true) fails Damaged { .. }
 }
+
+test "a page that's changed again waits for its later record too" {
+  var log = new_log()
+  var cache = open("store", 0, 1)
+  fill(edit cache, 0, edit log)
+  log.flush()
+  change = each(
+    Change.add(Piece { transaction: 1, is_last: true, bytes: [2] }),
+    :undo(0),
+    :image(Page.new(none)),
+  )
+  cache.apply(log.append(:change(0, change)), 0, change, edit log)
+
+  // The page is written either on request, or to make room for another.
+  if each(false, true) { cache.write(0, edit log) } else { fill(edit cache, 1, edit log) }
+  expect page.decode(0, io.read("store/pages")[..page_size]) is not none
+  expect log.durable >= 3
+}

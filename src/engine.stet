@@ -157,6 +157,12 @@ fn Engine.change_page(edit self, number: PageNumber, change: Change) {
 }
 
 fn Engine.log_and_apply(edit self, number: PageNumber, change: Change) {
+  // The cache is given the change that was logged, and the position that the log gave it.
+  claim before Cache.apply(_, position, changed, applied, _) {
+    last Wal.append(logged: Record.change(changed, applied)) returned logged_at
+      and logged_at == position
+  }
+
   position = @append(:change(number, change))
   @cache.apply(position, number, change, edit @log)
 }
