@@ -24,7 +24,12 @@ pub type Engine {
   checkpoint_position: Position,  // where the last checkpoint began
 }
 
-pub fn Engine.begin(edit self) -> Transaction { @append(:begin) }
+pub fn Engine.begin(edit self) -> Transaction {
+  // A transaction is known by a position that no earlier record has.
+  claim if succeeds { result == old @log.next and @log.next == result + 1 }
+
+  @append(:begin)
+}
 
 // Adds an inspection to the end of a cabin's history. It's hidden until the transaction commits.
 pub fn Engine.record(edit self, transaction: Transaction, cabin: Name, inspected: Inspection) {

@@ -36,6 +36,10 @@ Options is cli.Cli { folder as "DIR", command as "COMMAND" }
 
 data InUse {}
 
+// Transactions are committed, and said to be, only by the statement that asks for it.
+claim never uses Engine.commit except [session.Session.execute]
+claim never uses session.print_committed except [session.Session.execute]
+
 fn main() -> u8 {
   options = cli.read<Options>("cabins") catch e { return cli.report(e) }
   use_store(options.folder.path(), options) catch e {

@@ -287,3 +287,21 @@ test "recover names a half-written checkpoint, and uses the one before it" with 
     expect history() == "A 2027-01-06 ann passed kept\n"
   })
 }
+
+test "a commit is of the transaction that it names, and a name can be used again" with scenarios {
+  (kept, other) = each(("a", "b"), ("b", "a"))
+  with_tool(() => {
+    process = start_command("store run")
+    for name in ["a", "b"] {
+      process.type_text("begin {name}\nrecord {name} A 2027-01-06 ann passed {name}\n")
+    }
+
+    process.type_text("commit {kept}\nbegin {kept}\nrecord {kept} A 2027-01-06 ann passed again\n")
+    process.type_text("abort {other}\nhistory\n")
+    scenarios.wait_for(1m, () => process.stdout().contains("inspection"))
+    listed = "A 2027-01-06 ann passed {kept}\n"
+    expect process.stdout() == "committed {kept}\naborted {other}\n{listed}1 inspection\n"
+    scenarios.power_loss()
+    expect history() == listed
+  })
+}

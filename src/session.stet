@@ -54,7 +54,43 @@ fn parse(line: [u8]) -> Statement? {
 }
 
 fn Session.execute(edit self, parsed: Statement, edit store: Engine) {
-  claim before print_committed(_) { Engine.commit returned _ }
+  // `committed NAME` is printed only once the transaction with that name has committed.
+  claim before print_committed(name) {
+    (old @open).get(name) is some(named) and Engine.commit(transaction: named) returned _
+  }
+
+  claim if succeeds and parsed is :commit(name) { print_committed(name) called }
+
+  // A transaction is committed, aborted or added to only by a statement that names it.
+  claim before Engine.commit(_, transaction) {
+    parsed is :commit(name) and (old @open).get(name) == transaction
+  }
+
+  claim before Engine.abort(_, transaction) {
+    parsed is :abort(name) and (old @open).get(name) == transaction
+  }
+
+  claim before Engine.record(_, transaction, cabin, inspected) {
+    parsed is :record(name, stated_cabin, stated)
+      and (old @open).get(name) == transaction
+      and cabin == stated_cabin
+      and inspected == stated
+  }
+
+  claim if succeeds and parsed is :record(_, _, _) { Engine.record returned _ }
+
+  // A name stands for the transaction that its `begin` started, until its commit or abort.
+  claim if succeeds {
+    every name: Name {
+      if parsed == :begin(name) {
+        not (old @open).has(name) and any Engine.begin returned begun { @open.get(name) == begun }
+      } else if parsed == :commit(name) or parsed == :abort(name) {
+        not @open.has(name)
+      } else {
+        @open.get(name) == (old @open).get(name)
+      }
+    }
+  }
 
   match parsed {
     :begin(name) => {
@@ -95,7 +131,11 @@ fn Session.transaction(self, name: Name) -> Transaction {
   @open.get(name) else fail BadInput { message: "transaction {name} isn't open" }
 }
 
-fn print_committed(name: Name) { Console.print("committed {name}") }
+fn print_committed(name: Name) {
+  claim io.printed() == "committed {name}\n"
+
+  Console.print("committed {name}")
+}
 
 fn print_started(started: Checkpoint) {
   noted = started.tables
