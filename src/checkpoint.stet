@@ -53,21 +53,67 @@ fn discard_obsolete(folder: Path, latest: Checkpoint) {
 pub fn save_first(folder: Path) { save(folder, Checkpoint { number: 0, tables: Tables.new() }) }
 
 fn save(folder: Path, saved: Checkpoint) {
+  // The file is saved durably, in its own place, and holds these tables whole.
+  claim if succeeds {
+    any io.save(path, contents, durable) returned _ {
+      durable
+        and path == Series.checkpoint.path(folder, saved.number)
+        and contents == frame.encode(saved.number, 0, bytes.encode(saved.tables))
+    }
+  }
+
   contents = frame.encode(saved.number, 0, bytes.encode(saved.tables))
   io.save(Series.checkpoint.path(folder, saved.number), contents)
 }
 
 // Returns the last of these checkpoints that's complete.
 pub fn last_complete(folder: Path, numbers: [Size]) -> Checkpoint? {
-  for number in reverse numbers {
-    contents = io.read(Series.checkpoint.path(folder, number))
-    if decode(number, contents) is some(found) { return found }
+  proved require numbers.is_sorted()
+  claim if succeeds and result is some(found) {
+    numbers.has(found.number) and load(folder, found.number) returned result
+  }
+
+  // A checkpoint is passed over only if its file was read, and isn't complete.
+  claim if succeeds {
+    every number in numbers {
+      (result is some(found) and number <= found.number) or load(folder, number) returned none
+    }
+  }
+
+  for at, number in reverse numbers {
+    invariant every later in numbers[at..] { load(folder, later) returned none }
+
+    if load(folder, number) is some(found) { return found }
   }
 
   none
 }
 
+// Returns none if the checkpoint isn't complete.
+fn load(folder: Path, number: Size) -> Checkpoint? {
+  claim if succeeds {
+    any io.read(path, _) returned contents {
+      path == Series.checkpoint.path(folder, number) and result == decode(number, contents)
+    }
+  }
+
+  decode(number, io.read(Series.checkpoint.path(folder, number)))
+}
+
 fn decode(number: Size, contents: [u8]) -> Checkpoint? {
+  claim if result is some(found) { found.number == number }
+
   body = try frame.body_at(number, 0, contents)
   Checkpoint { number, tables: try bytes.try_decode<Tables>(body) }
+}
+
+// A checkpoint that was written whole is complete, and reads back as it was.
+pub proof fn whole_file_is_complete(saved: Checkpoint) {
+  claim decode(saved.number, frame.encode(saved.number, 0, bytes.encode(saved.tables))) == saved
+}
+
+// One that was cut off anywhere isn't.
+pub proof fn half_written_file_is_not(saved: Checkpoint, written: Size) {
+  spec whole = frame.encode(saved.number, 0, bytes.encode(saved.tables))
+  claim if written < whole.size { decode(saved.number, whole[..written]) is none }
 }

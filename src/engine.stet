@@ -23,6 +23,7 @@ pub type Engine {
   checkpoint_number: Size,        // the highest that has been used
   checkpoint_position: Position,  // where the last checkpoint began
 }
+  claim every method { @checkpoint_number >= old @checkpoint_number }
 
 pub fn Engine.begin(edit self) -> Transaction {
   // A transaction is known by a position that no earlier record has.
@@ -83,6 +84,9 @@ pub fn Engine.start_final_checkpoint(edit self) -> Checkpoint? {
 fn Engine.start_checkpoint_writing_before(edit self, cutoff: Position) -> Checkpoint {
   // A checkpoint never speaks of records that a crash could still lose.
   claim if succeeds { Wal.flush returned _ }
+
+  // Its number is new, so a restart can tell that it's the last.
+  claim if succeeds { result.number == @checkpoint_number > old @checkpoint_number }
 
   @log.flush()
   for number in @tables.dirty.keys() {

@@ -24,11 +24,19 @@ pub fn Series.path(self, folder: Path, number: Size) -> Path { "{folder}/{@file_
 // Returns the numbers of the files that are in the folder, lowest first.
 pub fn Series.numbers(self, folder: Path) -> List<Size> {
   claim if succeeds { result.is_sorted() }
+  claim if succeeds {
+    any io.list_names(listed) returned names {
+      listed == folder
+        and every number: Size { result.has(number) == names.has(@file_name(number)) }
+    }
+  }
 
   io.list_names(folder).filter_map(name => @number_in(name)).sorted()
 }
 
 fn Series.number_in(self, name: Str) -> Size? {
+  claim every number: Size { (result == number) == (name == @file_name(number)) }
+
   digits = try name.strip_prefix(@prefix)
   number = try Size.of(try digits.to_int())
   if name == @file_name(number) { number } else { none }

@@ -15,12 +15,18 @@ fn checksum(file_number: Size, offset: Size, body: [u8]) -> u32 {
 
 pub fn encode(file_number: Size, offset: Size, body: [u8]) -> List<u8> {
   require not body.is_empty()
+  claim result.size == header_size + body.size
 
   concat([u64(body.size).le_bytes(), checksum(file_number, offset, body).le_bytes(), body])
 }
 
 // Returns the body of the frame at this offset of a file, if a whole one is there.
 pub fn body_at(file_number: Size, offset: Size, contents: [u8]) -> [u8]? {
+  // Only what `encode` gives for this very place is taken for a frame.
+  claim if result is some(body) {
+    not body.is_empty() and appears_at(contents, encode(file_number, offset, body), offset)
+  }
+
   size = try Size.of(try contents.le64(offset))
   body = try contents.slice(offset + header_size, offset + header_size + size)
   if size > 0 and contents.le32(offset + 8) == checksum(file_number, offset, body) {
@@ -28,6 +34,19 @@ pub fn body_at(file_number: Size, offset: Size, contents: [u8]) -> [u8]? {
   } else {
     none
   }
+}
+
+// A frame reads back, whatever is around it.
+pub proof fn reads_back(file_number: Size, offset: Size, body: [u8], contents: [u8]) {
+  require not body.is_empty(), appears_at(contents, encode(file_number, offset, body), offset)
+  claim body_at(file_number, offset, contents) == body
+}
+
+// A frame that was cut off anywhere doesn't.
+pub proof fn cut_frame_is_refused(file_number: Size, offset: Size, body: [u8], contents: [u8]) {
+  require not body.is_empty(), offset <= contents.size < offset + header_size + body.size
+  require contents[offset..].is_prefix_of(encode(file_number, offset, body))
+  claim body_at(file_number, offset, contents) is none
 }
 
 test "a frame is read only where it was written, and only if it's whole" {

@@ -24,6 +24,23 @@ pub fn create_if_missing(folder: Path) {
 //
 // A crash in here leaves the same checkpoint in force, so the next run just does it all again.
 pub fn open(folder: Path, settings: Settings) -> Opened {
+  // The checkpoint that's used is the last complete one of all that the folder has.
+  claim before checkpoint.last_complete(searched, numbers) {
+    searched == folder and Series.numbers(Series.checkpoint, folder) returned numbers
+  }
+
+  claim if succeeds {
+    any checkpoint.last_complete returned found { found == result.recovery.checkpoint }
+  }
+
+  // Later checkpoints are numbered after every one that's there, complete or not.
+  claim if succeeds {
+    any Series.numbers(series, _) returned numbers {
+      series == :checkpoint
+        and every number in numbers { number <= result.engine.checkpoint_number }
+    }
+  }
+
   // The replay begins no later than the checkpoint, or than any page that it lists as dirty.
   claim if succeeds { wal.replay returned _ }
   claim before wal.replay(_, from, _) {
