@@ -43,12 +43,22 @@ pub fn open(folder: Path, settings: Settings) -> Opened {
 
   // The replay begins no later than the checkpoint, or than any page that it lists as dirty.
   claim if succeeds { wal.replay returned _ }
-  claim before wal.replay(_, from, _) {
+  claim before wal.replay(_, from, _, _) {
     any checkpoint.last_complete(_, _) returned found {
       found is some(used)
         and from <= used.tables.position
         and every _, first in used.tables.dirty { from <= first }
     }
+  }
+
+  // It starts from that checkpoint's tables, and goes to where the log was found to end.
+  claim if succeeds { Engine.replay returned _ }
+  claim before Engine.replay(engine, replayed, _) {
+    replayed == folder
+      and (any checkpoint.last_complete returned some(used) {
+        identical(engine.tables, used.tables)
+      })
+      and any wal.open returned log { engine.log.next == log.next }
   }
 
   if not files.has_store(folder) { fail NoStore {} }
@@ -69,7 +79,7 @@ pub fn open(folder: Path, settings: Settings) -> Opened {
     checkpoint_position: last.tables.position,
   }
 
-  wal.replay(folder, start, (position, logged) => engine.redo(position, logged))
+  engine.replay(folder, start)
   log_end = engine.log.next
 
   unfinished = engine.tables.open.keys()
@@ -85,8 +95,44 @@ pub fn open(folder: Path, settings: Settings) -> Opened {
   Opened { engine, writer, recovery }
 }
 
+// Redoes the log from this position to its end.
+fn Engine.replay(edit self, folder: Path, from: Position) {
+  // Each record is redone once and in order, as its file holds it, and none is left out.
+  claim before Engine.redo(_, position, logged) {
+    position == from + Engine.redo.calls.size and any wal.read_segment(_, start) returned segment {
+      segment.records.get(position - start) == logged
+    }
+  }
+
+  claim if succeeds {
+    from + Engine.redo.calls.size == old @log.next and Engine.redo never failed
+  }
+
+  wal.replay(folder, from, @log.next, (position, logged) => @redo(position, logged))
+}
+
 // Repeats a logged record, whether or not its transaction went on to commit.
 fn Engine.redo(edit self, position: Position, logged: Record) {
+  // A change is made again unless the checkpoint says that the page file has it.
+  claim if succeeds and logged is :change(number, change) {
+    is_in_page_file = position < old @tables.position
+      and not ((old @tables.dirty).get(number) is some(first) and first <= position)
+    if is_in_page_file {
+      Cache.apply never called
+    } else {
+      Cache.apply(_, position, number, change) returned _
+    }
+  }
+
+  // The tables take in just the records from after the checkpoint.
+  claim if succeeds {
+    if position < old @tables.position {
+      identical(@tables, old @tables)
+    } else {
+      Tables.note(_, logged) returned _
+    }
+  }
+
   // The tables already reflect the records from before the checkpoint.
   if position >= @tables.position {
     if not @tables.allows(logged) {

@@ -25,7 +25,7 @@ pub type Wal {
 type OpenSegment { file: io.File, start: Position, size: Size }
 
 // What a segment file holds. Any bytes after `intact_size` are a torn frame.
-type Segment { records: List<Record>, intact_size: Size }
+data Segment { records: List<Record>, intact_size: Size }
 
 // Checks the log from position `from`, and repairs its end. The caller knows that the records
 // before `synced` were on the disk, so it's damage if any of those is gone.
@@ -51,14 +51,20 @@ pub fn open(folder: Path, from: Position, synced: Position, segment_bytes: Size)
   Wal { folder, segment_bytes, durable: end, next: end }
 }
 
-// Passes each record from position `from` on to `visit`, in order. Call `open` first.
-pub fn replay<E>(folder: Path, from: Position, visit: fn(Position, Record) fails E) {
+// Passes each record from position `from` to `visit`, in order. `end` is where `open` found that
+// the log ends. The files are read again here, so it's damage if they no longer reach it.
+pub fn replay<E>(folder: Path, from: Position, end: Position, visit: fn(Position, Record) fails E) {
+  var next = from
   for start in segments_from(folder, from) {
-    segment = parse_segment(start, io.read(Series.log_segment.path(folder, start)))
-    for index, logged in segment.records {
-      if start + index >= from { visit(start + index, logged) }
+    for index, logged in read_segment(folder, start).records {
+      if start + index == next {
+        visit(next, logged)
+        next += 1
+      }
     }
   }
+
+  if next != end { fail missing_records(next) }
 }
 
 // Removes the segments that hold only records from before this position. It never removes the last
@@ -121,6 +127,17 @@ fn segments_from(folder: Path, from: Position) -> List<Position> {
   is_there = if needed.first() is some(first) { first <= from } else { from == 0 }
   if not is_there { fail missing_records(from) }
   copy needed
+}
+
+fn read_segment(folder: Path, start: Position) -> Segment {
+  claim if succeeds {
+    any io.read(path, _) returned contents {
+      path == Series.log_segment.path(folder, start)
+        and parse_segment(start, contents) returned result
+    }
+  }
+
+  parse_segment(start, io.read(Series.log_segment.path(folder, start)))
 }
 
 fn parse_segment(start: Position, contents: [u8]) -> Segment {

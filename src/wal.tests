@@ -19,9 +19,9 @@ fn write_log(count: Int, segment_bytes: Size = 1000) {
   add_records(edit log, count)
 }
 
-fn replayed(from: Position) -> List<Position> {
+fn replayed(from: Position, end: Position) -> List<Position> {
   var positions = List<Position>()
-  replay("store", from, (position, logged) => {
+  replay("store", from, end, (position, logged) => {
     expect logged == :commit(position)
     positions.push(position)
   })
@@ -35,7 +35,7 @@ test "the log is replayed from any position, across segments and runs" {
   expect Series.log_segment.numbers("store").size > 2
   for from in 0..=7 {
     expect open("store", from, from, 30).next == 7
-    expect replayed(from) == [0, 1, 2, 3, 4, 5, 6][from..]
+    expect replayed(from, 7) == [0, 1, 2, 3, 4, 5, 6][from..]
   }
 }
 
@@ -44,7 +44,7 @@ test "a torn last frame is cut off, and the log goes on from there" {
   whole = io.read(first_segment)
   io.save(first_segment, whole[..whole.size - each(1..=frame.header_size)])
   write_log(2)
-  expect replayed(0) == [0, 1, 2, 3]
+  expect replayed(0, 4) == [0, 1, 2, 3]
 }
 
 test "a bad frame with a good one after it is damage, and the file is left alone" {
@@ -62,6 +62,16 @@ test "a missing segment is damage" {
   expect open("store", 0, 3, 1) fails Damaged { .. }
 }
 
+test "a log that has lost records since it was opened isn't replayed as if it were whole" {
+  write_log(3, segment_bytes: 1)
+  end = open("store", 0, 0, 1).next
+  lost = each(0, 1, 2)
+  io.save(Series.log_segment.path("store", lost), "")
+  var count = 0
+  expect replay("store", 0, end, (_, _) => count += 1) fails Damaged { .. }
+  expect count == lost
+}
+
 test "records that read back after a failed sync outlast a later power cut" {
   io.make_folders("store")
   var log = open("store", 0, 0, 1000)
@@ -70,10 +80,10 @@ test "records that read back after a failed sync outlast a later power cut" {
   expect add_records(edit log, 1) fails io.Error { .. }
   Disk.lose_added_bytes()
   write_log(1)
-  seen = replayed(0)
+  seen = replayed(0, 3)
   Disk.restart(0)
   expect open("store", 0, 0, 1000).next == seen.size
-  expect replayed(0) == seen
+  expect replayed(0, 3) == seen
 }
 
 test "a long run of records is flushed without being asked" {
