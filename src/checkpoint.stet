@@ -20,15 +20,15 @@ pub fn Writer.open(folder: Path) -> Writer {
 // Makes a checkpoint the one that a restart will use, and discards what's no longer needed.
 pub fn Writer.complete(self, started: Checkpoint) {
   // The pages that the checkpoint doesn't list as dirty are on the disk before it is.
-  claim before save(_, _) { io.File.sync returned _ }
-  claim if succeeds { save(saved: started) returned _ }
+  claim before save(_, _) {
+    any io.File.sync(synced) returned _ { synced.name == @pages.name }
+  }
+
+  claim if succeeds { save(@folder, started) returned _ }
 
   // Nothing is discarded until the checkpoint is safe, and then nothing that it needs.
   claim before io.remove(_, _) { save(saved: started) returned _ }
-  claim before wal.discard_before(_, position) {
-    position <= started.tables.position
-      and every _, first in started.tables.dirty { position <= first }
-  }
+  claim before wal.discard_before(_, position) { started.tables.needs_nothing_before(position) }
 
   @pages.sync()
   save(@folder, started)
@@ -38,15 +38,31 @@ pub fn Writer.complete(self, started: Checkpoint) {
 // Keeps the complete checkpoint before the latest too, and its part of the log. So the store can
 // still be recovered if the latest one's file is damaged.
 fn discard_obsolete(folder: Path, latest: Checkpoint) {
+  claim never uses files except [files.read, remove, wal.discard_before]
+  claim before remove(_, number) {
+    number < latest.number and last last_complete returned some(spare) and number != spare.number
+  }
+
+  claim before wal.discard_before(_, position) {
+    last last_complete returned some(spare)
+      and spare.number < latest.number
+      and spare.tables.needs_nothing_before(position)
+  }
+
   earlier = Series.checkpoint.numbers(folder).filter(number => number < latest.number)
   spare = last_complete(folder, earlier) else return
+  prove spare.number < latest.number
   for number in earlier {
-    if number != spare.number {
-      io.remove(Series.checkpoint.path(folder, number), durable: false)
-    }
+    if number != spare.number { remove(folder, number) }
   }
 
   wal.discard_before(folder, min(spare.tables.replay_start(), latest.tables.replay_start()))
+}
+
+fn remove(folder: Path, number: Size) {
+  claim before io.remove(path, _) { path == Series.checkpoint.path(folder, number) }
+
+  io.remove(Series.checkpoint.path(folder, number), durable: false)
 }
 
 // Saves checkpoint 0, which makes the folder an empty store.

@@ -40,6 +40,9 @@ data InUse {}
 claim never uses Engine.commit except [session.Session.execute]
 claim never uses session.print_committed except [session.Session.execute]
 
+// The log and the checkpoints are discarded only as a checkpoint is completed.
+claim never uses io.remove except [checkpoint.Writer.complete]
+
 fn main() -> u8 {
   options = cli.read<Options>("cabins") catch e { return cli.report(e) }
   use_store(options.folder.path(), options) catch e {

@@ -44,11 +44,7 @@ pub fn open(folder: Path, settings: Settings) -> Opened {
   // The replay begins no later than the checkpoint, or than any page that it lists as dirty.
   claim if succeeds { wal.replay returned _ }
   claim before wal.replay(_, from, _, _) {
-    any checkpoint.last_complete(_, _) returned found {
-      found is some(used)
-        and from <= used.tables.position
-        and every _, first in used.tables.dirty { from <= first }
-    }
+    any checkpoint.last_complete returned some(used) { used.tables.needs_nothing_before(from) }
   }
 
   // It starts from that checkpoint's tables, and goes to where the log was found to end.

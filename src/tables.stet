@@ -114,6 +114,11 @@ pub fn Tables.replay_start(self) -> Position {
   @dirty.values().min() else @position
 }
 
+// A restart from these tables needs no record from before this position.
+pub spec fn Tables.needs_nothing_before(self, position: Position) -> Bool {
+  position <= @position and every _, first in @dirty { position <= first }
+}
+
 spec fn Tables.has_piece(self, transaction: Transaction, number: PageNumber) -> Bool {
   @open.get(transaction) is some(pages) and pages.has(number)
 }

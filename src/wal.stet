@@ -30,6 +30,16 @@ data Segment { records: List<Record>, intact_size: Size }
 // Checks the log from position `from`, and repairs its end. The caller knows that the records
 // before `synced` were on the disk, so it's damage if any of those is gone.
 pub fn open(folder: Path, from: Position, synced: Position, segment_bytes: Size) -> Wal {
+  claim if succeeds { result.durable == result.next >= synced }
+
+  // A repair keeps every whole frame of the file that it replaces.
+  claim before io.save(saved_path, kept, durable) {
+    durable
+      and last io.read(saved_path, _) returned contents
+      and last parse_segment(_, contents) returned segment
+      and kept == contents[..segment.intact_size]
+  }
+
   starts = segments_from(folder, from)
   var end = starts.first() else from
   for index, start in starts {
@@ -70,6 +80,15 @@ pub fn replay<E>(folder: Path, from: Position, end: Position, visit: fn(Position
 // Removes the segments that hold only records from before this position. It never removes the last
 // segment, so it can run beside an open log.
 pub fn discard_before(folder: Path, position: Position) {
+  // A segment is removed only if a later one starts no later than the position.
+  claim before io.remove(path, _) {
+    any Series.numbers(series, listed) returned starts {
+      series == :log_segment and listed == folder and any index in 1..starts.size {
+        path == Series.log_segment.path(folder, starts[index - 1]) and starts[index] <= position
+      }
+    }
+  }
+
   starts = Series.log_segment.numbers(folder)
   for start in starts[..count_segments_before(starts, position)] {
     io.remove(Series.log_segment.path(folder, start), durable: false)
@@ -120,8 +139,27 @@ fn count_segments_before(starts: [Position], position: Position) -> Size {
   starts.find_last_where(start => start <= position) else 0
 }
 
+// A replay from a position reads none of the segments that can be discarded before it, or before
+// an earlier one.
+pub proof fn replay_needs_nothing_discarded(
+  starts: [Position],
+  discarded: Position,
+  from: Position,
+) {
+  require discarded <= from
+  claim count_segments_before(starts, discarded) <= count_segments_before(starts, from)
+}
+
 // Returns the starts of the segments that hold the records from this position on.
 fn segments_from(folder: Path, from: Position) -> List<Position> {
+  claim if succeeds {
+    any Series.numbers(series, listed) returned starts {
+      series == :log_segment
+        and listed == folder
+        and result == starts[count_segments_before(starts, from)..]
+    }
+  }
+
   starts = Series.log_segment.numbers(folder)
   needed = starts[count_segments_before(starts, from)..]
   is_there = if needed.first() is some(first) { first <= from } else { from == 0 }
@@ -141,6 +179,13 @@ fn read_segment(folder: Path, start: Position) -> Segment {
 }
 
 fn parse_segment(start: Position, contents: [u8]) -> Segment {
+  // What's taken for a torn end has no whole frame in it.
+  claim if succeeds {
+    result.intact_size <= contents.size and every at in result.intact_size..contents.size {
+      frame.body_at(start, at, contents) is none
+    }
+  }
+
   var records = List<Record>(), offset: Size = 0
   while frame.body_at(start, offset, contents) is some(body) {
     var at = 0
