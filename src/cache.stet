@@ -4,7 +4,7 @@
 // writes none. Nothing here syncs the file: that's a checkpoint's job.
 import io
 import ./files { Damaged }
-import ./page { Page, PageNumber, page_size }
+import ./page { Page, PageNumber, Piece, page_size }
 import ./record { Change, Position }
 import ./wal { Wal }
 
@@ -19,7 +19,30 @@ pub type Cache {
   capacity: Capacity,
   slots: Map<PageNumber, Slot> = Map(),
   eviction_order: Deque<PageNumber> = Deque(),
+
+  // The rest is for proofs. Each page that this run has read or changed, as it stands now:
+  pub readonly pages: ProofOnly<SpecMap<PageNumber, Page>> = proof_only(SpecMap()),
+
+  // Each page as this run last wrote it to the file, or read it from there:
+  in_file: ProofOnly<SpecMap<PageNumber, Page>> = proof_only(SpecMap()),
+
+  // What the proofs assume of the disk: every read so far has agreed with `in_file`.
+  pub readonly reads_back: ProofOnly<Bool> = proof_only(true),
+
+  // The pieces that earlier runs left, in the pages that this one has met so far:
+  pub readonly inherited: ProofOnly<List<Piece>> = proof_only([]),
 }
+  claim every number, slot in @slots { @pages.get(number) == slot.page }
+
+  // No change is dropped from memory, or taken to be written, until it's in the file.
+  claim every number: PageNumber {
+    (@slots.get(number) is some(slot) and slot.last_change is not none)
+      or @in_file.get(number) == @pages.get(number)
+  }
+
+  // Only `apply` changes a page, however the pages move between memory and the file.
+  claim every method except [apply] { @has_same_pages(old self, none) }
+
   // Only `apply` makes a page unwritten, or alters an unwritten page or its last change.
   claim every method except [apply] {
     every number: PageNumber { @has_no_new_change(old self, number) }
@@ -67,12 +90,25 @@ pub fn Cache.apply(
 
   claim every other: PageNumber { other == number or @has_no_new_change(old self, other) }
 
+  // The page gets just this change, and no other page gets any.
+  claim @has_same_pages(old self, number)
+  claim if succeeds and @reads_back {
+    @pages.get(number) is some(now) and match (old @pages).get(number) {
+      some(was) => is_after(now, change, was)
+      none => any was: Page { is_after(now, change, was) and @inherits(was) }
+    }
+  }
+
   match change {
     :create(_, previous) => {
       if number == @file_pages { @grow() }
-      @put(number, Page.new(previous), edit log)
+      @make_room(number, edit log)
+      @slots[number] = Slot { page: Page.new(previous), last_change: none }
     }
-    :image(image) => @put(number, image, edit log)
+    :image(image) => {
+      @make_room(number, edit log)
+      @slots[number] = Slot { page: image, last_change: none }
+    }
     :add(piece) => {
       @load(number, edit log)
 
@@ -85,7 +121,13 @@ pub fn Cache.apply(
     }
   }
 
+  prove if change is :create(_, _) | :image(_) {
+    is_after(@slots[number].page, change, Page.new(none))
+  }
+
   @slots[number].last_change = position
+  @pages = proof_only(@pages.with_entry(number, @slots[number].page))
+  prove @inherits(Page.new(none))
 }
 
 // Returns true if the page has a change that hasn't been written to the page file.
@@ -109,6 +151,7 @@ pub fn Cache.write(edit self, number: PageNumber, edit log: Wal) {
   last_change = slot.last_change else return
   write_after_log(@file, number, slot.page, last_change, edit log)
   slot.last_change = none
+  @in_file = proof_only(@in_file.with_entry(number, slot.page))
 }
 
 fn write_after_log(
@@ -143,27 +186,49 @@ fn Cache.grow(edit self) {
 }
 
 fn Cache.load(edit self, number: PageNumber, edit log: Wal) {
+  claim if succeeds { @slots.has(number) }
+  claim if succeeds and not (old @slots).has(number) {
+    any read_page(_, asked) returned found { asked == number and @pages.get(number) == found }
+  }
+
   if edit @slots.get(number) is some(slot) {
     slot.was_used = true
     return
   }
 
-  saved = @file.read_exact(number * page_size, page_size) else fail bad_page(number)
-  @put(number, page.decode(number, saved) else fail bad_page(number), edit log)
+  found = read_page(@file, number)
+  @make_room(number, edit log)
+  @reads_back = proof_only(@reads_back and (@in_file.get(number) else found) == found)
+  @inherited = proof_only(if @in_file.has(number) { @inherited } else { @inherited + found.pieces })
+  @in_file = proof_only(@in_file.with_entry(number, found))
+  @pages = proof_only(@pages.with_entry(number, found))
+  @slots[number] = Slot { page: found, last_change: none }
 }
 
-fn Cache.put(edit self, number: PageNumber, take contents: Page, edit log: Wal) {
-  if not @slots.has(number) {
-    while @slots.size >= @capacity {
-      invariant every other: PageNumber { @has_no_new_change(old self, other) }
-
-      @try_to_evict(edit log)
+fn read_page(file: io.File, number: PageNumber) -> Page {
+  claim if succeeds {
+    any io.File.read_exact(_, at, _) returned some(saved) {
+      at == number * page_size and page.decode(number, saved) == result
     }
-
-    @eviction_order.push_back(number)
   }
 
-  @slots[number] = Slot { page: contents, last_change: none }
+  saved = file.read_exact(number * page_size, page_size) else fail bad_page(number)
+  page.decode(number, saved) else fail bad_page(number)
+}
+
+// Makes a place in memory for this page, unless it has one.
+fn Cache.make_room(edit self, number: PageNumber, edit log: Wal) {
+  claim identical(@pages, old @pages)
+
+  if @slots.has(number) { return }
+  while @slots.size >= @capacity {
+    invariant every other: PageNumber { @has_no_new_change(old self, other) }
+    invariant identical(@pages, old @pages) and @has_same_pages(old self, none)
+
+    @try_to_evict(edit log)
+  }
+
+  @eviction_order.push_back(number)
 }
 
 // Evicts the page that's next in line. If it was used since its last turn, it goes to the back.
@@ -185,6 +250,34 @@ spec fn Cache.has_no_new_change(self, earlier: Cache, number: PageNumber) -> Boo
       and was.last_change == slot.last_change
   } else {
     true
+  }
+}
+
+// Every page but `changed` is as it was in `earlier`, or has been read for the first time since.
+pub spec fn Cache.has_same_pages(self, earlier: Cache, changed: PageNumber?) -> Bool {
+  (every piece in earlier.inherited { @inherited.has(piece) })
+    and if @reads_back {
+      earlier.reads_back and every number: PageNumber {
+        number == changed or match earlier.pages.get(number) {
+          some(was) => @pages.get(number) == was
+          none => if @pages.get(number) is some(found) { @inherits(found) }
+        }
+      }
+    }
+}
+
+pub spec fn Cache.inherits(self, found: Page) -> Bool {
+  every piece in found.pieces { @inherited.has(piece) }
+}
+
+// `now` is what this change makes of the page `was`.
+pub spec fn is_after(now: Page, change: Change, was: Page) -> Bool {
+  match change {
+    :create(_, previous) => now.previous == previous and now.pieces.is_empty()
+    :image(image) => now == image
+    :add(piece) => now.previous == was.previous and now.pieces == was.pieces + [piece]
+    :undo(transaction) => now.previous == was.previous
+      and now.pieces == was.pieces.filter(piece => piece.transaction != transaction)
   }
 }
 

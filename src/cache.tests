@@ -1,5 +1,5 @@
 import system { FakeDisk }
-import ./page { Piece }
+import ./page { Piece, Transaction }
 
 with Fs, Disk, FileInfo, FileControl = FakeDisk.new()
 
@@ -65,4 +65,56 @@ test "a page that's changed again waits for its later record too" {
   if each(false, true) { cache.write(0, edit log) } else { fill(edit cache, 1, edit log) }
   expect page.decode(0, io.read("store/pages")[..page_size]) is not none
   expect log.durable >= 3
+}
+
+type FewPages = Int where 0 <= it < 3
+type Step = add(FewPages) | undo_last(FewPages) | read(FewPages) | write(FewPages) | flush
+
+// What a page held once the record at `position` was applied.
+data Version { position: Position, transactions: List<Transaction> }
+
+fn transactions_in(found: Page) -> List<Transaction> {
+  found.pieces.map(piece => piece.transaction)
+}
+
+test "the cache agrees with plain lists, and the file is never ahead of the log" (
+  steps: List<Step>,
+) {
+  var log = new_log(), versions = List<List<Version>>()
+  var cache = open("store", 0, each(1, 2, 3))
+  for number in 0..3 {
+    fill(edit cache, number, edit log)
+    versions.push([Version { position: log.next - 1, transactions: [number] }])
+  }
+
+  for step in steps {
+    match step {
+      :add(number) | :undo_last(number) => {
+        var transactions = versions[number][versions[number].size - 1].transactions
+        change: Change = if step is :undo_last(_) and transactions.pop() is some(last) {
+          :undo(last)
+        } else {
+          transactions.push(log.next)
+          :add(Piece { transaction: log.next, is_last: true, bytes: [1] })
+        }
+
+        position = log.append(:change(number, change))
+        cache.apply(position, number, change, edit log)
+        versions[number].push(Version { position, transactions })
+      }
+      :read(number) => {
+        found = cache.with_page(number, edit log, found => transactions_in(found))
+        expect versions[number].last()?.transactions == found
+      }
+      :write(number) => cache.write(number, edit log)
+      :flush => log.flush()
+    }
+
+    for number, saved in io.read("store/pages").chunks(page_size).list() {
+      written = page.decode(number, saved) else continue
+      expect versions[number].any(version => {
+        version.position < log.durable and version.transactions == transactions_in(written)
+      })
+    }
+  }
 }
