@@ -130,6 +130,15 @@ pub fn Cache.apply(
   prove @inherits(Page.new(none))
 }
 
+// For proofs, counts all that's in the pages now as left by earlier runs. Recovery ends with this.
+pub fn Cache.inherit_pages(edit self) {
+  claim every number: PageNumber {
+    if @pages.get(number) is some(found) { @inherits(found) }
+  }
+
+  @inherited = proof_only(@inherited + @pages.entry_list().flat_map(entry => entry.value.pieces))
+}
+
 // Returns true if the page has a change that hasn't been written to the page file.
 pub fn Cache.is_unwritten(self, number: PageNumber) -> Bool {
   @slots.get(number) is some(slot) and slot.last_change is not none
@@ -264,6 +273,10 @@ pub spec fn Cache.has_same_pages(self, earlier: Cache, changed: PageNumber?) -> 
         }
       }
     }
+}
+
+pub spec fn Cache.pieces(self, number: PageNumber) -> [Piece] {
+  if @pages.get(number) is some(found) { found.pieces } else { [] }
 }
 
 pub spec fn Cache.inherits(self, found: Page) -> Bool {

@@ -22,8 +22,33 @@ pub type Engine {
   tables: Tables,
   checkpoint_number: Size,        // the highest that has been used
   checkpoint_position: Position,  // where the last checkpoint began
+
+  // For proofs, the transactions whose commits have returned in this run.
+  committed: ProofOnly<List<Transaction>> = proof_only([]),
 }
+  claim every method except [commit] { @committed == old @committed }
+  claim every pub method {
+    if succeeds and (old self).is_sound() { @is_sound() }
+  }
   claim every method { @checkpoint_number >= old @checkpoint_number }
+
+// Each piece in each page is committed, or else its open transaction has that page listed for undo.
+// It's taken on trust that the page file reads back as it was written.
+pub spec fn Engine.is_sound(self) -> Bool {
+  (every done in @committed { done < @tables.position and not @tables.open.has(done) })
+    and if @cache.reads_back {
+      every number: PageNumber {
+        every piece in @cache.pieces(number) {
+          @is_committed(piece) or @tables.has_piece(piece.transaction, number)
+        }
+      }
+    }
+}
+
+// That recovery leaves only committed pieces from earlier runs is tested, and not proved.
+spec fn Engine.is_committed(self, piece: Piece) -> Bool {
+  @committed.has(piece.transaction) or @cache.inherited.has(piece)
+}
 
 pub fn Engine.begin(edit self) -> Transaction {
   // A transaction is known by a position that no earlier record has.
@@ -37,6 +62,8 @@ pub fn Engine.record(edit self, transaction: Transaction, cabin: Name, inspected
   encoded = bytes.encode(inspected)
   var rest = encoded[..]
   while not rest.is_empty() {
+    invariant if (old self).is_sound() { @is_sound() }
+
     (number, room) = @page_with_room(cabin)
     size = min(room, rest.size)
     @change_page(number, :add(Piece {
@@ -53,14 +80,37 @@ pub fn Engine.record(edit self, transaction: Transaction, cabin: Name, inspected
 pub fn Engine.commit(edit self, transaction: Transaction) {
   claim if succeeds { @log.next == old @log.next + 1 and @log.durable == @log.next }
   claim if succeeds { Wal.append(logged: Record.commit(transaction)) returned _ }
+  claim @committed == if succeeds { old @committed + [transaction] } else { old @committed }
 
   _ = @append(:commit(transaction))
   @log.flush()
+  @committed = proof_only(@committed + [transaction])
 }
 
 // Undoes a transaction. Each step is logged, so after a crash the next run does just the rest.
 pub fn Engine.abort(edit self, transaction: Transaction) {
-  for number in @tables.open[transaction].keys() { @change_page(number, :undo(transaction)) }
+  claim if succeeds {
+    every other: Transaction {
+      @tables.open.has(other) == (other != transaction and (old @tables.open).has(other))
+    }
+  }
+
+  // Nothing that this run added for it is left in any page, whether in memory or in the file.
+  claim if succeeds and (old self).is_sound() and @cache.reads_back {
+    every number: PageNumber {
+      every piece in @cache.pieces(number) {
+        piece.transaction != transaction or @cache.inherited.has(piece)
+      }
+    }
+  }
+
+  for number in @tables.open[transaction].keys() {
+    invariant if (old self).is_sound() { @is_sound() }
+    invariant @tables.has_same_open(old @tables)
+
+    @change_page(number, :undo(transaction))
+  }
+
   _ = @append(:abort(transaction))
 }
 
@@ -90,6 +140,8 @@ fn Engine.start_checkpoint_writing_before(edit self, cutoff: Position) -> Checkp
 
   @log.flush()
   for number in @tables.dirty.keys() {
+    invariant if (old self).is_sound() { @is_sound() }
+
     if @tables.dirty[number] < cutoff { @cache.write(number, edit @log) }
 
     // A written page isn't safe until the Writer's sync. If that never comes, a restart uses an
@@ -110,6 +162,8 @@ pub fn Engine.history<E>(edit self, cabin: Name, visit: fn(Inspection) fails E) 
   var encoded = List<u8>()
   chain = @pages_of(cabin)
   for number in reverse chain {
+    invariant if (old self).is_sound() { @is_sound() }
+
     for piece in @cache.with_page(number, edit @log, found => committed_pieces(found, @tables)) {
       encoded.extend(piece.bytes)
       if piece.is_last {
@@ -135,6 +189,8 @@ fn committed_pieces(found: Page, known: Tables) -> List<Piece> {
 fn Engine.pages_of(edit self, cabin: Name) -> List<PageNumber> {
   var chain = List<PageNumber>(), next = @tables.newest_pages.get(cabin)
   while next is some(number) {
+    invariant if (old self).is_sound() { @is_sound() }
+
     chain.push(number)
     next = @cache.with_page(number, edit @log, found => found.previous)
   }
@@ -144,6 +200,8 @@ fn Engine.pages_of(edit self, cabin: Name) -> List<PageNumber> {
 
 // Returns the cabin's newest page and the room in it, after adding a page if there's no room.
 fn Engine.page_with_room(edit self, cabin: Name) -> (PageNumber, Int) {
+  claim if succeeds and (old self).is_sound() { @is_sound() }
+
   newest = @tables.newest_pages.get(cabin)
   if newest is some(number) {
     room = @cache.with_page(number, edit @log, found => found.room())
@@ -157,6 +215,10 @@ fn Engine.page_with_room(edit self, cabin: Name) -> (PageNumber, Int) {
 
 // Changes a page, after logging all of it if this makes it dirty.
 fn Engine.change_page(edit self, number: PageNumber, change: Change) {
+  proved require change is :add(_) | :undo(_)
+  claim @tables.has_same_open(old @tables)
+  claim if succeeds and (old self).is_sound() { @is_sound() }
+
   if not @tables.dirty.has(number) {
     image = @cache.with_page(number, edit @log, found => copy found)
     @log_and_apply(number, :image(image))
@@ -166,14 +228,46 @@ fn Engine.change_page(edit self, number: PageNumber, change: Change) {
 }
 
 fn Engine.log_and_apply(edit self, number: PageNumber, change: Change) {
+  // An image is of the page as it stands.
+  proved require if change is :image(image) { @cache.pages.get(number) == image }
+
   // The cache is given the change that was logged, and the position that the log gave it.
   claim before Cache.apply(_, position, changed, applied, _) {
     last Wal.append(logged: Record.change(changed, applied)) returned logged_at
       and logged_at == position
   }
 
+  claim @tables.has_same_open(old @tables)
+  claim if succeeds and (old self).is_sound() { @is_sound() }
+
   position = @append(:change(number, change))
   @cache.apply(position, number, change, edit @log)
+  prove if (old self).is_sound() {
+    every done in @committed { done < @tables.position and not @tables.open.has(done) }
+  }
+
+  prove if (old self).is_sound() and @cache.reads_back {
+    every other: PageNumber {
+      other == number or every piece in @cache.pieces(other) {
+        @is_committed(piece) or @tables.has_piece(piece.transaction, other)
+      }
+    }
+  }
+
+  prove if @cache.reads_back {
+    every piece in @cache.pieces(number) {
+      change != :undo(piece.transaction)
+        and (change == :add(piece)
+          or (old @cache).pieces(number).has(piece)
+          or @cache.inherited.has(piece))
+    }
+  }
+
+  prove if (old self).is_sound() and @cache.reads_back {
+    every piece in @cache.pieces(number) {
+      @is_committed(piece) or @tables.has_piece(piece.transaction, number)
+    }
+  }
 }
 
 fn Engine.append(edit self, logged: Record) -> Position {

@@ -57,6 +57,11 @@ pub fn open(folder: Path, settings: Settings) -> Opened {
       and any wal.open returned log { engine.log.next == log.next }
   }
 
+  // Every transaction that was unfinished has been undone.
+  claim if succeeds {
+    result.engine.tables.open.is_empty() and result.engine.is_sound()
+  }
+
   if not files.has_store(folder) { fail NoStore {} }
   _ = file_changes.remove_temps(folder)
   numbers = Series.checkpoint.numbers(folder)
@@ -79,7 +84,13 @@ pub fn open(folder: Path, settings: Settings) -> Opened {
   log_end = engine.log.next
 
   unfinished = engine.tables.open.keys()
-  for transaction in unfinished { engine.abort(transaction) }
+  for done, transaction in unfinished {
+    invariant every still_open, _ in engine.tables.open { unfinished[done..].has(still_open) }
+
+    engine.abort(transaction)
+  }
+
+  engine.cache.inherit_pages()
 
   recovery = Recovery {
     ignored_checkpoints: numbers.filter(number => number > last.number),
@@ -93,18 +104,14 @@ pub fn open(folder: Path, settings: Settings) -> Opened {
 
 // Redoes the log from this position to its end.
 fn Engine.replay(edit self, folder: Path, from: Position) {
-  // Each record is redone once and in order, as its file holds it, and none is left out.
-  claim before Engine.redo(_, position, logged) {
-    position == from + Engine.redo.calls.size and any wal.read_segment(_, start) returned segment {
-      segment.records.get(position - start) == logged
-    }
-  }
+  claim if succeeds { wal.replay(folder, from, old @log.next) returned _ }
 
-  claim if succeeds {
-    from + Engine.redo.calls.size == old @log.next and Engine.redo never failed
-  }
+  wal.replay(folder, from, @log.next, (position, logged) => {
+    claim if succeeds { Engine.redo(_, position, logged) returned _ }
+    claim Engine.redo.calls.size <= 1
 
-  wal.replay(folder, from, @log.next, (position, logged) => @redo(position, logged))
+    @redo(position, logged)
+  })
 }
 
 // Repeats a logged record, whether or not its transaction went on to commit.

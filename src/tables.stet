@@ -57,6 +57,15 @@ pub fn Tables.note(edit self, logged: Record) {
       or (logged == :abort(transaction) and pages.is_empty())
   }
 
+  // Only a `begin` opens one, and a commit or an abort ends just the one that it names.
+  claim every transaction: Transaction {
+    @open.has(transaction) == match logged {
+      :begin => (old @open).has(transaction) or transaction == old @position
+      :commit(ended) | :abort(ended) => (old @open).has(transaction) and transaction != ended
+      :change(_, _) => (old @open).has(transaction)
+    }
+  }
+
   // A page that a transaction adds to is listed for undo, until that transaction is undone there.
   claim if logged is :change(number, :add(piece)) { @has_piece(piece.transaction, number) }
   claim every transaction: Transaction {
@@ -119,6 +128,10 @@ pub spec fn Tables.needs_nothing_before(self, position: Position) -> Bool {
   position <= @position and every _, first in @dirty { position <= first }
 }
 
-spec fn Tables.has_piece(self, transaction: Transaction, number: PageNumber) -> Bool {
+pub spec fn Tables.has_same_open(self, other: Tables) -> Bool {
+  every transaction: Transaction { @open.has(transaction) == other.open.has(transaction) }
+}
+
+pub spec fn Tables.has_piece(self, transaction: Transaction, number: PageNumber) -> Bool {
   @open.get(transaction) is some(pages) and pages.has(number)
 }

@@ -64,17 +64,35 @@ pub fn open(folder: Path, from: Position, synced: Position, segment_bytes: Size)
 // Passes each record from position `from` to `visit`, in order. `end` is where `open` found that
 // the log ends. The files are read again here, so it's damage if they no longer reach it.
 pub fn replay<E>(folder: Path, from: Position, end: Position, visit: fn(Position, Record) fails E) {
+  // Each record is passed on once and in order, as its file holds it, and none is left out.
+  claim before pass_on(position, logged, _) {
+    position == from + pass_on.calls.size and any read_segment(searched, start) returned segment {
+      searched == folder and segment.records.get(position - start) == logged
+    }
+  }
+
+  claim if succeeds { from + pass_on.calls.size == end and pass_on never failed }
+
   var next = from
   for start in segments_from(folder, from) {
+    invariant next == from + pass_on.calls.size
+
     for index, logged in read_segment(folder, start).records {
+      invariant next == from + pass_on.calls.size
+
       if start + index == next {
-        visit(next, logged)
+        pass_on(next, logged, visit)
         next += 1
       }
     }
   }
 
   if next != end { fail missing_records(next) }
+}
+
+// A claim can count the calls of this, and not those of `visit` itself.
+fn pass_on<E>(position: Position, logged: Record, visit: fn(Position, Record) fails E) {
+  visit(position, logged)
 }
 
 // Removes the segments that hold only records from before this position. It never removes the last
