@@ -50,6 +50,12 @@ spec fn Engine.is_committed(self, piece: Piece) -> Bool {
   @committed.has(piece.transaction) or @cache.inherited.has(piece)
 }
 
+spec fn Engine.are_committed(self, pieces: [Piece]) -> Bool {
+  if @cache.reads_back {
+    every piece in pieces { @is_committed(piece) }
+  }
+}
+
 pub fn Engine.begin(edit self) -> Transaction {
   // A transaction is known by a position that no earlier record has.
   claim if succeeds { result == old @log.next and @log.next == result + 1 }
@@ -159,16 +165,23 @@ pub fn Engine.cabins(self) -> List<Name> { @tables.newest_pages.keys().sorted() 
 
 // Passes each of a cabin's committed inspections to `visit`, in the order they were recorded.
 pub fn Engine.history<E>(edit self, cabin: Name, visit: fn(Inspection) fails E) {
+  proved require @is_sound()
+
   var encoded = List<u8>()
+  spec var parts: [Piece] = []
   chain = @pages_of(cabin)
   for number in reverse chain {
-    invariant if (old self).is_sound() { @is_sound() }
+    invariant @is_sound() and @are_committed(parts) and encoded == joined(parts)
 
-    for piece in @cache.with_page(number, edit @log, found => committed_pieces(found, @tables)) {
+    for piece in @committed_pieces(number) {
+      invariant @are_committed(parts) and encoded == joined(parts)
+
       encoded.extend(piece.bytes)
+      spec parts = parts + [piece]
       if piece.is_last {
-        visit(bytes.try_decode<Inspection>(encoded) else fail bad_history(cabin))
+        visit(@decode(cabin, encoded, proof_only(parts)))
         encoded.clear()
+        spec parts = []
       }
     }
   }
@@ -178,12 +191,34 @@ pub fn Engine.history<E>(edit self, cabin: Name, visit: fn(Inspection) fails E) 
 
 // An aborted transaction has no pieces left, so a piece is committed unless its transaction is
 // open.
-fn committed_pieces(found: Page, known: Tables) -> List<Piece> {
-  claim every piece in result { not known.open.has(piece.transaction) }
-  claim result == found.pieces.filter(piece => not known.open.has(piece.transaction))
+fn Engine.committed_pieces(edit self, number: PageNumber) -> List<Piece> {
+  proved require @is_sound()
+  claim if succeeds { @is_sound() and @are_committed(result) }
+  claim if succeeds {
+    result == @cache.pieces(number).filter(piece => not @tables.open.has(piece.transaction))
+  }
 
-  found.pieces.filter(piece => not known.open.has(piece.transaction))
+  // Nothing that this run has committed is hidden.
+  claim if succeeds {
+    every piece in @cache.pieces(number) {
+      if @committed.has(piece.transaction) { result.has(piece) }
+    }
+  }
+
+  @cache.with_page(number, edit @log, found => {
+    found.pieces.filter(piece => not @tables.open.has(piece.transaction))
+  })
 }
+
+// Reads an inspection from the bytes of these pieces.
+fn Engine.decode(self, cabin: Name, encoded: [u8], parts: ProofOnly<[Piece]>) -> Inspection {
+  proved require @are_committed(parts) and encoded == joined(parts)
+  claim if succeeds { bytes.try_decode<Inspection>(encoded) == result }
+
+  bytes.try_decode<Inspection>(encoded) else fail bad_history(cabin)
+}
+
+spec fn joined(parts: [Piece]) -> [u8] { parts.flat_map(piece => piece.bytes) }
 
 // Returns a cabin's pages, newest first.
 fn Engine.pages_of(edit self, cabin: Name) -> List<PageNumber> {

@@ -79,6 +79,8 @@ fn use_store(folder: Path, options: Options) {
 
 // Runs a session beside the checkpointer. If either fails, the other is stopped.
 fn run_session(edit store: Engine, writer: checkpoint.Writer, checkpoint_every: Int) -> BadInput? {
+  proved require store.is_sound()
+
   with Checkpoints = checkpointer.Handover.new() {
     (problem, _) = tasks.all(
       () => {

@@ -4,7 +4,7 @@ import tasks
 import ./checkpoint { Checkpoint }
 import ./checkpointer { Checkpoints }
 import ./engine { Engine }
-import ./inspection { Name }
+import ./inspection { Inspection, Name }
 import ./page { Transaction }
 import ./statement { Statement }
 
@@ -19,8 +19,12 @@ type Session { open: Map<Name, Transaction> = Map() }
 // A checkpoint starts by itself whenever `checkpoint_every` records have been logged since the
 // last.
 pub fn run(edit store: Engine, checkpoint_every: Int) -> BadInput? {
+  proved require store.is_sound()
+
   var session = Session {}, line_number = 0, problem: BadInput? = none
   io.each_stdin_line(line => {
+    invariant store.is_sound()
+
     line_number += 1
     if parse(line) is some(parsed) { session.execute(parsed, edit store) }
     if store.records_since_checkpoint() >= checkpoint_every {
@@ -34,7 +38,12 @@ pub fn run(edit store: Engine, checkpoint_every: Int) -> BadInput? {
   }
 
   unfinished = session.open.keys().sorted()
-  for name in unfinished { session.execute(:abort(name), edit store) }
+  for name in unfinished {
+    invariant store.is_sound()
+
+    session.execute(:abort(name), edit store)
+  }
+
   if problem is none and not unfinished.is_empty() {
     return BadInput { message: "the input ended without a commit of {unfinished.join(", ")}" }
   }
@@ -54,6 +63,9 @@ fn parse(line: [u8]) -> Statement? {
 }
 
 fn Session.execute(edit self, parsed: Statement, edit store: Engine) {
+  proved require store.is_sound()
+  claim if succeeds or fails BadInput(_) { store.is_sound() }
+
   // `committed NAME` is printed only once the transaction with that name has committed.
   claim before print_committed(name) {
     (old @open).get(name) is some(named) and Engine.commit(transaction: named) returned _
@@ -137,6 +149,10 @@ fn print_committed(name: Name) {
   Console.print("committed {name}")
 }
 
+fn print_inspection(cabin: Name, inspected: Inspection) {
+  Console.print("{cabin} {inspected.line()}")
+}
+
 fn print_started(started: Checkpoint) {
   noted = started.tables
   open = noted.open.size.with_noun("open transaction", "open transactions")
@@ -146,11 +162,22 @@ fn print_started(started: Checkpoint) {
 
 // Prints one cabin's inspections, or every cabin's, and returns how many there were.
 pub fn print_history(edit store: Engine, only: Name?) -> Int {
+  proved require store.is_sound()
+  claim if succeeds { store.is_sound() }
+
+  // Each line is an inspection that was put together from committed pieces.
+  claim never uses Console except [print_inspection]
+  claim before print_inspection(shown_cabin, shown) {
+    last Engine.decode(_, shown_cabin) returned decoded and decoded == shown
+  }
+
   var count = 0
   cabins: List<Name> = if only is some(cabin) { [cabin] } else { store.cabins() }
   for cabin in cabins {
+    invariant store.is_sound()
+
     store.history(cabin, inspected => {
-      Console.print("{cabin} {inspected.line()}")
+      print_inspection(cabin, inspected)
       count += 1
     })
   }
