@@ -46,6 +46,12 @@ pub fn Handover.is_closed(self) -> Bool { @has_closed }
 
 // Completes the checkpoints that are submitted, until the handover is closed and none is left.
 pub fn run(writer: checkpoint.Writer) {
+  // A checkpoint is said to be done only once it's complete.
+  claim before Checkpoints.mark_done() {
+    last Checkpoints.take_next returned some(taken)
+      and checkpoint.Writer.complete(_, taken) returned _
+  }
+
   loop {
     if not changed.wait_until(() => Checkpoints.is_closed() or not Checkpoints.is_idle()) {
       fail Interrupted {}

@@ -140,6 +140,16 @@ pub fn Engine.start_final_checkpoint(edit self) -> Checkpoint? {
 fn Engine.start_checkpoint_writing_before(edit self, cutoff: Position) -> Checkpoint {
   // A checkpoint never speaks of records that a crash could still lose.
   claim if succeeds { Wal.flush returned _ }
+  claim if succeeds { @log.durable == @log.next == old @log.next }
+
+  // It leaves transactions as they are, and lists them.
+  claim identical(@tables.open, old @tables.open) and @tables.position == old @tables.position
+  claim if succeeds { identical(result.tables, @tables) }
+
+  // A dirty page stays listed, with the position where it first became so, unless it's written.
+  claim every number, first in old @tables.dirty {
+    @tables.dirty.get(number) == first or not @cache.is_unwritten(number)
+  }
 
   // Its number is new, so a restart can tell that it's the last.
   claim if succeeds { result.number == @checkpoint_number > old @checkpoint_number }
@@ -306,6 +316,15 @@ fn Engine.log_and_apply(edit self, number: PageNumber, change: Change) {
 }
 
 fn Engine.append(edit self, logged: Record) -> Position {
+  // The tables and the log take in the same record, so their positions stay in step.
+  claim if succeeds {
+    Tables.note(_, logged) returned _ and Wal.append(_, logged) returned result
+  }
+
+  claim if succeeds {
+    @tables.position == old @tables.position + 1 and @log.next == old @log.next + 1
+  }
+
   @tables.note(logged)
   @log.append(logged)
 }

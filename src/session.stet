@@ -21,6 +21,10 @@ type Session { open: Map<Name, Transaction> = Map() }
 pub fn run(edit store: Engine, checkpoint_every: Int) -> BadInput? {
   proved require store.is_sound()
 
+  // Completing a checkpoint is left to the checkpointer's task.
+  claim never uses checkpoint.Writer.complete
+  claim never uses checkpointer.wait_until_idle except [Session.execute]
+
   var session = Session {}, line_number = 0, problem: BadInput? = none
   io.each_stdin_line(line => {
     invariant store.is_sound()
@@ -72,6 +76,9 @@ fn Session.execute(edit self, parsed: Statement, edit store: Engine) {
   }
 
   claim if succeeds and parsed is :commit(name) { print_committed(name) called }
+
+  // Only `wait` waits for a checkpoint.
+  claim if parsed is not :wait { checkpointer.wait_until_idle never called }
 
   // A transaction is committed, aborted or added to only by a statement that names it.
   claim before Engine.commit(_, transaction) {

@@ -50,6 +50,11 @@ pub fn Tables.note(edit self, logged: Record) {
   claim if logged is :change(number, _) { @dirty.has(number) }
   claim every number, first in old @dirty { @dirty.get(number) == first }
 
+  // The record there holds the whole page, so a replay can rebuild one that's torn.
+  claim if logged is :change(number, change) and not (old @dirty).has(number) {
+    @dirty.get(number) == old @position and change is :create(_, _) | :image(_)
+  }
+
   // A transaction stays open until it commits, or until nothing of it is left to undo.
   claim every transaction, pages in old @open {
     @open.has(transaction)
