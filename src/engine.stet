@@ -65,6 +65,11 @@ pub fn Engine.begin(edit self) -> Transaction {
 
 // Adds an inspection to the end of a cabin's history. It's hidden until the transaction commits.
 pub fn Engine.record(edit self, transaction: Transaction, cabin: Name, inspected: Inspection) {
+  // It only adds pieces, and they're this transaction's.
+  claim before Engine.change_page(_, _, change) {
+    change is :add(piece) and piece.transaction == transaction
+  }
+
   encoded = bytes.encode(inspected)
   var rest = encoded[..]
   while not rest.is_empty() {
@@ -100,6 +105,9 @@ pub fn Engine.abort(edit self, transaction: Transaction) {
       @tables.open.has(other) == (other != transaction and (old @tables.open).has(other))
     }
   }
+
+  // It undoes no other transaction.
+  claim before Engine.change_page(_, _, change) { change == :undo(transaction) }
 
   // Nothing that this run added for it is left in any page, whether in memory or in the file.
   claim if succeeds and (old self).is_sound() and @cache.reads_back {

@@ -40,6 +40,10 @@ data InUse {}
 claim never uses Engine.commit except [session.Session.execute]
 claim never uses session.print_committed except [session.Session.execute]
 
+// A page is changed only by a record that has just been logged, or that's being replayed.
+claim never uses cache.Cache.apply except [Engine.log_and_apply, Engine.redo]
+claim never uses Engine.change_page except [Engine.record, Engine.abort]
+
 // The log and the checkpoints are discarded only as a checkpoint is completed.
 claim never uses io.remove except [checkpoint.Writer.complete]
 

@@ -117,6 +117,12 @@ pub fn discard_before(folder: Path, position: Position) {
 pub fn Wal.append(edit self, logged: Record) -> Position {
   claim if succeeds { result == old @next and @next == result + 1 }
 
+  // It waits behind every earlier record that isn't durable.
+  claim if succeeds {
+    ahead = if @durable == old @durable { old @waiting } else { [] }
+    (@durable == old @durable or @durable == result) and @waiting == ahead + bytes.encode(logged)
+  }
+
   if @waiting.size >= max_waiting_bytes { @flush() }
   bytes.encode_to(logged, edit @waiting)
   @next += 1
@@ -128,7 +134,25 @@ pub fn Wal.flush(edit self) {
   claim @next == old @next
   claim if succeeds { @durable == @next }
   claim if @durable != old @durable { io.File.sync returned _ }
-  claim before io.File.sync(_) { io.File.write_at returned _ }
+  claim if @durable == old @durable { @waiting == old @waiting } else { @waiting.is_empty() }
+
+  // What's synced is a frame of all that was waiting, after the frames that the segment had.
+  claim io.File.write_at.calls.size <= 1
+  claim before io.File.sync(synced) {
+    (start, size) = if old @segment is some(open) {
+      (open.start, open.size)
+    } else {
+      (old @durable, 0)
+    }
+
+    any io.File.write_at(file, at, data) returned _ {
+      file.name == synced.name and at == size and data == frame.encode(start, size, old @waiting)
+    }
+  }
+
+  claim if succeeds and @durable != old @durable and @segment is some(open) {
+    any io.File.write_at(_, at, data) returned _ { open.size == at + data.size }
+  }
 
   if @durable == @next { return }
   var segment = @segment.take() else start_segment(@folder, @durable)
