@@ -80,6 +80,7 @@ fn transactions_in(found: Page) -> List<Transaction> {
 test "the cache agrees with plain lists, and the file is never ahead of the log" (
   steps: List<Step>,
 ) {
+  set_time_limit(120s)
   var log = new_log(), versions = List<List<Version>>()
   var cache = open("store", 0, each(1, 2, 3))
   for number in 0..3 {

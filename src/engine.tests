@@ -135,6 +135,38 @@ test "a folder that has lost its checkpoints isn't taken for a new store" {
   expect open_store() fails Damaged { .. }
 }
 
+test "nor is one that has only its log left" {
+  var engine = open_store().engine
+  engine.commit_one("A", "one")
+  io.remove(Series.checkpoint.path("store", 0))
+  io.remove(files.pages_path("store"))
+  expect open_store() fails Damaged { what: "there's no complete checkpoint" }
+}
+
+test "a log that ends before its checkpoint began is damage" {
+  var opened = open_store(Settings { segment_bytes: 1 })
+  for notes in ["one", "two"] { opened.engine.commit_one("A", notes) }
+  opened.writer.complete(opened.engine.start_checkpoint())
+  io.remove(Series.log_segment.path("store", 4))
+  expect open_store() fails Damaged { what: "the log has no record at position 4" }
+}
+
+test "a record that the engine couldn't have logged is damage" {
+  var engine = open_store().engine
+  _ = engine.log.append(:commit(7))
+  engine.log.flush()
+  expect open_store() fails Damaged { what: "log record 0 doesn't follow from those before it" }
+}
+
+test "pieces that don't make a whole inspection are damage" {
+  var engine = open_store().engine
+  engine.commit_one("A", "one")
+  transaction = engine.begin()
+  engine.change_page(0, :add(Piece { transaction, is_last: each(false, true), bytes: [1] }))
+  engine.commit(transaction)
+  expect engine.notes_of("A") fails Damaged { what: "the history of A can't be read" }
+}
+
 test "old files are discarded, even while a page is always in use and a transaction stays open" {
   var opened = open_store(Settings { segment_bytes: 1 })
   opened.engine.record(opened.engine.begin(), "A", noting("lost"))

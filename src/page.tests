@@ -37,6 +37,7 @@ test "a damaged, misplaced or blank page is refused" {
   }
 
   expect decode(5, saved) is none
+  for bit in 0..50 { expect decode(4 ^ (1 << bit), saved) is none }
   expect decode(4, saved[..4095]) is none
   expect decode(0, List.filled(4096, u8(0))) is none
 }

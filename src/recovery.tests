@@ -148,3 +148,56 @@ test "nor does a long series of runs that each end in a fault" (seed: u64) {
 
   check_survivor(edit model)
 }
+
+type Damage = first_byte | middle_byte | last_byte | cut_in_half | emptied | removed
+
+fn damage(path: Path, kind: Damage) {
+  var contents = io.read(path)
+  match kind {
+    :first_byte => contents[0] ^= 1
+    :middle_byte => contents[contents.size / 2] ^= 1
+    :last_byte => contents[contents.size - 1] ^= 1
+    :cut_in_half => contents.truncate(contents.size / 2)
+    :emptied => contents.clear()
+    :removed => return io.remove(path)
+  }
+
+  io.save(path, contents)
+}
+
+test "damage to any file is reported or repaired, after a crash too" {
+  set_time_limit(120s)
+  var model = Model {}
+  work(edit model, 3, 60)
+  var opened = open("store", Settings {})
+  if each(false, true) {
+    if opened.engine.start_final_checkpoint() is some(last) { opened.writer.complete(last) }
+  } else {
+    // Damage to the log's last write looks like the crash, so make that a write that nothing needs.
+    _ = opened.engine.begin()
+    opened.engine.log.flush()
+  }
+
+  Disk.restart(0)
+  names = io.list_names("store")
+  damage("store/{names[each(0..names.size)]}", each(Damage.all))
+
+  // A run that reports damage mustn't hide it from the next.
+  for _ in 0..2 {
+    check_survivor(edit model) catch Damaged(_) {}
+  }
+}
+
+test "a restart can always do without the latest checkpoint" (seed: u64) {
+  set_time_limit(120s)
+  var model = Model {}, rng = random.new(seed)
+  for _ in 0..5 {
+    fault = Fault.power_cut(u8(rng.below(256)))
+    _ = work_until(edit model, u64(rng.below(1 << 32)), 40, fault, 10 + rng.below(120))
+    if Series.checkpoint.numbers("store").last() is some(latest) and latest > 0 {
+      damage(Series.checkpoint.path("store", latest), :cut_in_half)
+    }
+  }
+
+  check_survivor(edit model)
+}

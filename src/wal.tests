@@ -62,6 +62,36 @@ test "a missing segment is damage" {
   expect open("store", 0, 3, 1) fails Damaged { .. }
 }
 
+test "so is having no log at all, even where the checkpoint needs no replay" {
+  write_log(3)
+  io.remove(first_segment)
+  expect open("store", 2, 2, 1000) fails Damaged { .. }
+}
+
+test "a bad last frame is damage if the log is known to go on, and the file is left alone" {
+  write_log(2)
+  has_later_segment = each(false, true)
+  if has_later_segment { write_log(1) }
+  var contents = io.read(first_segment)
+  contents[contents.size - 1] ^= 1
+  io.save(first_segment, contents)
+  expect open("store", 0, if has_later_segment { 0 } else { 2 }, 1000) fails Damaged { .. }
+  expect io.read(first_segment) == contents
+}
+
+test "a whole frame that doesn't hold records is damage" {
+  io.make_folders("store")
+  io.save(first_segment, frame.encode(0, 0, [255, 255]))
+  expect open("store", 0, 0, 1000) fails Damaged { .. }
+}
+
+test "a segment with only a torn frame is emptied before it's used again" {
+  io.make_folders("store")
+  io.save(first_segment, List.filled(100, u8(1)))
+  write_log(1)
+  expect io.read(first_segment) == frame.encode(0, 0, bytes.encode(Record.commit(0)))
+}
+
 test "a log that has lost records since it was opened isn't replayed as if it were whole" {
   write_log(3, segment_bytes: 1)
   end = open("store", 0, 0, 1).next
