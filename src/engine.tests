@@ -116,6 +116,19 @@ test "a half-written checkpoint is ignored in favor of the last complete one" {
   expect restarted.engine.start_checkpoint().number == 3
 }
 
+test "what a power cut leaves of a checkpoint's save is cleared away" {
+  var opened = open_store()
+  opened.engine.commit_one("A", "one")
+  started = opened.engine.start_checkpoint()
+  Disk.power_loss_after = each(0..8)
+  opened.writer.complete(started) catch io.Error(_) {}
+  Disk.restart(each(0..4))
+
+  var restarted = open_store()
+  expect restarted.engine.notes_of("A") == ["one"]
+  expect io.list_names("store").all(name => not name.starts_with("."))
+}
+
 test "a torn page is rebuilt from the log" {
   var opened = open_store()
   opened.engine.commit_one("A", "one")

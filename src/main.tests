@@ -91,6 +91,22 @@ test "a second run is kept out while the first has the store" with scenarios {
   })
 }
 
+test "a reader keeps another out too, since each may have to recover the store" with scenarios {
+  with_tool(() => {
+    process = start_command("store run")
+    process.type_text(one_commit("kept"))
+    scenarios.wait_for(1m, () => process.stdout() == "committed t\n")
+    process.signal(:kill)
+
+    scenarios.set_disk_fault(:slow(10s))
+    first = start_command("store history")
+    scenarios.wait(1s)
+    expect run_command("store history")
+      == CommandResult { exit_code: 3, stderr: "cabins: the store is in use by another run\n" }
+    expect first.wait_for_exit(5m) == 0 and first.stdout() == "A 2027-01-06 ann passed kept\n"
+  })
+}
+
 test "two runs at once act as if one came after the other" with scenarios {
   with_tool(() => {
     expect run_lines([]).exit_code == 0
@@ -153,6 +169,49 @@ test "a checkpoint starts by itself, and completes while the session is idle" wi
     scenarios.wait(10s)
     scenarios.power_loss()
     expect run_command("store recover").stdout.starts_with("used checkpoint 1,")
+  })
+}
+
+test "writes carry on during a checkpoint that started by itself" with scenarios {
+  with_tool(() => {
+    process = start_command("store run --checkpoint-every 6")
+    process.type_text(one_commit("before"))
+    scenarios.wait_for(1m, () => process.stdout() == "committed t\n")
+
+    // The checkpoint starts after the record. It needs three syncs, and each flush needs one.
+    scenarios.set_disk_fault(:slow(10s))
+    process.type_text(one_commit("during"))
+    scenarios.wait_for(1m, () => process.stdout().count("committed") == 2)
+    process.signal(:kill)
+    scenarios.set_disk_fault(:ok)
+    expect run_command("store recover").stdout.starts_with("used checkpoint 0,")
+    expect history() == "A 2027-01-06 ann passed before\nA 2027-01-06 ann passed during\n"
+  })
+}
+
+test "wait is for the last checkpoint that was started, even if others were in line"
+    with scenarios {
+  with_tool(() => {
+    process = start_command("store run")
+    process.type_text(one_commit("kept"))
+    scenarios.wait_for(1m, () => process.stdout() == "committed t\n")
+    scenarios.set_disk_fault(:slow(1s))
+    process.type_text("checkpoint\n".repeat(4) + "wait\n")
+    scenarios.wait_for(1m, () => process.stdout().ends_with("checkpoints complete\n"))
+    scenarios.set_disk_fault(:ok)
+    scenarios.power_loss()
+    expect run_command("store recover").stdout.starts_with("used checkpoint 4,")
+  })
+}
+
+test "a run leaves nothing to replay however its input ends, and reading adds no checkpoint"
+    with scenarios {
+  with_tool(() => {
+    _ = run_command("store run", input: one_commit("kept") + each("", "checkpoint\n", "mistake\n"))
+    recovered = run_command("store recover")
+    expect recovered.stdout.contains("from position 4 to 4")
+    expect history() == "A 2027-01-06 ann passed kept\n"
+    expect run_command("store recover") == recovered
   })
 }
 
