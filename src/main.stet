@@ -44,6 +44,9 @@ claim never uses session.print_committed except [session.Session.execute]
 claim never uses cache.Cache.apply except [Engine.log_and_apply, Engine.redo]
 claim never uses Engine.change_page except [Engine.record, Engine.abort]
 
+// Only a recovery may have the proofs take the pages' contents on trust.
+claim never uses cache.Cache.inherit_pages except [engine.open]
+
 // The log and the checkpoints are discarded only as a checkpoint is completed.
 claim never uses io.remove except [checkpoint.Writer.complete]
 
