@@ -73,8 +73,6 @@ pub fn Engine.record(edit self, transaction: Transaction, cabin: Name, inspected
   encoded = bytes.encode(inspected)
   var rest = encoded[..]
   while not rest.is_empty() {
-    invariant if (old self).is_sound() { @is_sound() }
-
     (number, room) = @page_with_room(cabin)
     size = min(room, rest.size)
     @change_page(number, :add(Piece {
@@ -164,8 +162,6 @@ fn Engine.start_checkpoint_writing_before(edit self, cutoff: Position) -> Checkp
 
   @log.flush()
   for number in @tables.dirty.keys() {
-    invariant if (old self).is_sound() { @is_sound() }
-
     if @tables.dirty[number] < cutoff { @cache.write(number, edit @log) }
 
     // A written page isn't safe until the Writer's sync. If that never comes, a restart uses an

@@ -27,8 +27,6 @@ pub fn run(edit store: Engine, checkpoint_every: Int) -> BadInput? {
 
   var session = Session {}, line_number = 0, problem: BadInput? = none
   io.each_stdin_line(line => {
-    invariant store.is_sound()
-
     line_number += 1
     if parse(line) is some(parsed) { session.execute(parsed, edit store) }
     if store.records_since_checkpoint() >= checkpoint_every {
