@@ -66,8 +66,9 @@ pub fn Engine.begin(edit self) -> Transaction {
 // Adds an inspection to the end of a cabin's history. It's hidden until the transaction commits.
 pub fn Engine.record(edit self, transaction: Transaction, cabin: Name, inspected: Inspection) {
   // It only adds pieces, and they're this transaction's.
-  claim before Engine.change_page(_, _, change) {
-    change is :add(piece) and piece.transaction == transaction
+  claim before Cache.apply(_, _, _, change, _) {
+    change is :create(_, _) | :image(_)
+      or (change is :add(piece) and piece.transaction == transaction)
   }
 
   encoded = bytes.encode(inspected)
@@ -105,7 +106,9 @@ pub fn Engine.abort(edit self, transaction: Transaction) {
   }
 
   // It undoes no other transaction.
-  claim before Engine.change_page(_, _, change) { change == :undo(transaction) }
+  claim before Cache.apply(_, _, _, change, _) {
+    change is :image(_) or change == :undo(transaction)
+  }
 
   // Nothing that this run added for it is left in any page, whether in memory or in the file.
   claim if succeeds and (old self).is_sound() and @cache.reads_back {
@@ -265,6 +268,7 @@ fn Engine.page_with_room(edit self, cabin: Name) -> (PageNumber, Int) {
 // Changes a page, after logging all of it if this makes it dirty.
 fn Engine.change_page(edit self, number: PageNumber, change: Change) {
   proved require change is :add(_) | :undo(_)
+  claim if succeeds { Engine.log_and_apply(_, number, change) returned _ }
   claim @tables.has_same_open(old @tables)
   claim if succeeds and (old self).is_sound() { @is_sound() }
 
@@ -281,6 +285,7 @@ fn Engine.log_and_apply(edit self, number: PageNumber, change: Change) {
   proved require if change is :image(image) { @cache.pages.get(number) == image }
 
   // The cache is given the change that was logged, and the position that the log gave it.
+  claim if succeeds { Cache.apply(_, _, number, change) returned _ }
   claim before Cache.apply(_, position, changed, applied, _) {
     last Wal.append(logged: Record.change(changed, applied)) returned logged_at
       and logged_at == position
@@ -291,6 +296,8 @@ fn Engine.log_and_apply(edit self, number: PageNumber, change: Change) {
 
   position = @append(:change(number, change))
   @cache.apply(position, number, change, edit @log)
+
+  // The engine is still sound: first its commits, then the other pages, and then this one.
   prove if (old self).is_sound() {
     every done in @committed { done < @tables.position and not @tables.open.has(done) }
   }

@@ -95,6 +95,7 @@ fn Session.execute(edit self, parsed: Statement, edit store: Engine) {
   }
 
   claim if succeeds and parsed is :record(_, _, _) { Engine.record returned _ }
+  claim if succeeds and parsed is :abort(_) { Engine.abort returned _ }
 
   // A name stands for the transaction that its `begin` started, until its commit or abort.
   claim if succeeds {
