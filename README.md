@@ -69,28 +69,73 @@ To read the code, start at src/engine.stet, src/tables.stet and src/recovery.ste
 
 ## What's proved, and what's tested
 
-Proved:
-- `committed` is printed only after a commit has returned, and a commit returns only after its
-  record was added to the log and the log was flushed. A flush counts records as durable only after a
-  write and a sync.
-- A changed page is written only once the log is durable past the position that the cache holds as
-  its last change. That the cache holds the right position is only tested.
-- As records are logged, a changed page is listed as dirty and keeps its first position. A page that
-  a transaction added to stays on its list until it's undone there or the transaction commits.
-- Undoing a transaction in a page removes all that it added there, and nothing else. The function
-  that picks a page's contents for a history picks just what doesn't belong to an open transaction.
-- A restart asks for the log from no later than its checkpoint, or than any of its dirty pages.
-- A checkpoint is saved only after a sync, and nothing is discarded until it's saved. The position
-  before which the log is discarded is never past one that the checkpoint needs. Turning that
-  position into files to remove is only partly proved.
+Each proof is about one run. That they add up to **no committed inspection lost and no uncommitted
+one shown after a crash** is tested, and not proved. Nor is it proved that a command succeeds when
+it should. A *piece* is the part of an inspection that's in one page.
 
-That these parts add up to **no committed inspection lost and no uncommitted one shown** is tested,
-and not proved. So are the file formats, the choice of the last complete checkpoint, the reports of
-damage, and that writes carry on during a checkpoint. The tests:
+### Proved
+
+**Commits**
+- A `record`, `commit` or `abort` acts on the transaction that was begun under its name, and on no
+  other. A `commit` prints `committed NAME` only after that transaction's commit has returned.
+- A commit returns only after its record was added to the log and the log was flushed. A flush counts
+  records as durable only after it has written all that were waiting, as one frame, and synced it.
+- A frame reads back as it was written, and one that was cut off anywhere doesn't.
+
+*Only tested:* reading a statement from its line, and reading records out of a file's frames.
+
+**Pages**
+- A changed page is written only once the log is durable past its last change, and it doesn't leave
+  memory until it's written.
+- Each logged change is made to its page, and no other page changes. Recording adds only the
+  transaction's own pieces, and an abort undoes only its own.
+
+**Nothing uncommitted is shown**
+- Each inspection that a history prints is read from pieces whose commit has returned in this run, or
+  that were in the store when its recovery ended.
+- After an abort, nothing that this run added for that transaction is left in any page, whether in
+  memory or in the page file.
+- When a history reads a page, it picks every piece there that this run has committed.
+
+The claims about what pages hold assume that the page file gives back what was written to it.
+*Only tested:* the page format, that recovery leaves just committed pieces, and that a history finds
+all of a cabin's pages and prints each inspection whole, once and in order.
+
+**Checkpoints**
+- Starting one leaves the open transactions as they are, and lists them. It lists each dirty page with
+  the position where it first became dirty, unless that page has been written. The record at that
+  position holds the whole page.
+- A session doesn't complete checkpoints itself, and only `wait` asks to wait for one.
+- A checkpoint is saved only after the page file is synced, and nothing is discarded until it's saved.
+  Neither it nor the last complete one before it is removed, and a log file is removed only if the
+  next one starts no later than any position that those two need.
+
+*Only tested:* that writes really go on while a checkpoint is being saved, and that old files do go.
+
+**Restart**
+- It uses the highest-numbered checkpoint in the folder that's complete, and numbers its own after all
+  that are there. A checkpoint that was written whole is complete and reads back as it was, and one
+  that was cut off anywhere isn't.
+- It replays from no later than that checkpoint, or than any of its dirty pages. Each record from there
+  to the log's end is passed on once and in order, and each change is redone unless the checkpoint says
+  that the page file has it. That the files hold all of those records is checked on every restart.
+- It leaves no transaction open. Repairing a torn end of the log cuts off no whole frame.
+
+*Only tested:* that the redone and undone pages come out as the committed history.
+
+### Tested
+
+The tests cover all that's marked above, along with the lock and the reports of damage. They:
 - compare the engine with a plain list, after a power cut or a disk error at each change to the
-  disk, including those that a recovery makes, and after long random series of such faults
-- run the whole command on a simulated machine that's killed or loses power
+  disk, including those that a recovery makes, and after long random series of such faults, with and
+  without the latest checkpoint
+- compare the cache with plain lists, and check after each step that no page is ahead of the log
+- damage, cut and remove each file in turn, after a crash and after a clean end
+- run the whole command on a simulated machine that's slow, is killed or loses power
 - kill the built program at random moments, and run it on 300,000 inspections
 
-Checked at run time: the checksum of every page, log frame and checkpoint that's read, and that each
-record fits the state of its transaction and page.
+### Checked at run time
+
+The checksum of every page, log frame and checkpoint that's read, that the log has no gap and reaches
+its checkpoint, and that each new record, or one replayed from after the checkpoint, fits the state of
+its transaction and page.
