@@ -78,8 +78,9 @@ it should. A *piece* is the part of an inspection that's in one page.
 **Commits**
 - A `record`, `commit` or `abort` acts on the transaction that was begun under its name, and on no
   other. A `commit` prints `committed NAME` only after that transaction's commit has returned.
-- A commit returns only after its record was added to the log and the log was flushed. A flush counts
-  records as durable only after it has written all that were waiting, as one frame, and synced it.
+- A commit returns only after its record was added to the log and the log was flushed. A flush
+  counts records as durable only after it has written all that were waiting, as one frame, and
+  synced it.
 - A frame reads back as it was written, and one that was cut off anywhere doesn't.
 
 *Only tested:* reading a statement from its line, and reading records out of a file's frames.
@@ -91,10 +92,11 @@ it should. A *piece* is the part of an inspection that's in one page.
   transaction's own pieces, and an abort undoes only its own.
 
 **Nothing uncommitted is shown**
-- Each inspection that a history prints is read from pieces whose commit has returned in this run, or
-  that were in the store when its recovery ended.
-- After an abort, nothing that this run added for that transaction is left in any page, whether in
-  memory or in the page file.
+- Each inspection that a history prints is read from pieces whose commit has returned in this run,
+  or that were in the store when its recovery ended.
+- After an abort, nothing that this run added for that transaction is left in any page, even one
+  that had been evicted. The page file keeps its old copy until the page is next written, but that
+  copy is never read again in this run.
 - When a history reads a page, it picks every piece there that this run has committed.
 
 The claims about what pages hold assume that the page file gives back what was written to it.
@@ -102,23 +104,24 @@ The claims about what pages hold assume that the page file gives back what was w
 all of a cabin's pages and prints each inspection whole, once and in order.
 
 **Checkpoints**
-- Starting one leaves the open transactions as they are, and lists them. It lists each dirty page with
-  the position where it first became dirty, unless that page has been written. The record at that
-  position holds the whole page.
+- Starting one leaves the open transactions as they are, and lists them. It lists each dirty page
+  with the position where it first became dirty, unless that page has been written. The record at
+  that position holds the whole page.
 - A session doesn't complete checkpoints itself, and only `wait` asks to wait for one.
-- A checkpoint is saved only after the page file is synced, and nothing is discarded until it's saved.
-  Neither it nor the last complete one before it is removed, and a log file is removed only if the
-  next one starts no later than any position that those two need.
+- A checkpoint is saved only after the page file is synced, and nothing is discarded until it's
+  saved. Neither it nor the last complete one before it is removed, and a log file is removed only
+  if the next one starts no later than any position that those two need.
 
 *Only tested:* that writes really go on while a checkpoint is being saved, and that old files do go.
 
 **Restart**
-- It uses the highest-numbered checkpoint in the folder that's complete, and numbers its own after all
-  that are there. A checkpoint that was written whole is complete and reads back as it was, and one
-  that was cut off anywhere isn't.
-- It replays from no later than that checkpoint, or than any of its dirty pages. Each record from there
-  to the log's end is passed on once and in order, and each change is redone unless the checkpoint says
-  that the page file has it. That the files hold all of those records is checked on every restart.
+- It uses the highest-numbered checkpoint in the folder that's complete, and numbers its own after
+  all that are there. A checkpoint that was written whole is complete and reads back as it was, and
+  one that was cut off anywhere isn't.
+- It replays from no later than that checkpoint, or than any of its dirty pages. Each record from
+  there to the log's end is passed on once and in order, and each change is redone unless the
+  checkpoint says that the page file has it. That the files hold all of those records is checked on
+  every restart.
 - It leaves no transaction open. Repairing a torn end of the log cuts off no whole frame.
 
 *Only tested:* that the redone and undone pages come out as the committed history.
@@ -136,6 +139,6 @@ The tests cover all that's marked above, along with the lock and the reports of 
 
 ### Checked at run time
 
-The checksum of every page, log frame and checkpoint that's read, that the log has no gap and reaches
-its checkpoint, and that each new record, or one replayed from after the checkpoint, fits the state of
-its transaction and page.
+The checksum of every page, log frame and checkpoint that's read, that the log has no gap and
+reaches its checkpoint, and that each new record, or one replayed from after the checkpoint, fits
+the state of its transaction and page.

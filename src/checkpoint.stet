@@ -14,6 +14,10 @@ pub type Writer { folder: Path, pages: io.File }
 
 // Call this before writing to the page file, so that its syncs report any write that was lost.
 pub fn Writer.open(folder: Path) -> Writer {
+  claim if succeeds {
+    result.folder == folder and result.pages.name == files.pages_path(folder).display()
+  }
+
   Writer { folder, pages: io.open_to_write(files.pages_path(folder)) }
 }
 

@@ -110,7 +110,7 @@ pub fn Engine.abort(edit self, transaction: Transaction) {
     change is :image(_) or change == :undo(transaction)
   }
 
-  // Nothing that this run added for it is left in any page, whether in memory or in the file.
+  // Nothing that this run added for it is left in any page, even one that had been evicted.
   claim if succeeds and (old self).is_sound() and @cache.reads_back {
     every number: PageNumber {
       every piece in @cache.pieces(number) {
