@@ -196,3 +196,20 @@ test "old files are discarded, even while a page is always in use and a transact
   var restarted = open_store()
   expect restarted.engine.notes_of("A") == List.filled(20, "kept")
 }
+
+test "an engine keeps to its own store, even if another takes the folder's name" {
+  var other = open_store().engine
+  other.commit_one("A", "other")
+  io.rename("store", "other")
+  var opened = open_store()
+
+  io.rename("store", "moved")
+  io.rename("other", "store")
+  opened.engine.commit_one("A", "mine")
+  for _ in 0..each(0, 3) { opened.writer.complete(opened.engine.start_checkpoint()) }
+  Disk.restart(0)
+
+  var moved = open("moved", small), replacement = open_store()
+  expect moved.engine.notes_of("A") == ["mine"]
+  expect replacement.engine.notes_of("A") == ["other"]
+}
