@@ -47,6 +47,26 @@ claim never uses Engine.change_page except [Engine.record, Engine.abort]
 // Only a recovery may have the proofs take the pages' contents on trust.
 claim never uses cache.Cache.inherit_pages except [engine.open]
 
+// A path can come to name another store during a run. So the folder is looked up once, and every
+// file is reached through what that opened.
+claim never uses files except [
+  io.make_folders,
+  io.Folder.open_to_edit,
+  io.Folder.lock,
+  io.Folder.exists,
+  io.Folder.list_names,
+  io.Folder.subfolder,
+  io.Folder.read,
+  io.Folder.save,
+  io.Folder.remove,
+  io.Folder.open_to_write,
+  io.File.size,
+  io.File.read_exact,
+  io.File.write_at,
+  io.File.resize,
+  io.File.sync,
+]
+
 // The log and the checkpoints are discarded only as a checkpoint is completed.
 claim never uses io.remove except [checkpoint.Writer.complete]
 
