@@ -33,6 +33,8 @@
   have committed or not. Look at the history before recording it again.
 - Any disk error ends the run, even one in a background checkpoint.
 - One run has the store at a time, even to read. Another waits for 5 s, and then gives up.
+- A run keeps to the store that it opened, even if the folder is moved or a link to it is changed.
+  DIR may be a link, but the files in it may not.
 - Every command needs permission to write the store, and after a crash it needs some free space.
 - A checkpoint that's started while another is being written waits its turn, and a still later one
   takes its place. So checkpoint numbers can have gaps.

@@ -56,8 +56,8 @@ type Slot {
 
 // Opens the page file, whose first `synced_pages` are known to have been on the disk. The rest are
 // cut off, since the log rebuilds them, and a new block whose sync failed may never be usable.
-pub fn open(folder: Path, synced_pages: Size, capacity: Capacity) -> Cache {
-  file = io.open_to_write(files.pages_path(folder))
+pub fn open(folder: io.Folder, synced_pages: Size, capacity: Capacity) -> Cache {
+  file = folder.open_to_write(files.pages_name)
   size = file.size()
   if size / page_size < synced_pages { fail Damaged { what: "the page file is too short" } }
   if size > synced_pages * page_size { file.resize(synced_pages * page_size) }

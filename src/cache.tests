@@ -1,12 +1,10 @@
 import system { FakeDisk }
+import ./helpers { store_folder }
 import ./page { Piece, Transaction }
 
 with Fs, Disk, FileInfo, FileControl = FakeDisk.new()
 
-fn new_log() -> Wal {
-  io.make_folders("store")
-  wal.open("store", 0, 0, 1000)
-}
+fn new_log(folder: io.Folder) -> Wal { wal.open(folder, 0, 0, 1000) }
 
 // Creates a page, and adds one piece whose transaction is the page's number.
 fn fill(edit cache: Cache, number: PageNumber, edit log: Wal) {
@@ -17,9 +15,10 @@ fn fill(edit cache: Cache, number: PageNumber, edit log: Wal) {
 }
 
 test "evicted pages come back as they were, and the cache stays within its capacity" {
-  var log = new_log()
+  folder = store_folder()
+  var log = new_log(folder)
   capacity = each(1, 2, 9)
-  var cache = open("store", 0, capacity)
+  var cache = open(folder, 0, capacity)
   for number in 0..5 { fill(edit cache, number, edit log) }
   for number in [0, 4, 0, 1, 3, 2, 2, 4] {
     expect cache.with_page(number, edit log, found => found.pieces[0].transaction) == number
@@ -30,8 +29,9 @@ test "evicted pages come back as they were, and the cache stays within its capac
 }
 
 test "a page is written only after its records are durable" {
-  var log = new_log()
-  var cache = open("store", 0, 1)
+  folder = store_folder()
+  var log = new_log(folder)
+  var cache = open(folder, 0, 1)
   fill(edit cache, 0, edit log)
   expect cache.is_unwritten(0) and log.durable == 0
 
@@ -41,17 +41,19 @@ test "a page is written only after its records are durable" {
 }
 
 test "a page that's damaged or missing is reported" {
-  var log = new_log()
+  folder = store_folder()
+  var log = new_log(folder)
   io.save("store/pages", List.filled(4096, u8(1)))
-  expect open("store", 2, 1) fails Damaged { .. }
+  expect open(folder, 2, 1) fails Damaged { .. }
 
-  var cache = open("store", 1, 1)
+  var cache = open(folder, 1, 1)
   expect cache.with_page(0, edit log, _ => true) fails Damaged { .. }
 }
 
 test "a page that's changed again waits for its later record too" {
-  var log = new_log()
-  var cache = open("store", 0, 1)
+  folder = store_folder()
+  var log = new_log(folder)
+  var cache = open(folder, 0, 1)
   fill(edit cache, 0, edit log)
   log.flush()
   change = each(
@@ -81,8 +83,9 @@ test "the cache agrees with plain lists, and the file is never ahead of the log"
   steps: List<Step>,
 ) {
   set_time_limit(120s)
-  var log = new_log(), versions = List<List<Version>>()
-  var cache = open("store", 0, each(1, 2, 3))
+  folder = store_folder()
+  var log = new_log(folder), versions = List<List<Version>>()
+  var cache = open(folder, 0, each(1, 2, 3))
   for number in 0..3 {
     fill(edit cache, number, edit log)
     versions.push([Version { position: log.next - 1, transactions: [number] }])

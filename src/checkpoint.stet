@@ -10,15 +10,15 @@ import ./wal
 pub data Checkpoint { number: Size, tables: Tables }
 
 // Completes checkpoints. It shares nothing with the engine, which can go on writing meanwhile.
-pub type Writer { folder: Path, pages: io.File }
+pub type Writer { folder: read io.Folder, pages: io.File }
 
 // Call this before writing to the page file, so that its syncs report any write that was lost.
-pub fn Writer.open(folder: Path) -> Writer {
+pub fn Writer.open(folder: io.Folder) -> Writer {
   claim if succeeds {
-    result.folder == folder and result.pages.name == files.pages_path(folder).display()
+    identical(result.folder, folder) and result.pages.name == folder.name_of(files.pages_name)
   }
 
-  Writer { folder, pages: io.open_to_write(files.pages_path(folder)) }
+  Writer { folder, pages: folder.open_to_write(files.pages_name) }
 }
 
 // Makes a checkpoint the one that a restart will use, and discards what's no longer needed.
@@ -31,7 +31,7 @@ pub fn Writer.complete(self, started: Checkpoint) {
   claim if succeeds { save(@folder, started) returned _ }
 
   // Nothing is discarded until the checkpoint is safe, and then nothing that it needs.
-  claim before io.remove(_, _) { save(saved: started) returned _ }
+  claim before io.Folder.remove(_, _, _) { save(saved: started) returned _ }
   claim before wal.discard_before(_, position) { started.tables.needs_nothing_before(position) }
 
   @pages.sync()
@@ -41,7 +41,7 @@ pub fn Writer.complete(self, started: Checkpoint) {
 
 // Keeps the complete checkpoint before the latest too, and its part of the log. So the store can
 // still be recovered if the latest one's file is damaged.
-fn discard_obsolete(folder: Path, latest: Checkpoint) {
+fn discard_obsolete(folder: io.Folder, latest: Checkpoint) {
   claim never uses files except [files.read, remove, wal.discard_before]
   claim before remove(_, number) {
     number < latest.number and last last_complete returned some(spare) and number != spare.number
@@ -63,31 +63,36 @@ fn discard_obsolete(folder: Path, latest: Checkpoint) {
   wal.discard_before(folder, min(spare.tables.replay_start(), latest.tables.replay_start()))
 }
 
-fn remove(folder: Path, number: Size) {
-  claim before io.remove(path, _) { path == Series.checkpoint.path(folder, number) }
+fn remove(folder: io.Folder, number: Size) {
+  claim before io.Folder.remove(place, name, _) {
+    identical(place, folder) and name == Series.checkpoint.file_name(number)
+  }
 
-  io.remove(Series.checkpoint.path(folder, number), durable: false)
+  folder.remove(Series.checkpoint.file_name(number), durable: false)
 }
 
 // Saves checkpoint 0, which makes the folder an empty store.
-pub fn save_first(folder: Path) { save(folder, Checkpoint { number: 0, tables: Tables.new() }) }
+pub fn save_first(folder: io.Folder) {
+  save(folder, Checkpoint { number: 0, tables: Tables.new() })
+}
 
-fn save(folder: Path, saved: Checkpoint) {
+fn save(folder: io.Folder, saved: Checkpoint) {
   // The file is saved durably, in its own place, and holds these tables whole.
   claim if succeeds {
-    any io.save(path, contents, durable) returned _ {
+    any io.Folder.save(place, name, contents, _, durable) returned _ {
       durable
-        and path == Series.checkpoint.path(folder, saved.number)
+        and identical(place, folder)
+        and name == Series.checkpoint.file_name(saved.number)
         and contents == frame.encode(saved.number, 0, bytes.encode(saved.tables))
     }
   }
 
   contents = frame.encode(saved.number, 0, bytes.encode(saved.tables))
-  io.save(Series.checkpoint.path(folder, saved.number), contents)
+  folder.save(Series.checkpoint.file_name(saved.number), contents)
 }
 
 // Returns the last of these checkpoints that's complete.
-pub fn last_complete(folder: Path, numbers: [Size]) -> Checkpoint? {
+pub fn last_complete(folder: io.Folder, numbers: [Size]) -> Checkpoint? {
   proved require numbers.is_sorted()
   claim if succeeds and result is some(found) {
     numbers.has(found.number) and load(folder, found.number) returned result
@@ -110,14 +115,16 @@ pub fn last_complete(folder: Path, numbers: [Size]) -> Checkpoint? {
 }
 
 // Returns none if the checkpoint isn't complete.
-fn load(folder: Path, number: Size) -> Checkpoint? {
+fn load(folder: io.Folder, number: Size) -> Checkpoint? {
   claim if succeeds {
-    any io.read(path, _) returned contents {
-      path == Series.checkpoint.path(folder, number) and result == decode(number, contents)
+    any io.Folder.read(place, name, _) returned contents {
+      identical(place, folder)
+        and name == Series.checkpoint.file_name(number)
+        and result == decode(number, contents)
     }
   }
 
-  decode(number, io.read(Series.checkpoint.path(folder, number)))
+  decode(number, folder.read(Series.checkpoint.file_name(number)))
 }
 
 fn decode(number: Size, contents: [u8]) -> Checkpoint? {

@@ -1,17 +1,18 @@
 import system { FakeDisk }
+import ./helpers { path_of, store_folder }
 
 with Fs, Disk, FileInfo, FileControl = FakeDisk.new()
 
 type FileState = whole | half_written | missing
 
 test "the last complete checkpoint is found, whatever is before and after it" {
-  io.make_folders("store")
+  folder = store_folder()
   var expected: Checkpoint? = none, tables = Tables.new()
   for number in [0, 9, 10, 100] {
     tables.note(:begin)
     saved = Checkpoint { number, tables }
-    save("store", saved)
-    path = Series.checkpoint.path("store", number)
+    save(folder, saved)
+    path = path_of(:checkpoint, number)
     match each(FileState.all) {
       :whole => expected = saved
       :half_written => io.save(path, io.read(path)[..frame.header_size + 1])
@@ -19,5 +20,5 @@ test "the last complete checkpoint is found, whatever is before and after it" {
     }
   }
 
-  expect last_complete("store", Series.checkpoint.numbers("store")) == expected
+  expect last_complete(folder, Series.checkpoint.numbers(folder)) == expected
 }

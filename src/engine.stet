@@ -4,7 +4,7 @@
 part recovery
 
 import bytes
-import file_changes
+import io
 import ./cache { Cache, Capacity }
 import ./checkpoint { Checkpoint }
 import ./files { Damaged, Series }

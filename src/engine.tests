@@ -1,14 +1,14 @@
 import io
 import system { FakeDisk }
+import ./helpers { path_of, store_folder }
 
 with Fs, Disk, FileInfo, FileControl = FakeDisk.new()
 
 const small = Settings { cache_pages: 2, segment_bytes: 2000 }
 
-fn open_store(settings: Settings = small) -> Opened {
-  io.make_folders("store")
-  create_if_missing("store")
-  open("store", settings)
+fn open_store(folder: io.Folder, settings: Settings = small) -> Opened {
+  create_if_missing(folder)
+  open(folder, settings)
 }
 
 fn noting(notes: Str) -> Inspection { inspection.parse("2027-01-06 ann passed {notes}") }
@@ -26,7 +26,8 @@ fn Engine.notes_of(edit self, cabin: Name) -> List<Text> {
 }
 
 test "an inspection shows once it's committed, in the order it was recorded" {
-  var engine = open_store().engine
+  folder = store_folder()
+  var engine = open_store(folder).engine
   slow = engine.begin()
   engine.record(slow, "A", noting("first"))
   engine.commit_one("A", "second")
@@ -37,7 +38,8 @@ test "an inspection shows once it's committed, in the order it was recorded" {
 }
 
 test "an inspection may end anywhere in a page, or span several" {
-  var engine = open_store().engine
+  folder = store_folder()
+  var engine = open_store(folder).engine
   long = "x".repeat(each(4030..4080) + each(0, 8142))
   engine.commit_one("A", long)
   engine.commit_one("A", "next")
@@ -45,7 +47,8 @@ test "an inspection may end anywhere in a page, or span several" {
 }
 
 test "an abort removes pieces that have reached the page file" {
-  var engine = open_store().engine
+  folder = store_folder()
+  var engine = open_store(folder).engine
   doomed = engine.begin()
   engine.record(doomed, "A", noting("x".repeat(20_000)))
   engine.commit_one("A", "kept")
@@ -55,19 +58,22 @@ test "an abort removes pieces that have reached the page file" {
 }
 
 test "a restart redoes what was committed, and undoes the rest" {
-  var engine = open_store().engine
+  folder = store_folder()
+  var engine = open_store(folder).engine
   unfinished = engine.begin()
   engine.record(unfinished, "A", noting("x".repeat(20_000)))
   engine.commit_one("A", "kept")
   Disk.restart(each(0..4))
 
-  var restarted = open_store()
+  reopened = store_folder()
+  var restarted = open_store(reopened)
   expect restarted.recovery.undone_transactions == 1
   expect restarted.engine.notes_of("A") == ["kept"]
 }
 
 test "a restart replays from before the checkpoint, where a page first became dirty" {
-  var opened = open_store()
+  folder = store_folder()
+  var opened = open_store(folder)
   opened.engine.commit_one("A", "before")
   started = opened.engine.start_checkpoint()
   opened.engine.commit_one("A", "during")
@@ -76,14 +82,16 @@ test "a restart replays from before the checkpoint, where a page first became di
   expect not io.read("store/pages").contains("before")
   Disk.restart(0)
 
-  var restarted = open_store()
+  reopened = store_folder()
+  var restarted = open_store(reopened)
   used = restarted.recovery.checkpoint
   expect used.number == 1 and used.tables.position == 4 and used.tables.replay_start() == 1
   expect restarted.engine.notes_of("A") == ["before", "during", "after"]
 }
 
 test "a transaction that's open across checkpoints can still commit or be undone" {
-  var opened = open_store()
+  folder = store_folder()
+  var opened = open_store(folder)
   (kept, lost) = (opened.engine.begin(), opened.engine.begin())
   opened.engine.record(lost, "A", noting("lost"))
   opened.engine.record(kept, "A", noting("kept"))
@@ -92,87 +100,109 @@ test "a transaction that's open across checkpoints can still commit or be undone
   opened.engine.commit(kept)
   Disk.restart(0)
 
-  var restarted = open_store()
+  reopened = store_folder()
+  var restarted = open_store(reopened)
   used = restarted.recovery.checkpoint.tables
   expect used.open.size == 2 and used.replay_start() == used.position
   expect restarted.engine.notes_of("A") == ["kept"]
 }
 
 test "a half-written checkpoint is ignored in favor of the last complete one" {
-  var opened = open_store()
+  folder = store_folder()
+  var opened = open_store(folder)
   for notes in ["one", "two"] {
     opened.engine.commit_one("A", notes)
     opened.writer.complete(opened.engine.start_checkpoint())
   }
 
   Disk.restart(0)
-  path = Series.checkpoint.path("store", 2)
+  path = path_of(:checkpoint, 2)
   whole = io.read(path)
   io.save(path, whole[..each(0..whole.size)])
 
-  var restarted = open_store()
+  reopened = store_folder()
+  var restarted = open_store(reopened)
   expect restarted.recovery.checkpoint.number == 1 and restarted.recovery.ignored_checkpoints == [2]
   expect restarted.engine.notes_of("A") == ["one", "two"]
   expect restarted.engine.start_checkpoint().number == 3
 }
 
 test "what a power cut leaves of a checkpoint's save is cleared away" {
-  var opened = open_store()
+  folder = store_folder()
+  var opened = open_store(folder)
   opened.engine.commit_one("A", "one")
   started = opened.engine.start_checkpoint()
   Disk.power_loss_after = each(0..8)
   opened.writer.complete(started) catch io.Error(_) {}
   Disk.restart(each(0..4))
 
-  var restarted = open_store()
+  reopened = store_folder()
+  var restarted = open_store(reopened)
   expect restarted.engine.notes_of("A") == ["one"]
   expect io.list_names("store").all(name => not name.starts_with("."))
 }
 
+test "what another program is saving in the folder is left alone" {
+  folder = store_folder()
+  io.make_folders("store/.partial-tree-of-site")
+  io.save("store/.partial-tree-of-site/index", "")
+  _ = open_store(folder)
+  expect io.exists("store/.partial-tree-of-site/index")
+}
+
 test "a torn page is rebuilt from the log" {
-  var opened = open_store()
+  folder = store_folder()
+  var opened = open_store(folder)
   opened.engine.commit_one("A", "one")
   for _ in 0..2 { opened.writer.complete(opened.engine.start_checkpoint()) }
   opened.engine.commit_one("A", "two")
   Disk.restart(0)
   io.save("store/pages", List.filled(4096, u8(9)))
 
-  var restarted = open_store()
+  reopened = store_folder()
+  var restarted = open_store(reopened)
   expect restarted.engine.notes_of("A") == ["one", "two"]
 }
 
 test "a folder that has lost its checkpoints isn't taken for a new store" {
-  var engine = open_store().engine
+  folder = store_folder()
+  var engine = open_store(folder).engine
   engine.commit_one("A", "one")
-  io.remove(Series.checkpoint.path("store", 0))
-  expect open_store() fails Damaged { .. }
+  io.remove(path_of(:checkpoint, 0))
+  expect open_store(folder) fails Damaged { .. }
 }
 
 test "nor is one that has only its log left" {
-  var engine = open_store().engine
+  folder = store_folder()
+  var engine = open_store(folder).engine
   engine.commit_one("A", "one")
-  io.remove(Series.checkpoint.path("store", 0))
-  io.remove(files.pages_path("store"))
-  expect open_store() fails Damaged { what: "there's no complete checkpoint" }
+  io.remove(path_of(:checkpoint, 0))
+  io.remove("store/pages")
+  expect open_store(folder) fails Damaged { what: "there's no complete checkpoint" }
 }
 
 test "a log that ends before its checkpoint began is damage" {
-  var opened = open_store(Settings { segment_bytes: 1 })
+  folder = store_folder()
+  var opened = open_store(folder, Settings { segment_bytes: 1 })
   for notes in ["one", "two"] { opened.engine.commit_one("A", notes) }
   opened.writer.complete(opened.engine.start_checkpoint())
-  io.remove(Series.log_segment.path("store", 4))
-  expect open_store() fails Damaged { what: "the log has no record at position 4" }
+  io.remove(path_of(:log_segment, 4))
+  expect open_store(folder) fails Damaged { what: "the log has no record at position 4" }
 }
 
 test "a record that the engine couldn't have logged is damage" {
-  var engine = open_store().engine
+  folder = store_folder()
+  var engine = open_store(folder).engine
   _ = engine.log.append(:commit(7))
   engine.log.flush()
-  expect open_store() fails Damaged { what: "log record 0 doesn't follow from those before it" }
+  expect open_store(folder) fails Damaged {
+    what: "log record 0 doesn't follow from those before it",
+  }
 }
 
 test "pieces that don't make a whole inspection are damage" {
-  var engine = open_store().engine
+  folder = store_folder()
+  var engine = open_store(folder).engine
   engine.commit_one("A", "one")
   transaction = engine.begin()
   engine.change_page(0, :add(Piece { transaction, is_last: each(false, true), bytes: [1] }))
@@ -181,27 +211,28 @@ test "pieces that don't make a whole inspection are damage" {
 }
 
 test "old files are discarded, even while a page is always in use and a transaction stays open" {
-  var opened = open_store(Settings { segment_bytes: 1 })
+  folder = store_folder()
+  var opened = open_store(folder, Settings { segment_bytes: 1 })
   opened.engine.record(opened.engine.begin(), "A", noting("lost"))
   for _ in 0..20 {
     opened.engine.commit_one("A", "kept")
     opened.writer.complete(opened.engine.start_checkpoint())
-    expect Series.log_segment.numbers("store").size <= 3
+    expect Series.log_segment.numbers(folder).size <= 3
   }
 
-  expect Series.checkpoint.numbers("store") == [19, 20]
+  expect Series.checkpoint.numbers(folder) == [19, 20]
   Disk.restart(0)
-  if each(false, true) { io.save(Series.checkpoint.path("store", 20), "damaged") }
+  if each(false, true) { io.save(path_of(:checkpoint, 20), "damaged") }
 
-  var restarted = open_store()
+  reopened = store_folder()
+  var restarted = open_store(reopened)
   expect restarted.engine.notes_of("A") == List.filled(20, "kept")
 }
 
 test "an engine keeps to its own store, even if another takes the folder's name" {
-  var other = open_store().engine
-  other.commit_one("A", "other")
-  io.rename("store", "other")
-  var opened = open_store()
+  (other, mine) = (io.Folder.open_or_create("other"), store_folder())
+  var other_engine = open_store(other).engine, opened = open_store(mine)
+  other_engine.commit_one("A", "other")
 
   io.rename("store", "moved")
   io.rename("other", "store")
@@ -209,7 +240,9 @@ test "an engine keeps to its own store, even if another takes the folder's name"
   for _ in 0..each(0, 3) { opened.writer.complete(opened.engine.start_checkpoint()) }
   Disk.restart(0)
 
-  var moved = open("moved", small), replacement = open_store()
-  expect moved.engine.notes_of("A") == ["mine"]
-  expect replacement.engine.notes_of("A") == ["other"]
+  for (name, notes) in [("moved", "mine"), ("store", "other")] {
+    folder = io.Folder.open_to_edit("./{name}")
+    var engine = open(folder, small).engine
+    expect engine.notes_of("A") == [notes]
+  }
 }

@@ -55,7 +55,6 @@ claim never uses files except [
   io.Folder.lock,
   io.Folder.exists,
   io.Folder.list_names,
-  io.Folder.subfolder,
   io.Folder.read,
   io.Folder.save,
   io.Folder.remove,
@@ -68,7 +67,7 @@ claim never uses files except [
 ]
 
 // The log and the checkpoints are discarded only as a checkpoint is completed.
-claim never uses io.remove except [checkpoint.Writer.complete]
+claim never uses io.Folder.remove except [checkpoint.Writer.complete, files.remove_unfinished]
 
 fn main() -> u8 {
   options = cli.read<Options>("cabins") catch e { return cli.report(e) }
@@ -86,10 +85,13 @@ fn main() -> u8 {
   0
 }
 
-fn use_store(folder: Path, options: Options) {
+fn use_store(path: Path, options: Options) {
+  claim io.Folder.open_to_edit.calls.size <= 1
+
   may_create = options.command is :run(_)
-  if may_create { io.make_folders(folder) }
-  _lock = io.lock("{folder}/", lock_wait) catch io.Error { reason: :busy, .. } { fail InUse {} }
+  if may_create { io.make_folders(path) }
+  folder = io.Folder.open_to_edit(path)
+  _lock = folder.lock(lock_wait) catch io.Error { reason: :busy, .. } { fail InUse {} }
   if may_create { engine.create_if_missing(folder) }
   var opened = engine.open(folder, Settings { cache_pages: options.cache_pages })
 

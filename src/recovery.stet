@@ -16,17 +16,17 @@ pub data Opened { engine: Engine, writer: checkpoint.Writer, recovery: Recovery 
 pub data NoStore {}
 
 // Makes an empty store in this folder, unless it has any of a store's files already.
-pub fn create_if_missing(folder: Path) {
+pub fn create_if_missing(folder: io.Folder) {
   if not files.has_store(folder) { checkpoint.save_first(folder) }
 }
 
 // Opens the store in this folder. The caller has to keep other runs out of it.
 //
 // A crash in here leaves the same checkpoint in force, so the next run just does it all again.
-pub fn open(folder: Path, settings: Settings) -> Opened {
+pub fn open(folder: io.Folder, settings: Settings) -> Opened {
   // The checkpoint that's used is the last complete one of all that the folder has.
   claim before checkpoint.last_complete(searched, numbers) {
-    searched == folder and Series.numbers(Series.checkpoint, folder) returned numbers
+    identical(searched, folder) and Series.numbers(Series.checkpoint, folder) returned numbers
   }
 
   claim if succeeds {
@@ -50,7 +50,7 @@ pub fn open(folder: Path, settings: Settings) -> Opened {
   // It starts from that checkpoint's tables, and goes to where the log was found to end.
   claim if succeeds { Engine.replay returned _ }
   claim before Engine.replay(engine, replayed, _) {
-    replayed == folder
+    identical(replayed, folder)
       and (any checkpoint.last_complete returned some(used) {
         identical(engine.tables, used.tables)
       })
@@ -63,7 +63,7 @@ pub fn open(folder: Path, settings: Settings) -> Opened {
   }
 
   if not files.has_store(folder) { fail NoStore {} }
-  _ = file_changes.remove_temps(folder)
+  files.remove_unfinished(folder)
   numbers = Series.checkpoint.numbers(folder)
   last = checkpoint.last_complete(folder, numbers)
     else fail Damaged { what: "there's no complete checkpoint" }
@@ -103,7 +103,7 @@ pub fn open(folder: Path, settings: Settings) -> Opened {
 }
 
 // Redoes the log from this position to its end.
-fn Engine.replay(edit self, folder: Path, from: Position) {
+fn Engine.replay(edit self, folder: io.Folder, from: Position) {
   claim if succeeds { wal.replay(folder, from, old @log.next) returned _ }
 
   wal.replay(folder, from, @log.next, (position, logged) => {

@@ -2,6 +2,7 @@
 import io
 import random
 import system { FakeDisk }
+import ./helpers { path_of, store_folder }
 
 with Fs, Disk, FileInfo, FileControl = FakeDisk.new()
 
@@ -42,9 +43,9 @@ fn Model.check(edit self, edit engine: Engine) {
 // Opens the store, and takes random steps in up to three transactions and one checkpoint at once.
 fn work(edit model: Model, seed: u64, step_count: Int) {
   var rng = random.new(seed)
-  io.make_folders("store")
-  create_if_missing("store")
-  var opened = open("store", Settings { cache_pages: 1 + rng.below(5), segment_bytes: 6000 })
+  folder = store_folder()
+  create_if_missing(folder)
+  var opened = open(folder, Settings { cache_pages: 1 + rng.below(5), segment_bytes: 6000 })
   edit engine = opened.engine
   model.check(edit engine)
 
@@ -169,7 +170,8 @@ test "damage to any file is reported or repaired, after a crash too" {
   set_time_limit(120s)
   var model = Model {}
   work(edit model, 3, 60)
-  var opened = open("store", Settings {})
+  folder = store_folder()
+  var opened = open(folder, Settings {})
   if each(false, true) {
     if opened.engine.start_final_checkpoint() is some(last) { opened.writer.complete(last) }
   } else {
@@ -194,8 +196,8 @@ test "a restart can always do without the latest checkpoint" (seed: u64) {
   for _ in 0..5 {
     fault = Fault.power_cut(u8(rng.below(256)))
     _ = work_until(edit model, u64(rng.below(1 << 32)), 40, fault, 10 + rng.below(120))
-    if Series.checkpoint.numbers("store").last() is some(latest) and latest > 0 {
-      damage(Series.checkpoint.path("store", latest), :cut_in_half)
+    if Series.checkpoint.numbers(store_folder()).last() is some(latest) and latest > 0 {
+      damage(path_of(:checkpoint, latest), :cut_in_half)
     }
   }
 

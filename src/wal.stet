@@ -13,7 +13,7 @@ import ./record { Position, Record }
 const max_waiting_bytes = 256 << 10
 
 pub type Wal {
-  folder: Path,
+  folder: read io.Folder,
   segment_bytes: Size,  // A segment that has reached this size gets no more frames.
   segment: OpenSegment? = none,
   waiting: List<u8> = [],
@@ -29,13 +29,13 @@ data Segment { records: List<Record>, intact_size: Size }
 
 // Checks the log from position `from`, and repairs its end. The caller knows that the records
 // before `synced` were on the disk, so it's damage if any of those is gone.
-pub fn open(folder: Path, from: Position, synced: Position, segment_bytes: Size) -> Wal {
+pub fn open(folder: io.Folder, from: Position, synced: Position, segment_bytes: Size) -> Wal {
   claim if succeeds { result.durable == result.next >= synced }
 
   // A repair keeps every whole frame of the file that it replaces.
-  claim before io.save(saved_path, kept, durable) {
+  claim before io.Folder.save(_, saved_name, kept, _, durable) {
     durable
-      and last io.read(saved_path, _) returned contents
+      and last io.Folder.read(_, saved_name, _) returned contents
       and last parse_segment(_, contents) returned segment
       and kept == contents[..segment.intact_size]
   }
@@ -44,8 +44,8 @@ pub fn open(folder: Path, from: Position, synced: Position, segment_bytes: Size)
   var end = starts.first() else from
   for index, start in starts {
     if start != end { fail missing_records(end) }
-    path = Series.log_segment.path(folder, start)
-    contents = io.read(path)
+    name = Series.log_segment.file_name(start)
+    contents = folder.read(name)
     segment = parse_segment(start, contents)
     end = start + segment.records.size
 
@@ -53,7 +53,7 @@ pub fn open(folder: Path, from: Position, synced: Position, segment_bytes: Size)
     // but no later sync is sure to save them, so they're written to a new file.
     is_in_doubt = end > synced or segment.intact_size < contents.size
     if index == starts.size - 1 and end >= synced and is_in_doubt {
-      io.save(path, contents[..segment.intact_size])
+      folder.save(name, contents[..segment.intact_size])
     }
   }
 
@@ -63,11 +63,16 @@ pub fn open(folder: Path, from: Position, synced: Position, segment_bytes: Size)
 
 // Passes each record from position `from` to `visit`, in order. `end` is where `open` found that
 // the log ends. The files are read again here, so it's damage if they no longer reach it.
-pub fn replay<E>(folder: Path, from: Position, end: Position, visit: fn(Position, Record) fails E) {
+pub fn replay<E>(
+  folder: io.Folder,
+  from: Position,
+  end: Position,
+  visit: fn(Position, Record) fails E,
+) {
   // Each record is passed on once and in order, as its file holds it, and none is left out.
   claim before pass_on(position, logged, _) {
     position == from + pass_on.calls.size and any read_segment(searched, start) returned segment {
-      searched == folder and segment.records.get(position - start) == logged
+      identical(searched, folder) and segment.records.get(position - start) == logged
     }
   }
 
@@ -97,19 +102,20 @@ fn pass_on<E>(position: Position, logged: Record, visit: fn(Position, Record) fa
 
 // Removes the segments that hold only records from before this position. It never removes the last
 // segment, so it can run beside an open log.
-pub fn discard_before(folder: Path, position: Position) {
+pub fn discard_before(folder: io.Folder, position: Position) {
   // A segment is removed only if a later one starts no later than the position.
-  claim before io.remove(path, _) {
-    any Series.numbers(series, listed) returned starts {
-      series == :log_segment and listed == folder and any index in 1..starts.size {
-        path == Series.log_segment.path(folder, starts[index - 1]) and starts[index] <= position
+  claim before io.Folder.remove(place, name, _) {
+    identical(place, folder)
+      and any Series.numbers(series, listed) returned starts {
+        series == :log_segment and identical(listed, folder) and any index in 1..starts.size {
+          name == Series.log_segment.file_name(starts[index - 1]) and starts[index] <= position
+        }
       }
-    }
   }
 
   starts = Series.log_segment.numbers(folder)
   for start in starts[..count_segments_before(starts, position)] {
-    io.remove(Series.log_segment.path(folder, start), durable: false)
+    folder.remove(Series.log_segment.file_name(start), durable: false)
   }
 }
 
@@ -166,8 +172,8 @@ pub fn Wal.flush(edit self) {
 }
 
 // If a segment with this start is there already, it has no records, and `open` left it empty.
-fn start_segment(folder: Path, start: Position) -> OpenSegment {
-  OpenSegment { file: io.open_to_write(Series.log_segment.path(folder, start)), start, size: 0 }
+fn start_segment(folder: io.Folder, start: Position) -> OpenSegment {
+  OpenSegment { file: folder.open_to_write(Series.log_segment.file_name(start)), start, size: 0 }
 }
 
 // Returns how many of the first segments hold only records from before this position.
@@ -193,11 +199,11 @@ pub proof fn replay_needs_nothing_discarded(
 }
 
 // Returns the starts of the segments that hold the records from this position on.
-fn segments_from(folder: Path, from: Position) -> List<Position> {
+fn segments_from(folder: io.Folder, from: Position) -> List<Position> {
   claim if succeeds {
     any Series.numbers(series, listed) returned starts {
       series == :log_segment
-        and listed == folder
+        and identical(listed, folder)
         and result == starts[count_segments_before(starts, from)..]
     }
   }
@@ -209,15 +215,16 @@ fn segments_from(folder: Path, from: Position) -> List<Position> {
   copy needed
 }
 
-fn read_segment(folder: Path, start: Position) -> Segment {
+fn read_segment(folder: io.Folder, start: Position) -> Segment {
   claim if succeeds {
-    any io.read(path, _) returned contents {
-      path == Series.log_segment.path(folder, start)
+    any io.Folder.read(place, name, _) returned contents {
+      identical(place, folder)
+        and name == Series.log_segment.file_name(start)
         and parse_segment(start, contents) returned result
     }
   }
 
-  parse_segment(start, io.read(Series.log_segment.path(folder, start)))
+  parse_segment(start, folder.read(Series.log_segment.file_name(start)))
 }
 
 fn parse_segment(start: Position, contents: [u8]) -> Segment {

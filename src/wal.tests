@@ -1,4 +1,5 @@
 import system { FakeDisk }
+import ./helpers { path_of, store_folder }
 import ./page
 
 with Fs, Disk, FileInfo, FileControl = FakeDisk.new()
@@ -14,14 +15,14 @@ fn add_records(edit log: Wal, count: Int) {
 }
 
 fn write_log(count: Int, segment_bytes: Size = 1000) {
-  io.make_folders("store")
-  var log = open("store", 0, 0, segment_bytes)
+  folder = store_folder()
+  var log = open(folder, 0, 0, segment_bytes)
   add_records(edit log, count)
 }
 
 fn replayed(from: Position, end: Position) -> List<Position> {
   var positions = List<Position>()
-  replay("store", from, end, (position, logged) => {
+  replay(store_folder(), from, end, (position, logged) => {
     expect logged == :commit(position)
     positions.push(position)
   })
@@ -32,9 +33,10 @@ fn replayed(from: Position, end: Position) -> List<Position> {
 test "the log is replayed from any position, across segments and runs" {
   write_log(4, segment_bytes: 30)
   write_log(3, segment_bytes: 30)
-  expect Series.log_segment.numbers("store").size > 2
+  folder = store_folder()
+  expect Series.log_segment.numbers(folder).size > 2
   for from in 0..=7 {
-    expect open("store", from, from, 30).next == 7
+    expect open(folder, from, from, 30).next == 7
     expect replayed(from, 7) == [0, 1, 2, 3, 4, 5, 6][from..]
   }
 }
@@ -52,20 +54,20 @@ test "a bad frame with a good one after it is damage, and the file is left alone
   var contents = io.read(first_segment)
   contents[each(0..contents.size / 3 * 2)] ^= 1
   io.save(first_segment, contents)
-  expect open("store", 0, 0, 1000) fails Damaged { .. }
+  expect open(store_folder(), 0, 0, 1000) fails Damaged { .. }
   expect io.read(first_segment) == contents
 }
 
 test "a missing segment is damage" {
   write_log(3, segment_bytes: 1)
-  io.remove(Series.log_segment.path("store", each(0, 1, 2)))
-  expect open("store", 0, 3, 1) fails Damaged { .. }
+  io.remove(path_of(:log_segment, each(0, 1, 2)))
+  expect open(store_folder(), 0, 3, 1) fails Damaged { .. }
 }
 
 test "so is having no log at all, even where the checkpoint needs no replay" {
   write_log(3)
   io.remove(first_segment)
-  expect open("store", 2, 2, 1000) fails Damaged { .. }
+  expect open(store_folder(), 2, 2, 1000) fails Damaged { .. }
 }
 
 test "a bad last frame is damage if the log is known to go on, and the file is left alone" {
@@ -75,14 +77,14 @@ test "a bad last frame is damage if the log is known to go on, and the file is l
   var contents = io.read(first_segment)
   contents[contents.size - 1] ^= 1
   io.save(first_segment, contents)
-  expect open("store", 0, if has_later_segment { 0 } else { 2 }, 1000) fails Damaged { .. }
+  expect open(store_folder(), 0, if has_later_segment { 0 } else { 2 }, 1000) fails Damaged { .. }
   expect io.read(first_segment) == contents
 }
 
 test "a whole frame that doesn't hold records is damage" {
   io.make_folders("store")
   io.save(first_segment, frame.encode(0, 0, [255, 255]))
-  expect open("store", 0, 0, 1000) fails Damaged { .. }
+  expect open(store_folder(), 0, 0, 1000) fails Damaged { .. }
 }
 
 test "a segment with only a torn frame is emptied before it's used again" {
@@ -94,17 +96,18 @@ test "a segment with only a torn frame is emptied before it's used again" {
 
 test "a log that has lost records since it was opened isn't replayed as if it were whole" {
   write_log(3, segment_bytes: 1)
-  end = open("store", 0, 0, 1).next
+  folder = store_folder()
+  end = open(folder, 0, 0, 1).next
   lost = each(0, 1, 2)
-  io.save(Series.log_segment.path("store", lost), "")
+  io.save(path_of(:log_segment, lost), "")
   var count = 0
-  expect replay("store", 0, end, (_, _) => count += 1) fails Damaged { .. }
+  expect replay(folder, 0, end, (_, _) => count += 1) fails Damaged { .. }
   expect count == lost
 }
 
 test "records that read back after a failed sync outlast a later power cut" {
-  io.make_folders("store")
-  var log = open("store", 0, 0, 1000)
+  folder = store_folder()
+  var log = open(folder, 0, 0, 1000)
   add_records(edit log, 1)
   Disk.failing_syncs = 1
   expect add_records(edit log, 1) fails io.Error { .. }
@@ -112,13 +115,14 @@ test "records that read back after a failed sync outlast a later power cut" {
   write_log(1)
   seen = replayed(0, 3)
   Disk.restart(0)
-  expect open("store", 0, 0, 1000).next == seen.size
+  reopened = store_folder()
+  expect open(reopened, 0, 0, 1000).next == seen.size
   expect replayed(0, 3) == seen
 }
 
 test "a long run of records is flushed without being asked" {
-  io.make_folders("store")
-  var log = open("store", 0, 0, 1000)
+  folder = store_folder()
+  var log = open(folder, 0, 0, 1000)
   for _ in 0..4 {
     bytes_added = List.filled(100_000, u8(1))
     _ = log.append(:change(0, :add(page.Piece {
@@ -134,7 +138,8 @@ test "a long run of records is flushed without being asked" {
 test "discarding keeps the segment that holds the position, and the last one" {
   write_log(3, segment_bytes: 1)
   position = each(0..=3)
-  discard_before("store", position)
-  expect Series.log_segment.numbers("store") == [0, 1, 2][min(position, 2)..]
-  expect open("store", position, 3, 1).next == 3
+  folder = store_folder()
+  discard_before(folder, position)
+  expect Series.log_segment.numbers(folder) == [0, 1, 2][min(position, 2)..]
+  expect open(folder, position, 3, 1).next == 3
 }
