@@ -364,3 +364,33 @@ test "a commit is of the transaction that it names, and a name can be used again
     expect history() == listed
   })
 }
+
+test "a log whose end is damaged after a kill isn't taken for one that the kill cut off"
+    with scenarios {
+  // With one page in memory, the second record sends the first to the log and the page file.
+  input = each(
+    one_commit("second"),
+    "begin u\nrecord u A 2027-01-06 bo passed lost\nrecord u B 2027-01-06 bo passed lost\n",
+  )
+  with_tool(() => {
+    expect run_command("store run", input: one_commit("first")).exit_code == 0
+    process = start_command("store --cache-pages 1 run")
+    process.type_text(input + "history C\n")
+    scenarios.wait_for(1m, () => process.stdout().ends_with("0 inspections\n"))
+    process.signal(:kill)
+
+    path = "store/log-0000000000000004"
+    var contents = scenarios.read_file_bytes(path) else panic("each run starts a log file")
+    contents[contents.size - 1] ^= 1
+    if each(false, true) {
+      scenarios.write_file(path, contents)
+    } else {
+      scenarios.remove_file(path)
+    }
+
+    expect run_command("store history") == CommandResult {
+      exit_code: 4,
+      stderr: "cabins: the store is damaged: the log has no record at position 4\n",
+    }
+  })
+}
