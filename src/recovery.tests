@@ -154,6 +154,7 @@ type Damage = first_byte | middle_byte | last_byte | cut_in_half | emptied | rem
 
 fn damage(path: Path, kind: Damage) {
   var contents = io.read(path)
+  if contents.is_empty() and kind is not :removed { return }
   match kind {
     :first_byte => contents[0] ^= 1
     :middle_byte => contents[contents.size / 2] ^= 1
@@ -185,6 +186,22 @@ test "damage to any file is reported or repaired, after a crash too" {
   damage("store/{names[each(0..names.size)]}", each(Damage.all))
 
   // A run that reports damage mustn't hide it from the next.
+  for _ in 0..2 {
+    check_survivor(edit model) catch Damaged(_) {}
+  }
+}
+
+test "after a kill, so is damage to the log's very last write" (seed: u64, kind: Damage) {
+  set_time_limit(120s)
+  var model = Model {}, rng = random.new(seed)
+
+  // Each run stops at some change to the disk, or when its steps are done. The last only recovers.
+  for steps in [30, 30, 0][..1 + rng.below(3)] {
+    _ = work_until(edit model, u64(rng.below(1 << 32)), steps, :disk_error, 10 + rng.below(120))
+  }
+
+  last = Series.log_segment.numbers(store_folder()).last() else return
+  damage(path_of(:log_segment, last), kind)
   for _ in 0..2 {
     check_survivor(edit model) catch Damaged(_) {}
   }
