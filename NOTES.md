@@ -6,6 +6,12 @@
 - **Can an inspection be changed or removed?** SPEC.md only speaks of recording and reading, so a
   committed inspection is permanent. A correction is a new inspection.
 - **Does "killing the process" include a power cut?** It's taken to, as that's the safer reading.
+- **Should a commit cost a second sync, to find more damage?** It doesn't. So if the power fails,
+  *and* the log's last few writes are then damaged or lost, that can look like the power cut itself.
+  Committed inspections may then go, or uncommitted ones show, with no warning. The same goes for
+  losing both the log's end and `watermark`. Syncing `watermark` would close the first gap.
+- **Should a file that was swapped for an older copy be noticed?** An older `pages` of the same size
+  isn't, and gives an older history with no warning. Noticing it takes a new page format.
 
 ## Rules that must always hold
 1. Once I'm told that a transaction is committed, its inspections are never lost, changed or
@@ -41,6 +47,7 @@
 - A run that changed anything ends with a checkpoint that leaves nothing to replay.
 - The space of an aborted inspection is reused only if it's in its cabin's newest page.
 - Damage is found when the part is read, so a history may print its first lines and then fail.
-- Two kinds of damage can't be seen: after a crash, damage to the log's last write or the loss of its
-  last file, which look like the crash itself, and files that were swapped for older copies. So copy
-  or restore the whole folder at once, while no run has it.
+- A log that has lost records which were synced is damage, and the store doesn't open. A damaged or
+  missing `watermark` file isn't reported, and is written again with the next change.
+- Two kinds of damage can't be seen, as the open questions say. So copy or restore the whole folder
+  at once, while no run has it.

@@ -56,6 +56,9 @@ NOTES.md has the smaller rules.
   transactions commit, but never before its log records are on the disk.
 - **The log** (`log-N`). Every change goes here first, and a commit syncs only the log. The record
   that makes a page dirty holds the whole page, so a torn page can be rebuilt.
+- **The watermark** (`watermark`). It says how far the log was synced, so that a restart can tell a
+  damaged end from a write that a crash cut off. It's exact after a kill, and may lag after a power
+  cut.
 - **Checkpoints** (`checkpoint-N`). Between two statements, the engine flushes the log, and notes the
   open transactions and the dirty pages, with the position where each page first became dirty. It
   writes out only the pages that were dirty at the last checkpoint too. While statements carry on, a
@@ -140,5 +143,5 @@ The tests cover all that's marked above, along with the lock and the reports of 
 ### Checked at run time
 
 The checksum of every page, log frame and checkpoint that's read, that the log has no gap and
-reaches its checkpoint, and that each new record, or one replayed from after the checkpoint, fits
+reaches its checkpoint and its watermark, and that each new record, or one replayed from after the checkpoint, fits
 the state of its transaction and page.

@@ -178,6 +178,7 @@ test "nor is one that has only its log left" {
   engine.commit_one("A", "one")
   io.remove(path_of(:checkpoint, 0))
   io.remove("store/pages")
+  io.remove("store/watermark")
   expect open_store(folder) fails Damaged { what: "there's no complete checkpoint" }
 }
 
@@ -187,6 +188,7 @@ test "a log that ends before its checkpoint began is damage" {
   for notes in ["one", "two"] { opened.engine.commit_one("A", notes) }
   opened.writer.complete(opened.engine.start_checkpoint())
   io.remove(path_of(:log_segment, 4))
+  io.remove("store/watermark")
   expect open_store(folder) fails Damaged { what: "the log has no record at position 4" }
 }
 

@@ -6,10 +6,13 @@ import io
 pub data Damaged { what: Text }
 
 pub const pages_name = "pages"
+pub const watermark_name = "watermark"
 
 // Returns true if the folder has any of a store's files.
 pub fn has_store(folder: io.Folder) -> Bool {
-  folder.exists(pages_name) or Series.all.any(series => not series.numbers(folder).is_empty())
+  folder.exists(pages_name)
+    or folder.exists(watermark_name)
+    or Series.all.any(series => not series.numbers(folder).is_empty())
 }
 
 // Removes what a crash left of a save. The caller has to keep other runs out of the folder.

@@ -294,7 +294,7 @@ test "a transaction happens whole or not at all, even if its recovery fails too"
       "store --cache-pages 1 run --checkpoint-every 3",
       input: one_commit("x".repeat(5000)),
       reads: ["store history"],
-      ignored_files: ["store"],
+      ignored_files: ["store", "store/watermark"],  // A second try ends at a later position.
     )
   })
 }
@@ -325,9 +325,10 @@ test "a folder that isn't a store is left alone" with scenarios {
     expect run_command("empty history")
       == CommandResult { exit_code: 3, stderr: "cabins: there's no store in empty\n" }
 
-    scenarios.write_file("book/pages", "chapter one")
+    path = each("book/pages", "book/watermark")
+    scenarios.write_file(path, "chapter one")
     expect run_command("book run").exit_code == 4
-    expect scenarios.read_file("book/pages") == "chapter one"
+    expect scenarios.read_file(path) == "chapter one"
   })
 }
 

@@ -120,10 +120,10 @@ fn check_survivor(edit model: Model) {
 test "a fault at each change to the disk loses nothing and exposes nothing" {
   set_time_limit(120s)
   var model = Model {}
-  changes = each(0..=120)
+  changes = each(0..=150)
   has_failed =
     work_until(edit model, 3, 60, each(Fault.power_cut(0), :power_cut(5), :disk_error), changes)
-  if changes == 120 { expect not has_failed }  // So no change was left out.
+  if changes == 150 { expect not has_failed }  // So no change was left out.
   check_survivor(edit model)
 }
 
@@ -176,7 +176,8 @@ test "damage to any file is reported or repaired, after a crash too" {
   if each(false, true) {
     if opened.engine.start_final_checkpoint() is some(last) { opened.writer.complete(last) }
   } else {
-    // Damage to the log's last write looks like the crash, so make that a write that nothing needs.
+    // After a power cut, damage to the log's last write may look like the cut. So make that a write
+    // that nothing needs.
     _ = opened.engine.begin()
     opened.engine.log.flush()
   }

@@ -2,18 +2,21 @@
 //
 // It's kept in segment files, each named for the position of its first record. Records wait in
 // memory until a flush, which writes them as one frame and syncs it. So only the very last frame
-// can be torn, and a bad frame anywhere else is damage.
+// can be torn, and a bad frame anywhere else is damage. So is a bad last frame, if the watermark
+// says that it was synced.
 import bytes
 import io
 import ./files { Damaged, Series }
 import ./frame
 import ./record { Position, Record }
+import ./watermark { Watermark }
 
 // A large transaction is flushed as it goes, so that it doesn't have to fit in memory.
 const max_waiting_bytes = 256 << 10
 
 pub type Wal {
   folder: read io.Folder,
+  watermark: Watermark,
   segment_bytes: Size,  // A segment that has reached this size gets no more frames.
   segment: OpenSegment? = none,
   waiting: List<u8> = [],
@@ -27,10 +30,13 @@ type OpenSegment { file: io.File, start: Position, size: Size }
 // What a segment file holds. Any bytes after `intact_size` are a torn frame.
 data Segment { records: List<Record>, intact_size: Size }
 
-// Checks the log from position `from`, and repairs its end. The caller knows that the records
-// before `synced` were on the disk, so it's damage if any of those is gone.
-pub fn open(folder: io.Folder, from: Position, synced: Position, segment_bytes: Size) -> Wal {
-  claim if succeeds { result.durable == result.next >= synced }
+// Checks the log from position `from`, and repairs its end. The records before `known`, and those
+// before the watermark, were on the disk. So it's damage if any of them is gone.
+pub fn open(folder: io.Folder, from: Position, known: Position, segment_bytes: Size) -> Wal {
+  claim if succeeds { result.durable == result.next >= known }
+  claim if succeeds {
+    any watermark.load returned marked { result.next >= marked }
+  }
 
   // A repair keeps every whole frame of the file that it replaces.
   claim before io.Folder.save(_, saved_name, kept, _, durable) {
@@ -40,6 +46,7 @@ pub fn open(folder: io.Folder, from: Position, synced: Position, segment_bytes: 
       and kept == contents[..segment.intact_size]
   }
 
+  synced = max(known, watermark.load(folder))
   starts = segments_from(folder, from)
   var end = starts.first() else from
   for index, start in starts {
@@ -58,7 +65,9 @@ pub fn open(folder: io.Folder, from: Position, synced: Position, segment_bytes: 
   }
 
   if end < synced { fail missing_records(end) }
-  Wal { folder, segment_bytes, durable: end, next: end }
+  log = Wal { folder, watermark: Watermark.open(folder), segment_bytes, durable: end, next: end }
+  if end > synced { log.watermark.raise(end) }
+  log
 }
 
 // Passes each record from position `from` to `visit`, in order. `end` is where `open` found that
@@ -139,8 +148,27 @@ pub fn Wal.append(edit self, logged: Record) -> Position {
 pub fn Wal.flush(edit self) {
   claim @next == old @next
   claim if succeeds { @durable == @next }
-  claim if @durable != old @durable { io.File.sync returned _ }
+  claim if @durable != old @durable { Wal.write_waiting returned _ }
   claim if @durable == old @durable { @waiting == old @waiting } else { @waiting.is_empty() }
+
+  // The watermark covers these records before anything relies on them, but not before they're safe.
+  claim if succeeds and @durable != old @durable { Watermark.raise(_, @durable) returned _ }
+  claim before Watermark.raise(_, position) {
+    position == old @next and Wal.write_waiting returned _
+  }
+
+  if @durable == @next { return }
+  @write_waiting()
+  @watermark.raise(@durable)
+}
+
+fn Wal.write_waiting(edit self) {
+  claim @next == old @next
+  claim if succeeds {
+    @durable == @next and @waiting.is_empty() and io.File.sync returned _
+  }
+
+  claim if fails { @durable == old @durable and @waiting == old @waiting }
 
   // What's synced is a frame of all that was waiting, after the frames that the segment had.
   claim io.File.write_at.calls.size <= 1
@@ -156,11 +184,10 @@ pub fn Wal.flush(edit self) {
     }
   }
 
-  claim if succeeds and @durable != old @durable and @segment is some(open) {
+  claim if succeeds and @segment is some(open) {
     any io.File.write_at(_, at, data) returned _ { open.size == at + data.size }
   }
 
-  if @durable == @next { return }
   var segment = @segment.take() else start_segment(@folder, @durable)
   framed = frame.encode(segment.start, segment.size, @waiting)
   segment.file.write_at(segment.size, framed)

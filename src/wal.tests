@@ -14,10 +14,12 @@ fn add_records(edit log: Wal, count: Int) {
   }
 }
 
+// Leaves no watermark, as a power cut may not, so the log has to speak for itself.
 fn write_log(count: Int, segment_bytes: Size = 1000) {
   folder = store_folder()
   var log = open(folder, 0, 0, segment_bytes)
   add_records(edit log, count)
+  io.remove("store/watermark")
 }
 
 fn replayed(from: Position, end: Position) -> List<Position> {
@@ -79,6 +81,24 @@ test "a bad last frame is damage if the log is known to go on, and the file is l
   io.save(first_segment, contents)
   expect open(store_folder(), 0, if has_later_segment { 0 } else { 2 }, 1000) fails Damaged { .. }
   expect io.read(first_segment) == contents
+}
+
+test "a log that stops short of its watermark is damage, and the file is left alone" {
+  folder = store_folder()
+  if each(false, true) {
+    var log = open(folder, 0, 0, 1000)
+    add_records(edit log, 3)
+  } else {
+    // Records that a restart finds are relied on too.
+    write_log(3)
+    _ = open(folder, 0, 0, 1000)
+  }
+
+  whole = io.read(first_segment)
+  cut = whole[..each(0..whole.size)]
+  io.save(first_segment, cut)
+  expect open(folder, 0, 0, 1000) fails Damaged { .. }
+  expect io.read(first_segment) == cut
 }
 
 test "a whole frame that doesn't hold records is damage" {
