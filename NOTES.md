@@ -12,6 +12,9 @@
   losing both the log's end and `watermark`. Syncing `watermark` would close the first gap.
 - **Should a file that was swapped for an older copy be noticed?** An older `pages` of the same size
   isn't, and gives an older history with no warning. Noticing it takes a new page format.
+- **Should a last line with no line ending be refused?** It's run. So if the program that feeds a run
+  dies partway through `commit t12`, and `t1` is open too, `t1` is committed as it stands. Refusing
+  it would also refuse a hand-written file that lacks its last newline.
 
 ## Rules that must always hold
 1. Once I'm told that a transaction is committed, its inspections are never lost, changed or
@@ -37,6 +40,7 @@
 - Transactions that are open when the input ends are aborted, and the exit code is 1.
 - If a run dies or its disk fails during a commit, before `committed` is printed, the transaction may
   have committed or not. Look at the history before recording it again.
+- If replies can't be saved, as on a full disk, the run still goes on, and its commits stand.
 - Any disk error ends the run, even one in a background checkpoint.
 - One run has the store at a time, even to read. Another waits for 5 s, and then gives up.
 - A run keeps to the store that it opened, even if the folder is moved or a link to it is changed.

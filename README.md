@@ -47,8 +47,8 @@ after how many log records a checkpoint starts by itself (20,000).
 | `wait` | Waits until the last checkpoint that was started is complete. |
 
 The exit code is 1 for a mistake in the input, 2 for a wrong command line, 3 if the store is missing
-or in use or the disk fails, 4 if the store is damaged, and 101 if output couldn't be written.
-NOTES.md has the smaller rules.
+or in use or the disk fails, 4 if the store is damaged, 101 if output couldn't be written, and 141
+if its reader went away. NOTES.md has the smaller rules.
 
 ## How it works
 
@@ -83,10 +83,11 @@ it should. A *piece* is the part of an inspection that's in one page.
   other. A `commit` prints `committed NAME` only after that transaction's commit has returned.
 - A commit returns only after its record was added to the log and the log was flushed. A flush
   counts records as durable only after it has written all that were waiting, as one frame, and
-  synced it.
+  synced it. Only then does it raise the watermark, and it does so before it returns.
 - A frame reads back as it was written, and one that was cut off anywhere doesn't.
 
-*Only tested:* reading a statement from its line, and reading records out of a file's frames.
+*Only tested:* reading a statement from its line, reading records out of a file's frames, and that
+the watermark reads back.
 
 **Pages**
 - A changed page is written only once the log is durable past its last change, and it doesn't leave
@@ -103,8 +104,9 @@ it should. A *piece* is the part of an inspection that's in one page.
 - When a history reads a page, it picks every piece there that this run has committed.
 
 The claims about what pages hold assume that the page file gives back what was written to it.
-*Only tested:* the page format, that recovery leaves just committed pieces, and that a history finds
-all of a cabin's pages and prints each inspection whole, once and in order.
+*Only tested:* the page format, that a `record` stores all of its inspection under its own cabin,
+that recovery leaves just committed pieces, and that a history finds all of a cabin's pages and
+prints each inspection whole, once and in order.
 
 **Checkpoints**
 - Starting one leaves the open transactions as they are, and lists them. It lists each dirty page
@@ -129,6 +131,9 @@ all of a cabin's pages and prints each inspection whole, once and in order.
 
 *Only tested:* that the redone and undone pages come out as the committed history.
 
+**The folder**
+- A run opens its folder once, and reaches every file through that, and never by its path.
+
 ### Tested
 
 The tests cover all that's marked above, along with the lock and the reports of damage. They:
@@ -137,6 +142,7 @@ The tests cover all that's marked above, along with the lock and the reports of 
   without the latest checkpoint
 - compare the cache with plain lists, and check after each step that no page is ahead of the log
 - damage, cut and remove each file in turn, after a crash and after a clean end
+- move the store's folder, or change a link to it, during a run
 - run the whole command on a simulated machine that's slow, is killed or loses power
 - kill the built program at random moments, and run it on 300,000 inspections
 
