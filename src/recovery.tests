@@ -192,8 +192,7 @@ test "damage to any file is reported or repaired, after a crash too" {
   }
 }
 
-test "after a kill, so is damage to the log's very last write" (seed: u64, kind: Damage) {
-  set_time_limit(120s)
+fn damage_log_after_kill(seed: u64, kind: Damage) {
   var model = Model {}, rng = random.new(seed)
 
   // Each run stops at some change to the disk, or when its steps are done. The last only recovers.
@@ -207,6 +206,13 @@ test "after a kill, so is damage to the log's very last write" (seed: u64, kind:
     check_survivor(edit model) catch Damaged(_) {}
   }
 }
+
+test "after a kill, so is damage to the log's very last write" (seed: u64, kind: Damage) {
+  set_time_limit(120s)
+  damage_log_after_kill(seed, kind)
+}
+
+test "even if the run ended as it was writing the watermark" { damage_log_after_kill(54, :removed) }
 
 test "a restart can always do without the latest checkpoint" (seed: u64) {
   set_time_limit(120s)
