@@ -65,7 +65,14 @@ pub fn open(folder: io.Folder, from: Position, known: Position, segment_bytes: S
   }
 
   if end < synced { fail missing_records(end) }
-  log = Wal { folder, watermark: Watermark.open(folder), segment_bytes, durable: end, next: end }
+  var log = Wal {
+    folder,
+    watermark: Watermark.open(folder),
+    segment_bytes,
+    durable: end,
+    next: end,
+  }
+
   if end > synced { log.watermark.raise(end) }
   log
 }

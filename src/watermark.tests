@@ -20,3 +20,13 @@ test "a raise that fails partway never lowers the watermark" (failures: List<Boo
     expect reached <= load(folder) <= position
   }
 }
+
+test "a watermark reads back, unless it's torn" (position: Position) {
+  folder = store_folder()
+  var mark = Watermark.open(folder)
+  mark.raise(position)
+  expect load(folder) == position
+
+  whole = io.read("store/watermark")
+  for size in 0..whole.size { expect position_in(whole[..size], 0) is none }
+}
