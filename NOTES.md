@@ -12,9 +12,9 @@
   losing both the log's end and `watermark`. Syncing `watermark` would close the first gap.
 - **Should a file that was swapped for an older copy be noticed?** An older `pages` of the same size
   isn't, and gives an older history with no warning. Noticing it takes a new page format.
-- **Should a last line with no line ending be refused?** It's run. So if the program that feeds a run
-  dies partway through `commit t12`, and `t1` is open too, `t1` is committed as it stands. Refusing
-  it would also refuse a hand-written file that lacks its last newline.
+- **Should a last line with no line ending be refused?** It's run. So if the program that feeds a
+  run dies partway through `commit t12`, and `t1` is open too, `t1` is committed as it stands.
+  Refusing it would also refuse a hand-written file that lacks its last newline.
 
 ## Rules that must always hold
 1. Once I'm told that a transaction is committed, its inspections are never lost, changed or

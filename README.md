@@ -149,5 +149,5 @@ The tests cover all that's marked above, along with the lock and the reports of 
 ### Checked at run time
 
 The checksum of every page, log frame and checkpoint that's read, that the log has no gap and
-reaches its checkpoint and its watermark, and that each new record, or one replayed from after the checkpoint, fits
-the state of its transaction and page.
+reaches its checkpoint and its watermark, and that each new record, or one replayed from after the
+checkpoint, fits the state of its transaction and page.
