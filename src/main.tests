@@ -395,3 +395,30 @@ test "a log whose end is damaged after a kill isn't taken for one that the kill 
     }
   })
 }
+
+fn run_input(input: Str) -> CommandResult { run_command("store run", input: input) }
+
+fn cut_off_at(line_number: Int, stdout: Text) -> CommandResult {
+  stderr = "cabins: line {line_number}: the last line has no line ending\n"
+  CommandResult { exit_code: 1, stdout, stderr }
+}
+
+test "a last line with no ending is a mistake, unless it's blank or a comment" with scenarios {
+  worn = "C-12 2027-01-06 ann failed grip worn"
+  with_tool(() => {
+    both = "begin t1\nbegin t12\nrecord t1 C-12 2027-01-06 bo passed\nrecord t12 {worn}\n"
+    expect run_input(both + "commit t1") == cut_off_at(5, "aborted t1\naborted t12\n")
+    expect history() == ""
+
+    first = "begin a\r\nrecord a {worn}\r\ncommit a\r\n\r\n"
+    expect run_input(first + "begin b\r\nrecord b C-12 2027-01-07 bo passed\r\ncommit b\r")
+      == cut_off_at(7, "committed a\naborted b\n")
+    expect run_input("history C-12\nhistory C-1") == cut_off_at(2, "{worn}\n1 inspection\n")
+    expect run_input("begin c\nrecord c C-13 2027-01") == cut_off_at(2, "aborted c\n")
+
+    expect run_input("begin d\nrecord d C-13 2027-01-07 ann passed\ncommit d\n# end of the round")
+      == CommandResult { stdout: "committed d\n" }
+    expect run_input("history\n  ")
+      == CommandResult { stdout: "{worn}\nC-13 2027-01-07 ann passed\n2 inspections\n" }
+  })
+}
