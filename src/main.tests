@@ -422,3 +422,33 @@ test "a last line with no ending is a mistake, unless it's blank or a comment" w
       == CommandResult { stdout: "{worn}\nC-13 2027-01-07 ann passed\n2 inspections\n" }
   })
 }
+
+// Many of these lines are another statement if they're cut short. The first has a byte-order mark.
+const fragile_lines: List<Text> = [
+  "\u{feff}# é\n",
+  "begin t1\n",
+  "begin t12\r\n",
+  "record t1 A 2027-01-06 bo passed\n",
+  "record t12 A 2027-01-06 ann failed usé\n",
+  " \t\r\n",
+  "checkpoint\n",
+  "wait\n",
+  "commit t12\r\n",
+  "history AB\n",
+  "abort t1\n",
+]
+
+test "input that's cut at any byte does just what its whole lines do" with scenarios {
+  set_time_limit(120s)
+  count = each(0..fragile_lines.size)
+  whole = fragile_lines[..count].join("")
+  rest = fragile_lines[count].bytes[..each(0..fragile_lines[count].size)]
+  is_skipped = rest.trim().is_empty() or rest.starts_with("\u{feff}")
+  with_tool(() => {
+    expected = run_command("whole run", input: whole)
+    expect not expected.stderr.contains("line")
+    expect run_command("store run", input: concat([whole, rest]))
+      == if is_skipped { expected } else { cut_off_at(count + 1, expected.stdout) }
+    expect history() == if count > 8 { "A 2027-01-06 ann failed usé\n" } else { "" }
+  })
+}
