@@ -12,9 +12,6 @@
   losing both the log's end and `watermark`. Syncing `watermark` would close the first gap.
 - **Should a file that was swapped for an older copy be noticed?** An older `pages` of the same size
   isn't, and gives an older history with no warning. Noticing it takes a new page format.
-- **Should a last line with no line ending be refused?** It's run. So if the program that feeds a
-  run dies partway through `commit t12`, and `t1` is open too, `t1` is committed as it stands.
-  Refusing it would also refuse a hand-written file that lacks its last newline.
 
 ## Rules that must always hold
 1. Once I'm told that a transaction is committed, its inspections are never lost, changed or
@@ -26,6 +23,7 @@
    checkpoint began, and that part of the log is never discarded.
 5. A half-written checkpoint is ignored in favor of the last complete one.
 6. If a file fails its checksum, I'm told so or it's repaired, and I'm not shown a wrong history.
+7. Nothing is recorded or committed by a line that didn't arrive whole.
 
 ## Other rules
 - A history is in the order that its inspections were recorded, whatever their dates or the order of
@@ -34,7 +32,8 @@
 - A name is one word, and is compared exactly, so `c-12` isn't `C-12`. Notes are the rest of the
   line, of any length. Neither may have control characters, and that includes a tab.
 - A date is written as 2027-01-31. Any real date is accepted, even a future one.
-- Blank lines, and lines that begin with `#`, are skipped.
+- Blank lines, and lines that begin with `#`, are skipped. So is a last comment that's cut off in
+  the middle of a character.
 - The first mistake in the input ends the run, so that no transaction commits with a part missing.
   Open transactions are aborted, and earlier commits stand.
 - Transactions that are open when the input ends are aborted, and the exit code is 1.

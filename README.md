@@ -46,6 +46,10 @@ after how many log records a checkpoint starts by itself (20,000).
 | `checkpoint` | Starts a checkpoint, and goes on without waiting for it. |
 | `wait` | Waits until the last checkpoint that was started is complete. |
 
+A statement counts only once its line ending (LF, or CR LF) has arrived, so **a hand-written file
+needs its last newline**. A last line without one isn't run, and is a mistake unless it's blank or a
+comment.
+
 The exit code is 1 for a mistake in the input, 2 for a wrong command line, 3 if the store is missing
 or in use or the disk fails, 4 if the store is damaged, 101 if output couldn't be written, and 141
 if its reader went away. NOTES.md has the smaller rules.
@@ -79,6 +83,7 @@ it should. A *piece* is the part of an inspection that's in one page.
 ### Proved
 
 **Commits**
+- Each statement that's run, other than an `abort`, was read from a line that has its line ending.
 - A `record`, `commit` or `abort` acts on the transaction that was begun under its name, and on no
   other. A `commit` prints `committed NAME` only after that transaction's commit has returned.
 - A commit returns only after its record was added to the log and the log was flushed. A flush
@@ -86,8 +91,8 @@ it should. A *piece* is the part of an inspection that's in one page.
   synced it. Only then does it raise the watermark, and it does so before it returns.
 - A frame reads back as it was written, and one that was cut off anywhere doesn't.
 
-*Only tested:* reading a statement from its line, reading records out of a file's frames, and that
-the watermark reads back.
+*Only tested:* splitting the input into lines, reading a statement from its line, reading records
+out of a file's frames, and that the watermark reads back.
 
 **Pages**
 - A changed page is written only once the log is durable past its last change, and it doesn't leave
@@ -142,6 +147,7 @@ The tests cover all that's marked above, along with the lock and the reports of 
   without the latest checkpoint
 - compare the cache with plain lists, and check after each step that no page is ahead of the log
 - damage, cut and remove each file in turn, after a crash and after a clean end
+- cut the input at every byte
 - move the store's folder, or change a link to it, during a run
 - run the whole command on a simulated machine that's slow, is killed or loses power
 - kill the built program at random moments, and run it on 300,000 inspections

@@ -5,7 +5,9 @@ import server/scenarios {
 
 fn with_tool(scene: fn()) { scenarios.run(main, autostart: false, scene) }
 
-fn run_lines(lines: [Str]) -> CommandResult { run_command("store run", input: lines.join("\n")) }
+fn run_input(input: Str) -> CommandResult { run_command("store run", input: input) }
+
+fn run_lines(lines: [Str]) -> CommandResult { run_input(lines.map(line => "{line}\n").join("")) }
 
 fn history() -> Text {
   listed = run_command("store history")
@@ -244,7 +246,7 @@ const busy_script = """
   checkpoint
   record t2 A 2027-01-06 ann passed t2
   commit t2
-  abort u
+  abort u\n
   """
 
 // The history once this many of the script's transactions have committed.
@@ -395,8 +397,6 @@ test "a log whose end is damaged after a kill isn't taken for one that the kill 
     }
   })
 }
-
-fn run_input(input: Str) -> CommandResult { run_command("store run", input: input) }
 
 fn cut_off_at(line_number: Int, stdout: Text) -> CommandResult {
   stderr = "cabins: line {line_number}: the last line has no line ending\n"

@@ -1,5 +1,7 @@
 // Runs statements against an open store, and prints the replies.
 import io
+import streams
+import system
 import tasks
 import ./checkpoint { Checkpoint }
 import ./checkpointer { Checkpoints }
@@ -10,6 +12,8 @@ import ./statement { Statement }
 
 // Why a session's input wasn't carried out in full.
 pub data BadInput { message: Text }
+
+const byte_order_mark = "\u{feff}"
 
 type Session { open: Map<Name, Transaction> = Map() }
 
@@ -25,8 +29,16 @@ pub fn run(edit store: Engine, checkpoint_every: Int) -> BadInput? {
   claim never uses checkpoint.Writer.complete
   claim never uses checkpointer.wait_until_idle except [Session.execute]
 
+  // Each statement that's run was read from a whole line, except that an abort may have no line.
+  claim before Session.execute(_, executed, _) {
+    executed is :abort(_)
+      or (last statement.parse(line) returned some(found)
+        and found == executed
+        and line.ends_with("\n"))
+  }
+
   var session = Session {}, line_number = 0, problem: BadInput? = none
-  io.each_stdin_line(line => {
+  each_input_line(line => {
     line_number += 1
     if parse(line) is some(parsed) { session.execute(parsed, edit store) }
     if store.records_since_checkpoint() >= checkpoint_every {
@@ -51,6 +63,21 @@ pub fn run(edit store: Engine, checkpoint_every: Int) -> BadInput? {
   }
 
   problem
+}
+
+// Passes each line of standard input to `visit`, with its line ending if it has one.
+fn each_input_line<E>(visit: fn([u8]) fails E) {
+  var lines = streams.LineReader.new(system.no_limit)
+  while next_line(edit lines) {
+    line = lines.line_with_ending()
+    visit(if lines.number == 1 { line.strip_prefix(byte_order_mark) else line } else { line })
+  }
+}
+
+fn next_line(edit lines: streams.LineReader) -> Bool {
+  lines.next(() => io.read_stdin_chunk()) catch streams.LineTooLong(_) {
+    panic("a line may have any length")
+  }
 }
 
 fn parse(line: [u8]) -> Statement? {

@@ -14,12 +14,19 @@ pub table Mistake | message: Str {
   not_utf8        | "the line isn't UTF-8"
   unknown         | "expected begin, record, commit, abort, history, checkpoint or wait"
   extra_words     | "expected nothing more on this line"
+  cut_off         | "the last line has no line ending"
 }
 
-// Returns none for a blank line or a comment.
+// Reads a line, with its line ending. Returns none for a blank line or a comment.
 pub fn parse(line: [u8]) -> Statement? {
+  // Part of a statement can look like another, as `commit t1` does for `commit t12`.
+  if not line.ends_with("\n") {
+    if is_skipped(line) { return none }
+    fail Mistake.cut_off
+  }
+
   (verb, rest) = split_word(line.utf8() else fail Mistake.not_utf8)
-  if verb.is_empty() or verb.starts_with("#") { return none }
+  if is_skipped(line) { return none }
   match verb {
     "begin" => :begin(parse_name(rest))
     "record" => parse_record(rest)
@@ -33,16 +40,18 @@ pub fn parse(line: [u8]) -> Statement? {
   }
 }
 
+fn is_skipped(line: [u8]) -> Bool { line.trim_start().first() is none | some('#') }
+
 fn parse_record(operands: Str) -> Statement {
   (transaction, after_transaction) = split_word(operands)
   (cabin, details) = split_word(after_transaction)
   :record(parse_name(transaction), parse_name(cabin), inspection.parse(details))
 }
 
-expect parse("  # begin a") is none
-expect parse(" commit  a ") == :commit("a")
-expect parse("history") == :history(none)
-expect parse("commit a b") fails inspection.Mistake.bad_name
-expect parse("checkpoint now") fails Mistake.extra_words
-expect parse("comit a") fails Mistake.unknown
-expect parse([255]) fails Mistake.not_utf8
+expect parse("  # begin a\n") is none
+expect parse(" commit  a \r\n") == :commit("a")
+expect parse("history\n") == :history(none)
+expect parse("commit a b\n") fails inspection.Mistake.bad_name
+expect parse("checkpoint now\n") fails Mistake.extra_words
+expect parse("comit a\n") fails Mistake.unknown
+expect parse([255, '\n']) fails Mistake.not_utf8
