@@ -1,15 +1,6 @@
 # Notes
 
 ## Open questions about the spec
-- **What is in an inspection?** SPEC.md doesn't say. Here it has a date, an inspector, an outcome
-  (passed or failed) and notes, and belongs to one cabin.
-- **Can an inspection be changed or removed?** SPEC.md only speaks of recording and reading, so a
-  committed inspection is permanent. A correction is a new inspection.
-- **Does "killing the process" include a power cut?** It's taken to, as that's the safer reading.
-- **Should a commit cost a second sync, to find more damage?** It doesn't. So if the power fails,
-  *and* the log's last few writes are then damaged or lost, that can look like the power cut itself.
-  Committed inspections may then go, or uncommitted ones show, with no warning. The same goes for
-  losing both the log's end and `watermark`. Syncing `watermark` would close the first gap.
 - **Should a file that was swapped for an older copy be noticed?** An older `pages` of the same size
   isn't, and gives an older history with no warning. Noticing it takes a new page format.
 
@@ -26,6 +17,11 @@
 7. Nothing is recorded or committed by a line that didn't arrive whole.
 
 ## Other rules
+- An inspection has a date, an inspector, an outcome (passed or failed) and notes, and belongs to
+  one cabin.
+- A committed inspection is never erased. A correction is a new inspection.
+- Being killed includes a power cut.
+- A commit keeps to one sync. README.md gives the damage that can go unnoticed as a result.
 - A history is in the order that its inspections were recorded, whatever their dates or the order of
   their commits. Cabins are listed by name. An unknown cabin has an empty history.
 - A transaction doesn't see its own inspections until it commits.
@@ -52,5 +48,3 @@
 - Damage is found when the part is read, so a history may print its first lines and then fail.
 - A log that has lost records which were synced is damage, and the store doesn't open. A damaged or
   missing `watermark` file isn't reported, and is written again with the next change.
-- Two kinds of damage can't be seen, as the open questions say. So copy or restore the whole folder
-  at once, while no run has it.

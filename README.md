@@ -54,6 +54,14 @@ The exit code is 1 for a mistake in the input, 2 for a wrong command line, 3 if 
 or in use or the disk fails, 4 if the store is damaged, 101 if output couldn't be written, and 141
 if its reader went away. NOTES.md has the smaller rules.
 
+## Copies, and damage that can go unnoticed
+
+Copy or restore the whole folder at once, while no run has it. It then opens with that copy's
+history.
+
+A commit keeps to one sync. So damage to the log's last writes can go unnoticed after a power cut,
+or if `watermark` is lost too. Committed inspections may then go, or uncommitted ones show.
+
 ## How it works
 
 - **Pages** (`pages`). Each cabin has a chain of 4 KB pages. A cached page may be written before its
