@@ -452,3 +452,48 @@ test "input that's cut at any byte does just what its whole lines do" with scena
     expect history() == if count > 8 { "A 2027-01-06 ann failed usé\n" } else { "" }
   })
 }
+
+fn page_file() -> List<u8> {
+  scenarios.read_file_bytes("store/pages") else panic("a run makes the page file")
+}
+
+fn blames_page_file(ran: CommandResult) -> Bool {
+  ran.exit_code == 4 and ran.stdout == "" and ran.stderr.contains("page file")
+}
+
+// Puts an older page file in the store, tries every command on it, and puts the right one back.
+fn check_older_file_is_refused(older: [u8], right_history: Str) {
+  right = page_file()
+  scenarios.write_file("store/pages", older)
+  expect blames_page_file(run_command("store history"))
+  _ = run_command("store recover")
+  _ = run_input("checkpoint\nwait\n".repeat(2))
+  expect blames_page_file(run_command("store history C-12"))
+
+  scenarios.write_file("store/pages", right)
+  expect history() == right_history
+}
+
+test "an older page file doesn't hide a committed inspection" with scenarios {
+  (passed, failed) = ("C-12 2027-01-05 ann passed\n", "C-12 2027-01-06 ann failed grip worn\n")
+  with_tool(() => {
+    expect run_input("begin t\nrecord t {passed}commit t\n").exit_code == 0
+    older = page_file()
+    expect run_input("begin t\nrecord t {failed}commit t\n").exit_code == 0
+    check_older_file_is_refused(older, passed + failed)
+  })
+}
+
+test "an older page file doesn't bring back an aborted inspection" with scenarios {
+  with_tool(() => {
+    process = start_command("store run")
+    process.type_text("begin t\nrecord t C-12 2027-01-05 bo passed\n")
+    process.type_text("checkpoint\nwait\n".repeat(2))
+    scenarios.wait_for(1m, () => process.stdout().count("checkpoints complete") == 2)
+    older = page_file()
+    process.type_text("abort t\n")
+    process.close_input()
+    expect process.wait_for_exit(1m) == 0
+    check_older_file_is_refused(older, "")
+  })
+}
