@@ -16,6 +16,15 @@ type Model {
   committed: Set<Int> = Set(),
   in_doubt: Int? = none,  // a transaction whose commit was cut short
   transaction_count: Int = 0,
+  note_sizes: [Int; 4] = [0, 0, 1500, 5000],
+  keeps_page_files: Bool = false,
+  page_files: List<List<u8>> = [],  // what the page file has held
+}
+
+fn Model.copy_page_file(edit self) {
+  if @keeps_page_files and Fs.files.get("store/pages") is some(contents) {
+    @page_files.push_unique(contents)
+  }
 }
 
 fn Model.history(self, cabin: Name) -> List<Text> {
@@ -61,7 +70,7 @@ fn work(edit model: Model, seed: u64, step_count: Int) {
     match rng.below(16) {
       0..=7 => {
         cabin = cabin_names[rng.below(3)]
-        notes = "{model.recorded.size}{"x".repeat([0, 0, 1500, 5000][rng.below(4)])}"
+        notes = "{model.recorded.size}{"x".repeat(model.note_sizes[rng.below(4)])}"
         model.recorded.push(Entry { cabin, notes, transaction: modeled })
         engine.record(transaction, cabin, inspection.parse("2027-01-06 ann passed {notes}"))
       }
@@ -80,6 +89,8 @@ fn work(edit model: Model, seed: u64, step_count: Int) {
       14 => if started.take() is some(waiting) { opened.writer.complete(waiting) }
       else => model.check(edit engine)
     }
+
+    model.copy_page_file()
   }
 
   if rng.below(2) == 0 and engine.start_final_checkpoint() is some(last) {
@@ -226,4 +237,60 @@ test "a restart can always do without the latest checkpoint" (seed: u64) {
   }
 
   check_survivor(edit model)
+}
+
+// Does a few runs, each of which ends cleanly, or in a kill, a disk error or a power cut.
+fn work_and_copy_page_files(seed: u64) -> Model {
+  var model = Model { keeps_page_files: true }, rng = random.new(seed)
+  work(edit model, 0, 0)
+
+  // With short notes the file seldom grows, so its size doesn't give an older copy away.
+  if each(true, false) { model.note_sizes = [0, 0, 0, 500] }
+  for _ in 0..3 {
+    fault: Fault = if rng.below(3) == 0 { :power_cut(u8(rng.below(256))) } else { :disk_error }
+    _ = work_until(edit model, u64(rng.below(1 << 32)), rng.below(25), fault, rng.below(120))
+    model.copy_page_file()
+  }
+
+  model
+}
+
+// Calls `check` on the store as it is now, but with each of the page files that it has had.
+fn with_each_page_file<E>(model: Model, check: fn(edit Model) fails E) {
+  var saved = Map<Text, List<u8>>()
+  for name in io.list_names("store") { saved[name] = io.read("store/{name}") }
+  for older in model.page_files {
+    saved["pages"] = older
+    io.remove_tree("store")
+    io.make_folders("store")
+    for name, contents in saved { io.save("store/{name}", contents) }
+    var branch = Model { ..model, keeps_page_files: false, page_files: [] }
+    check(edit branch)
+  }
+}
+
+// Takes checkpoints, and changes each cabin's newest page, but leaves the history as it is.
+fn write_without_reading() {
+  folder = store_folder()
+  var opened = open(folder, Settings { cache_pages: 1, segment_bytes: 1 })
+  for cabin in cabin_names {
+    for _ in 0..2 { opened.writer.complete(opened.engine.start_checkpoint()) }
+    opened.engine.record(opened.engine.begin(), cabin, inspection.parse("2027-01-06 bo passed"))
+  }
+}
+
+fn check_right_or_reported(edit model: Model) {
+  for _ in 0..2 {
+    check_survivor(edit model) catch Damaged(found) { expect found.what.contains("page file") }
+    write_without_reading() catch Damaged(found) { expect found.what.contains("page file") }
+  }
+}
+
+test "with any older page file a history is right or reports it, whatever runs next" (seed: u64) {
+  set_time_limit(120s)
+  with_each_page_file(work_and_copy_page_files(seed), check_right_or_reported)
+}
+
+test "even with one that holds inspections which were never committed" {
+  with_each_page_file(work_and_copy_page_files(7), check_right_or_reported)
 }
