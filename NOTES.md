@@ -1,8 +1,7 @@
 # Notes
 
 ## Open questions about the spec
-- **Should a file that was swapped for an older copy be noticed?** An older `pages` of the same size
-  isn't, and gives an older history with no warning. Noticing it takes a new page format.
+None.
 
 ## Rules that must always hold
 1. Once I'm told that a transaction is committed, its inspections are never lost, changed or
@@ -15,6 +14,10 @@
 5. A half-written checkpoint is ignored in favor of the last complete one.
 6. If a file fails its checksum, I'm told so or it's repaired, and I'm not shown a wrong history.
 7. Nothing is recorded or committed by a line that didn't arrive whole.
+8. An older page file never shows me a wrong history as if it were right, whatever I run on it.
+9. A kill or a power cut alone, at any moment, is never reported as damage and loses no committed
+   inspection. That includes the first run on an old store, and falling back from a half-written
+   checkpoint.
 
 ## Other rules
 - An inspection has a date, an inspector, an outcome (passed or failed) and notes, and belongs to

@@ -76,6 +76,8 @@ or if `watermark` is lost too. Committed inspections may then go, or uncommitted
   writes out only the pages that were dirty at the last checkpoint too. While statements carry on, a
   second task syncs the page file, saves the checkpoint, and discards the log that neither it nor
   the one before it needs.
+- **Fingerprints.** A checkpoint holds a 64-bit hash of each page as it was last written, and a page
+  that's read has to match it. So an older `pages` is noticed, though it passes its checksums.
 - **Restart.** The engine takes the last complete checkpoint, and replays from the earliest position
   of its dirty pages, which is usually before the checkpoint began. Then it undoes the transactions
   that are still open. A checkpoint lists each one's pages, so undo needs no older log.

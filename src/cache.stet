@@ -4,6 +4,7 @@
 // writes none. Nothing here syncs the file: that's a checkpoint's job.
 import io
 import ./files { Damaged }
+import ./fingerprint { Fingerprint, Fingerprints }
 import ./page { Page, PageNumber, Piece, page_size }
 import ./record { Change, Position }
 import ./wal { Wal }
@@ -19,6 +20,7 @@ pub type Cache {
   capacity: Capacity,
   slots: Map<PageNumber, Slot> = Map(),
   eviction_order: Deque<PageNumber> = Deque(),
+  pub readonly fingerprints: Fingerprints,  // of each page as it was last written
 
   // The rest is for proofs. Each page that this run has read or changed, as it stands now:
   pub readonly pages: ProofOnly<SpecMap<PageNumber, Page>> = proof_only(SpecMap()),
@@ -56,12 +58,17 @@ type Slot {
 
 // Opens the page file, whose first `synced_pages` are known to have been on the disk. The rest are
 // cut off, since the log rebuilds them, and a new block whose sync failed may never be usable.
-pub fn open(folder: io.Folder, synced_pages: Size, capacity: Capacity) -> Cache {
+pub fn open(
+  folder: io.Folder,
+  synced_pages: Size,
+  take fingerprints: Fingerprints,
+  capacity: Capacity,
+) -> Cache {
   file = folder.open_to_write(files.pages_name)
   size = file.size()
   if size / page_size < synced_pages { fail Damaged { what: "the page file is too short" } }
   if size > synced_pages * page_size { file.resize(synced_pages * page_size) }
-  Cache { file, file_pages: synced_pages, capacity }
+  Cache { file, file_pages: synced_pages, capacity, fingerprints }
 }
 
 // Passes a page to `look`, after reading it from the file if need be.
@@ -158,7 +165,7 @@ pub fn Cache.write(edit self, number: PageNumber, edit log: Wal) {
 
   edit slot = @slots.get(number) else return
   last_change = slot.last_change else return
-  write_after_log(@file, number, slot.page, last_change, edit log)
+  @fingerprints[number] = write_after_log(@file, number, slot.page, last_change, edit log)
   slot.last_change = none
   @in_file = proof_only(@in_file.with_entry(number, slot.page))
 }
@@ -169,23 +176,31 @@ fn write_after_log(
   changed: Page,
   last_change: Position,
   edit log: Wal,
-) {
+) -> Fingerprint {
   require last_change < log.next
 
   if last_change >= log.durable { log.flush() }
   write_page(file, number, changed, last_change, log)
 }
 
-fn write_page(file: io.File, number: PageNumber, changed: Page, last_change: Position, log: Wal) {
+fn write_page(
+  file: io.File,
+  number: PageNumber,
+  changed: Page,
+  last_change: Position,
+  log: Wal,
+) -> Fingerprint {
   // The write-ahead rule. Without it, a crash could leave a piece that nothing knows to undo.
   proved require last_change < log.durable
   claim if succeeds {
     any io.File.write_at(_, at, data) returned _ {
-      at == number * page_size and data == changed.encode(number)
+      at == number * page_size and data == changed.encode(number) and result.matches(data)
     }
   }
 
-  file.write_at(number * page_size, changed.encode(number))
+  saved = changed.encode(number)
+  file.write_at(number * page_size, saved)
+  fingerprint.of(saved)
 }
 
 // Gives a new page its place at once, so that the file never has a hole.
@@ -197,7 +212,11 @@ fn Cache.grow(edit self) {
 fn Cache.load(edit self, number: PageNumber, edit log: Wal) {
   claim if succeeds { @slots.has(number) }
   claim if succeeds and not (old @slots).has(number) {
-    any read_page(_, asked) returned found { asked == number and @pages.get(number) == found }
+    any read_page(_, asked, expected) returned found {
+      asked == number
+        and expected == (old @fingerprints).get(number)
+        and @pages.get(number) == found
+    }
   }
 
   if edit @slots.get(number) is some(slot) {
@@ -205,7 +224,7 @@ fn Cache.load(edit self, number: PageNumber, edit log: Wal) {
     return
   }
 
-  found = read_page(@file, number)
+  found = read_page(@file, number, @fingerprints.get(number))
   @make_room(number, edit log)
   @reads_back = proof_only(@reads_back and (@in_file.get(number) else found) == found)
   @inherited = proof_only(if @in_file.has(number) { @inherited } else { @inherited + found.pieces })
@@ -214,15 +233,19 @@ fn Cache.load(edit self, number: PageNumber, edit log: Wal) {
   @slots[number] = Slot { page: found, last_change: none }
 }
 
-fn read_page(file: io.File, number: PageNumber) -> Page {
+fn read_page(file: io.File, number: PageNumber, expected: Fingerprint?) -> Page {
   claim if succeeds {
     any io.File.read_exact(_, at, _) returned some(saved) {
-      at == number * page_size and page.decode(number, saved) == result
+      at == number * page_size
+        and page.decode(number, saved) == result
+        and if expected is some(known) { known.matches(saved) }
     }
   }
 
   saved = file.read_exact(number * page_size, page_size) else fail bad_page(number)
-  page.decode(number, saved) else fail bad_page(number)
+  found = page.decode(number, saved) else fail bad_page(number)
+  if expected is some(known) and not known.matches(saved) { fail older_page(number) }
+  found
 }
 
 // Makes a place in memory for this page, unless it has one.
@@ -294,4 +317,12 @@ pub spec fn is_after(now: Page, change: Change, was: Page) -> Bool {
   }
 }
 
-fn bad_page(number: PageNumber) -> Damaged { Damaged { what: "page {number} can't be read" } }
+fn bad_page(number: PageNumber) -> Damaged {
+  Damaged { what: "page {number} can't be read from the page file" }
+}
+
+fn older_page(number: PageNumber) -> Damaged {
+  Damaged {
+    what: "page {number} isn't as it was last written, so the page file may be an older copy",
+  }
+}

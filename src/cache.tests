@@ -18,7 +18,7 @@ test "evicted pages come back as they were, and the cache stays within its capac
   folder = store_folder()
   var log = new_log(folder)
   capacity = each(1, 2, 9)
-  var cache = open(folder, 0, capacity)
+  var cache = open(folder, 0, Map(), capacity)
   for number in 0..5 { fill(edit cache, number, edit log) }
   for number in [0, 4, 0, 1, 3, 2, 2, 4] {
     expect cache.with_page(number, edit log, found => found.pieces[0].transaction) == number
@@ -31,7 +31,7 @@ test "evicted pages come back as they were, and the cache stays within its capac
 test "a page is written only after its records are durable" {
   folder = store_folder()
   var log = new_log(folder)
-  var cache = open(folder, 0, 1)
+  var cache = open(folder, 0, Map(), 1)
   fill(edit cache, 0, edit log)
   expect cache.is_unwritten(0) and log.durable == 0
 
@@ -44,16 +44,16 @@ test "a page that's damaged or missing is reported" {
   folder = store_folder()
   var log = new_log(folder)
   io.save("store/pages", List.filled(4096, u8(1)))
-  expect open(folder, 2, 1) fails Damaged { .. }
+  expect open(folder, 2, Map(), 1) fails Damaged { .. }
 
-  var cache = open(folder, 1, 1)
+  var cache = open(folder, 1, Map(), 1)
   expect cache.with_page(0, edit log, _ => true) fails Damaged { .. }
 }
 
 test "a page that's changed again waits for its later record too" {
   folder = store_folder()
   var log = new_log(folder)
-  var cache = open(folder, 0, 1)
+  var cache = open(folder, 0, Map(), 1)
   fill(edit cache, 0, edit log)
   log.flush()
   change = each(
@@ -85,7 +85,7 @@ test "the cache agrees with plain lists, and the file is never ahead of the log"
   set_time_limit(120s)
   folder = store_folder()
   var log = new_log(folder), versions = List<List<Version>>()
-  var cache = open(folder, 0, each(1, 2, 3))
+  var cache = open(folder, 0, Map(), each(1, 2, 3))
   for number in 0..3 {
     fill(edit cache, number, edit log)
     versions.push([Version { position: log.next - 1, transactions: [number] }])

@@ -169,7 +169,7 @@ fn Engine.start_checkpoint_writing_before(edit self, cutoff: Position) -> Checkp
 
     // A written page isn't safe until the Writer's sync. If that never comes, a restart uses an
     // earlier checkpoint, by which the page is still dirty.
-    if not @cache.is_unwritten(number) { @tables.mark_clean(number) }
+    if not @cache.is_unwritten(number) { @tables.mark_clean(number, @cache.fingerprints[number]) }
   }
 
   @checkpoint_number += 1

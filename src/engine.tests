@@ -164,6 +164,16 @@ test "a torn page is rebuilt from the log" {
   expect restarted.engine.notes_of("A") == ["one", "two"]
 }
 
+test "an older page file is noticed even if it's put back during a run" {
+  folder = store_folder()
+  var engine = open_store(folder, Settings { cache_pages: 1 }).engine
+  for cabin in ["A", "B"] { engine.commit_one(cabin, "one") }
+  older = io.read("store/pages")
+  for cabin in ["A", "B"] { engine.commit_one(cabin, "two") }
+  io.open_to_write("store/pages").write_at(0, older)
+  expect engine.notes_of("A") fails Damaged { .. }
+}
+
 test "a folder that has lost its checkpoints isn't taken for a new store" {
   folder = store_folder()
   var engine = open_store(folder).engine

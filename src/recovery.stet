@@ -74,7 +74,9 @@ pub fn open(folder: io.Folder, settings: Settings) -> Opened {
   writer = checkpoint.Writer.open(folder)
   var engine = Engine {
     log,
-    cache: cache.open(folder, last.tables.page_count, settings.cache_pages),
+    cache: cache.open(
+      folder, last.tables.page_count, last.tables.fingerprints, settings.cache_pages,
+    ),
     tables: last.tables,
     checkpoint_number: numbers[numbers.size - 1],
     checkpoint_position: last.tables.position,

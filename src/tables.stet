@@ -3,6 +3,7 @@
 // A running engine and a recovery both keep the tables up to date through `Tables.note`, and a
 // checkpoint is a copy of them.
 import bytes { Bytes }
+import ./fingerprint { Fingerprint, Fingerprints }
 import ./inspection { Name }
 import ./page { PageNumber, Transaction }
 import ./record { Position, Record }
@@ -18,6 +19,9 @@ pub type Tables {
 
   // Each page whose changes may not be safe in the page file, and where it first became dirty.
   pub readonly dirty: Map<PageNumber, Position> = Map(),
+
+  // What the page file holds of each page that isn't dirty. An earlier release kept none.
+  pub readonly fingerprints: Fingerprints = Map(),
 }
   claim every _, first in @dirty { first < @position }
   claim every transaction, _ in @open { transaction < @position }
@@ -104,7 +108,10 @@ pub fn Tables.note(edit self, logged: Record) {
 }
 
 // Takes a page off the dirty list. Call it only for a page whose every change has been written.
-pub fn Tables.mark_clean(edit self, number: PageNumber) { _ = @dirty.swap_remove(number) }
+pub fn Tables.mark_clean(edit self, number: PageNumber, written: Fingerprint) {
+  _ = @dirty.swap_remove(number)
+  @fingerprints[number] = written
+}
 
 // Returns true if the page file may lack the change to this page that was logged at this position.
 pub fn Tables.needs_redo(self, number: PageNumber, position: Position) -> Bool {
