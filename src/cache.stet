@@ -14,6 +14,9 @@ pub type Capacity = Int where it >= 1
 
 pub const default_capacity = 1024
 
+// What a new page's place holds until the page is first written.
+const blank_page: [u8; page_size] = [0; page_size]
+
 pub type Cache {
   file: io.File,
   file_pages: Size,
@@ -69,6 +72,29 @@ pub fn open(
   if size / page_size < synced_pages { fail Damaged { what: "the page file is too short" } }
   if size > synced_pages * page_size { file.resize(synced_pages * page_size) }
   Cache { file, file_pages: synced_pages, capacity, fingerprints }
+}
+
+// Fails if the file is an older copy that's behind in a page other than these dirty ones. Any other
+// damage is left to be found when its page is read.
+//
+// This goes back through the pages from the last that was written. A piece shows that the file is
+// from after its transaction began, so the pages that were written before then needn't be read.
+pub fn Cache.refuse_older_file(self, dirty: Map<PageNumber, Position>) {
+  var clean = @fingerprints.entry_list().filter(entry => not dirty.has(entry.key))
+  clean.sort_by_int(entry => entry.value.taken_at)
+
+  var reached: Position = 0
+  for entry in reverse clean {
+    (number, expected) = (entry.key, entry.value)
+    if expected.taken_at <= reached { return }
+    saved = read_bytes(@file, number)
+    found = page.decode(number, saved)
+    could_be_older = found is not none or saved == blank_page
+    if could_be_older and not expected.matches(saved) { fail older_page(number) }
+    if found is some(current) {
+      for piece in current.pieces { reached = max(reached, piece.transaction) }
+    }
+  }
 }
 
 // Passes a page to `look`, after reading it from the file if need be.
@@ -200,12 +226,12 @@ fn write_page(
 
   saved = changed.encode(number)
   file.write_at(number * page_size, saved)
-  fingerprint.of(saved)
+  fingerprint.of(saved, log.next)
 }
 
 // Gives a new page its place at once, so that the file never has a hole.
 fn Cache.grow(edit self) {
-  @file.write_at(@file_pages * page_size, [0; page_size])
+  @file.write_at(@file_pages * page_size, blank_page)
   @file_pages += 1
 }
 
@@ -242,10 +268,14 @@ fn read_page(file: io.File, number: PageNumber, expected: Fingerprint?) -> Page 
     }
   }
 
-  saved = file.read_exact(number * page_size, page_size) else fail bad_page(number)
+  saved = read_bytes(file, number)
   found = page.decode(number, saved) else fail bad_page(number)
   if expected is some(known) and not known.matches(saved) { fail older_page(number) }
   found
+}
+
+fn read_bytes(file: io.File, number: PageNumber) -> List<u8> {
+  file.read_exact(number * page_size, page_size) else fail bad_page(number)
 }
 
 // Makes a place in memory for this page, unless it has one.

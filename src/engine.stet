@@ -14,7 +14,11 @@ import ./record { Change, Position, Record }
 import ./tables { Tables }
 import ./wal { Wal }
 
-pub data Settings { cache_pages: Capacity = cache.default_capacity, segment_bytes: Size = 1 << 20 }
+pub data Settings {
+  cache_pages: Capacity = cache.default_capacity,
+  segment_bytes: Size = 1 << 20,
+  only_reads: Bool = false,
+}
 
 pub type Engine {
   log: Wal,
@@ -141,8 +145,12 @@ pub fn Engine.start_checkpoint(edit self) -> Checkpoint {
 
 // Starts a checkpoint that leaves the next run nothing to replay, unless the last one does that.
 pub fn Engine.start_final_checkpoint(edit self) -> Checkpoint? {
-  if @tables.replay_start() == @checkpoint_position == @tables.position { return none }
+  if @has_nothing_to_replay() { return none }
   @start_checkpoint_writing_before(@tables.position)
+}
+
+fn Engine.has_nothing_to_replay(self) -> Bool {
+  @tables.replay_start() == @checkpoint_position == @tables.position
 }
 
 // Starts a checkpoint, after writing the pages that became dirty before the given position.

@@ -174,6 +174,43 @@ test "an older page file is noticed even if it's put back during a run" {
   expect engine.notes_of("A") fails Damaged { .. }
 }
 
+fn Opened.finish(edit self) {
+  if @engine.start_final_checkpoint() is some(last) { @writer.complete(last) }
+}
+
+test "an older page file is refused even if the page that was written last is as it was" {
+  folder = store_folder()
+  var opened = open_store(folder)
+  for cabin in ["A", "B"] { opened.engine.commit_one(cabin, "one") }
+  opened.finish()
+  older = io.read("store/pages")
+  opened.engine.commit_one("A", "two")
+  opened.finish()
+  aborted = opened.engine.begin()
+  opened.engine.record(aborted, "B", noting("lost"))
+  opened.engine.abort(aborted)
+  opened.finish()
+
+  io.save("store/pages", older)
+  expect open_store(folder) fails Damaged { .. }
+  var reader = open_store(folder, Settings { only_reads: true }).engine
+  expect reader.notes_of("B") == ["one"]
+  expect reader.notes_of("A") fails Damaged { .. }
+}
+
+test "a page that can't be read doesn't stop work on other cabins" {
+  folder = store_folder()
+  var opened = open_store(folder)
+  opened.engine.commit_one("A", "one")
+  opened.finish()
+  io.open_to_write("store/pages").write_at(100, "damage")
+
+  var engine = open_store(folder).engine
+  engine.commit_one("B", "two")
+  expect engine.notes_of("B") == ["two"]
+  expect engine.notes_of("A") fails Damaged { what: "page 0 can't be read from the page file" }
+}
+
 test "a folder that has lost its checkpoints isn't taken for a new store" {
   folder = store_folder()
   var engine = open_store(folder).engine

@@ -93,7 +93,10 @@ fn use_store(path: Path, options: Options) {
   folder = io.Folder.open_to_edit(path)
   _lock = folder.lock(lock_wait) catch io.Error { reason: :busy, .. } { fail InUse {} }
   if may_create { engine.create_if_missing(folder) }
-  var opened = engine.open(folder, Settings { cache_pages: options.cache_pages })
+  var opened = engine.open(folder, Settings {
+    cache_pages: options.cache_pages,
+    only_reads: options.command is :history(_),
+  })
 
   var problem: BadInput? = none
   match options.command {

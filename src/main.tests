@@ -466,8 +466,9 @@ fn check_older_file_is_refused(older: [u8], right_history: Str) {
   right = page_file()
   scenarios.write_file("store/pages", older)
   expect blames_page_file(run_command("store history"))
-  _ = run_command("store recover")
-  _ = run_input("checkpoint\nwait\n".repeat(2))
+  expect blames_page_file(run_command("store recover"))
+  expect blames_page_file(run_input("checkpoint\nwait\n".repeat(2)))
+  expect blames_page_file(run_input(one_commit("another cabin")))
   expect blames_page_file(run_command("store history C-12"))
 
   scenarios.write_file("store/pages", right)

@@ -92,6 +92,12 @@ pub fn open(folder: io.Folder, settings: Settings) -> Opened {
     engine.abort(transaction)
   }
 
+  // Once a checkpoint is taken on an older page file, the right one no longer fits the store
+  // either. A run that will take none can leave each page to be checked as it's read.
+  if not (settings.only_reads and engine.has_nothing_to_replay()) {
+    engine.cache.refuse_older_file(engine.tables.dirty)
+  }
+
   engine.cache.inherit_pages()
 
   recovery = Recovery {

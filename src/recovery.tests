@@ -294,3 +294,41 @@ test "with any older page file a history is right or reports it, whatever runs n
 test "even with one that holds inspections which were never committed" {
   with_each_page_file(work_and_copy_page_files(7), check_right_or_reported)
 }
+
+fn check_histories(edit model: Model, only_reads: Bool) {
+  folder = store_folder()
+  var opened = open(folder, Settings { cache_pages: 2, only_reads })
+  model.check(edit opened.engine)
+}
+
+fn has_torn_page(contents: [u8]) -> Bool {
+  for number, saved in contents.chunks(page.page_size).list() {
+    if page.decode(number, saved) is none and saved.any(byte => byte != 0) { return true }
+  }
+
+  false
+}
+
+fn check_refused_at_once(seed: u64) {
+  worked = work_and_copy_page_files(seed)
+  right = io.read("store/pages")
+  with_each_page_file(worked, (edit model) => {
+    // A torn page is like any other damage, which is found only when it's read.
+    is_torn = has_torn_page(io.read("store/pages"))
+    check_histories(edit model, only_reads: true) catch Damaged(found) {
+      expect found.what.contains("page file")
+      if not is_torn {
+        expect open(store_folder(), Settings {}) fails Damaged { .. }
+      }
+
+      io.save("store/pages", right)
+    }
+
+    check_histories(edit model, only_reads: false)
+  })
+}
+
+test "a page file that's behind isn't opened to write, so the right one still fits" (seed: u64) {
+  set_time_limit(120s)
+  check_refused_at_once(seed)
+}
