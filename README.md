@@ -59,8 +59,18 @@ if its reader went away. NOTES.md has the smaller rules.
 Copy or restore the whole folder at once, while no run has it. It then opens with that copy's
 history.
 
-A commit keeps to one sync. So damage to the log's last writes can go unnoticed after a power cut,
-or if `watermark` is lost too. Committed inspections may then go, or uncommitted ones show.
+If just `pages` is swapped for an older copy, a history is right, or else reports damage to the page
+file, with exit code 4. Put the right file back, or restore the whole folder.
+
+These limits remain:
+- A commit keeps to one sync. So damage to the log's last writes can go unnoticed after a power cut,
+  or if `watermark` is lost too. Committed inspections may then go, or uncommitted ones show.
+- A store from a release that kept no fingerprints is guarded once its next `record` is on the disk.
+  Its `pages` is taken on trust at that point, so an older copy that's already in place isn't
+  noticed, and the right one no longer fits. Restore a damaged one first, too: a page whose checksum
+  is itself damaged by then stays unreadable. The earlier release can't be used on it afterward.
+- An older page passes if it has the same 64-bit hash. That's a guard against accidents, and not
+  against forgery.
 
 ## How it works
 

@@ -97,6 +97,17 @@ pub fn Cache.refuse_older_file(self, dirty: Map<PageNumber, Position>) {
   }
 }
 
+// Takes a fingerprint of what the file holds for this page.
+pub fn Cache.read_fingerprint(self, number: PageNumber, position: Position) -> Fingerprint {
+  saved = read_bytes(@file, number)
+  if page.decode(number, saved) is none { return fingerprint.of_damaged(saved, position) }
+  fingerprint.of(saved, position)
+}
+
+pub fn Cache.add_fingerprints(edit self, taken: Fingerprints) {
+  fingerprint.add_missing(edit @fingerprints, taken)
+}
+
 // Passes a page to `look`, after reading it from the file if need be.
 pub fn Cache.with_page<R: Owned, E>(
   edit self,

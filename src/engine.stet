@@ -8,6 +8,7 @@ import io
 import ./cache { Cache, Capacity }
 import ./checkpoint { Checkpoint }
 import ./files { Damaged, Series }
+import ./fingerprint { Fingerprints }
 import ./inspection { Inspection, Name }
 import ./page { Page, PageNumber, Piece, Transaction }
 import ./record { Change, Position, Record }
@@ -26,6 +27,7 @@ pub type Engine {
   tables: Tables,
   checkpoint_number: Size,        // the highest that has been used
   checkpoint_position: Position,  // where the last checkpoint began
+  has_all_fingerprints: Bool = false,
 
   // For proofs, the transactions whose commits have returned in this run.
   committed: ProofOnly<List<Transaction>> = proof_only([]),
@@ -75,6 +77,7 @@ pub fn Engine.record(edit self, transaction: Transaction, cabin: Name, inspected
       or (change is :add(piece) and piece.transaction == transaction)
   }
 
+  if not @has_all_fingerprints { @fingerprint_old_pages() }
   encoded = bytes.encode(inspected)
   var rest = encoded[..]
   while not rest.is_empty() {
@@ -88,6 +91,26 @@ pub fn Engine.record(edit self, transaction: Transaction, cabin: Name, inspected
 
     rest = rest[size..]
   }
+}
+
+// Logs the fingerprints that an earlier release didn't keep, so that they're durable as soon as the
+// next change is. They can only be taken on trust, so a run that just reads doesn't take them.
+fn Engine.fingerprint_old_pages(edit self) {
+  claim if succeeds and (old self).is_sound() { @is_sound() }
+
+  var taken: Fingerprints = Map()
+  for number in 0..@tables.page_count {
+    if not @tables.fingerprints.has(number) and not @tables.dirty.has(number) {
+      taken[number] = @cache.read_fingerprint(number, @log.next)
+    }
+  }
+
+  if not taken.is_empty() {
+    _ = @append(:old_pages(taken))
+    @cache.add_fingerprints(taken)
+  }
+
+  @has_all_fingerprints = true
 }
 
 // When this returns, the transaction's inspections are permanent.

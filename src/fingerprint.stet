@@ -5,14 +5,35 @@ import ./page { PageNumber }
 import ./record { Position }
 
 pub data Fingerprint {
-  hash: u64,
+  digest: Digest,
   taken_at: Position,  // The page file had the page before this record was logged.
 }
+
+pub type Digest =
+  | hash(u64)
+  | checksum(u32)  // from the header of a page that was already damaged
 
 pub type Fingerprints = Map<PageNumber, Fingerprint>
 
 pub fn of(saved: [u8], taken_at: Position) -> Fingerprint {
-  Fingerprint { hash: xxh.xxh64(saved), taken_at }
+  Fingerprint { digest: :hash(xxh.xxh64(saved)), taken_at }
 }
 
-pub fn Fingerprint.matches(self, saved: [u8]) -> Bool { @hash == xxh.xxh64(saved) }
+// A hash of a damaged page would refuse a good copy of it too, but its header may still know one.
+pub fn of_damaged(saved: [u8], taken_at: Position) -> Fingerprint {
+  Fingerprint { digest: :checksum(page.stated_checksum(saved)), taken_at }
+}
+
+pub fn Fingerprint.matches(self, saved: [u8]) -> Bool {
+  match @digest {
+    :hash(hash) => hash == xxh.xxh64(saved)
+    :checksum(checksum) => checksum == page.stated_checksum(saved)
+  }
+}
+
+// A page that has a fingerprint keeps it, since a replay may have written that page again.
+pub fn add_missing(edit known: Fingerprints, taken: Fingerprints) {
+  for number, found in taken {
+    if not known.has(number) { known[number] = found }
+  }
+}

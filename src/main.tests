@@ -498,3 +498,97 @@ test "an older page file doesn't bring back an aborted inspection" with scenario
     check_older_file_is_refused(older, "")
   })
 }
+
+// The release before fingerprints wrote these two stores. The last run of one was killed, with an
+// uncommitted inspection in its page file. `older-pages` is from after the first commit of both.
+const old_files: [(Str, [u8])] = embed "../test/old-stores/"
+
+const old_history = """
+  A 2027-01-06 ann passed one
+  A 2027-01-06 ann passed two
+  B 2027-01-06 ann passed one
+  B 2027-01-06 ann passed two\n
+  """
+
+const new_inspection = "B 2027-01-07 bo passed\n"
+const new_commit = "begin t\nrecord t {new_inspection}commit t\n"
+
+fn write_old_store(kind: Str) {
+  for (path, contents) in old_files {
+    if path.strip_prefix("{kind}/") is some(name) { scenarios.write_file("store/{name}", contents) }
+  }
+}
+
+const older_pages: [u8] = embed "../test/old-stores/older-pages"
+
+test "an old store has its history, and all of its pages are guarded from its next change"
+    with scenarios {
+  with_tool(() => {
+    write_old_store(each("ended", "killed"))
+    if each(false, true) { expect history() == old_history }
+    process = start_command("store --cache-pages 1 run")
+    process.type_text(new_commit)
+    scenarios.wait_for(1m, () => process.stdout() == "committed t\n")
+    if each(false, true) {
+      scenarios.power_loss()
+    } else {
+      process.close_input()
+      expect process.wait_for_exit(1m) == 0
+      if each(false, true) { spoil_last_checkpoint() }
+    }
+
+    right = page_file()
+    scenarios.write_file("store/pages", older_pages)
+    expect blames_page_file(run_command("store recover"))
+    expect blames_page_file(run_command("store history A"))
+    scenarios.write_file("store/pages", right)
+    expect history() == old_history + new_inspection
+  })
+}
+
+fn spoil_last_checkpoint() {
+  paths = scenarios.main_host().edit_disk(disk => disk.files.keys())
+  last = paths.filter(path => path.contains("checkpoint")).max() else panic("a store has one")
+  scenarios.write_file(last, "half")
+}
+
+test "whatever fails in the first run on an old store, nothing is lost or called damage"
+    with scenarios {
+  set_time_limit(120s)
+  with_tool(() => {
+    write_old_store(each("ended", "killed"))
+    ran = simulate(() => run_command("store --cache-pages 1 run", input: new_commit))
+    recovered = history()
+    expect recovered == old_history + new_inspection
+      or (ran.stdout == "" and recovered == old_history)
+    scenarios.power_loss()
+    expect history() == recovered
+  })
+}
+
+test "reading an old store with the wrong page file doesn't shut the right one out" with scenarios {
+  with_tool(() => {
+    write_old_store("ended")
+    right = page_file()
+    scenarios.write_file("store/pages", older_pages)
+    _ = run_command("store history")
+    _ = run_lines(["history"])
+    scenarios.write_file("store/pages", right)
+    expect history() == old_history
+  })
+}
+
+test "an old store's damaged page can be mended later, but not by an older one" with scenarios {
+  with_tool(() => {
+    write_old_store("ended")
+    right = page_file()
+    scenarios.write_file("store/pages", concat([right[..100], "?", right[101..]]))
+    expect run_input(new_commit) == CommandResult { stdout: "committed t\n" }
+
+    later_pages = copy page_file()[4096..]
+    scenarios.write_file("store/pages", concat([older_pages[..4096], later_pages]))
+    expect blames_page_file(run_command("store history"))
+    scenarios.write_file("store/pages", concat([right[..4096], later_pages]))
+    expect history() == old_history + new_inspection
+  })
+}

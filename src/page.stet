@@ -71,9 +71,15 @@ pub fn Page.encode(self, number: PageNumber) -> List<u8> {
   concat([checksum(number, body).le_bytes(), body])
 }
 
+// Returns the checksum in a saved page's header, whether or not it's right.
+pub fn stated_checksum(saved: [u8]) -> u32 { saved.le32(0) else panic("a page is read whole") }
+
 // Returns none unless these bytes are what `encode` wrote for this page number.
 pub fn decode(number: PageNumber, saved: [u8]) -> Page? {
-  if saved.size != page_size or saved.le32(0) != checksum(number, saved[4..]) { return none }
+  if saved.size != page_size or stated_checksum(saved) != checksum(number, saved[4..]) {
+    return none
+  }
+
   decode_body(saved[4..]) catch cursor.Error(_) { none }
 }
 

@@ -1,5 +1,6 @@
 // The records of the log.
 import bytes { Bytes }
+import ./fingerprint { Fingerprints }
 import ./inspection { Name }
 import ./page { Page, PageNumber, Piece, Transaction }
 
@@ -10,7 +11,8 @@ pub type Record =
   | begin
   | change(PageNumber, Change)
   | commit(Transaction)
-  | abort(Transaction)  // Everything that it added has been undone.
+  | abort(Transaction)       // Everything that it added has been undone.
+  | old_pages(Fingerprints)  // An earlier release wrote these pages, and kept no fingerprints.
 
 pub Record is Bytes { is_saved = true }
 

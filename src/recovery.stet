@@ -151,6 +151,7 @@ fn Engine.redo(edit self, position: Position, logged: Record) {
     }
 
     @tables.note(logged)
+    if logged is :old_pages(taken) { @cache.add_fingerprints(taken) }
   }
 
   if logged is :change(number, change) and @tables.needs_redo(number, position) {

@@ -1,7 +1,9 @@
 // Crashes the engine at any change to the disk, and compares what's recovered with a plain list.
+import bytes { Bytes }
 import io
 import random
 import system { FakeDisk }
+import ./frame
 import ./helpers { path_of, store_folder }
 
 with Fs, Disk, FileInfo, FileControl = FakeDisk.new()
@@ -331,4 +333,46 @@ fn check_refused_at_once(seed: u64) {
 test "a page file that's behind isn't opened to write, so the right one still fits" (seed: u64) {
   set_time_limit(120s)
   check_refused_at_once(seed)
+}
+
+// A checkpoint as the release before fingerprints saved it.
+data OldTables {
+  position: Position,
+  page_count: Size,
+  newest_pages: Map<Name, PageNumber>,
+  open: Map<Transaction, Set<PageNumber>>,
+  dirty: Map<PageNumber, Position>,
+}
+
+OldTables is Bytes
+
+fn turn_into_old_store() {
+  folder = store_folder()
+  for number in Series.checkpoint.numbers(folder) {
+    saved = checkpoint.last_complete(folder, [number])?.tables else continue
+    stripped = OldTables {
+      position: saved.position,
+      page_count: saved.page_count,
+      newest_pages: saved.newest_pages,
+      open: saved.open,
+      dirty: saved.dirty,
+    }
+
+    io.save(path_of(:checkpoint, number), frame.encode(number, 0, bytes.encode(stripped)))
+  }
+}
+
+test "any old store outlasts faults, and once it's changed no older page file misleads" (
+  seed: u64,
+) {
+  set_time_limit(120s)
+  var model = work_and_copy_page_files(seed), rng = random.new(seed)
+  turn_into_old_store()
+  old_count = model.recorded.size
+  while not model.recorded[old_count..].any(entry => model.committed.has(entry.transaction)) {
+    fault: Fault = if rng.below(2) == 0 { :power_cut(u8(rng.below(256))) } else { :disk_error }
+    _ = work_until(edit model, u64(rng.below(1 << 32)), 8, fault, rng.below(60))
+  }
+
+  with_each_page_file(model, check_right_or_reported)
 }

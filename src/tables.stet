@@ -34,6 +34,7 @@ pub fn Tables.new() -> Tables { Tables {} }
 pub fn Tables.allows(self, logged: Record) -> Bool {
   match logged {
     :begin => true
+    :old_pages(taken) => taken.all((number, _) => number < @page_count)
     :commit(transaction) => @open.has(transaction)
     :abort(transaction) => @open.get(transaction) is some(pages) and pages.is_empty()
     :change(number, change) => match change {
@@ -71,7 +72,7 @@ pub fn Tables.note(edit self, logged: Record) {
     @open.has(transaction) == match logged {
       :begin => (old @open).has(transaction) or transaction == old @position
       :commit(ended) | :abort(ended) => (old @open).has(transaction) and transaction != ended
-      :change(_, _) => (old @open).has(transaction)
+      :change(_, _) | :old_pages(_) => (old @open).has(transaction)
     }
   }
 
@@ -90,6 +91,7 @@ pub fn Tables.note(edit self, logged: Record) {
   match logged {
     :begin => @open[@position] = Set()
     :commit(transaction) | :abort(transaction) => _ = @open.swap_remove(transaction)
+    :old_pages(taken) => fingerprint.add_missing(edit @fingerprints, taken)
     :change(number, change) => {
       if not @dirty.has(number) { @dirty[number] = @position }
       match change {
