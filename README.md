@@ -120,6 +120,11 @@ out of a file's frames, and that the watermark reads back.
   memory until it's written.
 - Each logged change is made to its page, and no other page changes. Recording adds only the
   transaction's own pieces, and an abort undoes only its own.
+- A page that's read from the file is used only if it matches any fingerprint that the run has for
+  it.
+
+*Only tested:* that each page has a fingerprint of what was last written, and therefore that an
+older page file is noticed.
 
 **Nothing uncommitted is shown**
 - Each inspection that a history prints is read from pieces whose commit has returned in this run,
@@ -168,6 +173,8 @@ The tests cover all that's marked above, along with the lock and the reports of 
   without the latest checkpoint
 - compare the cache with plain lists, and check after each step that no page is ahead of the log
 - damage, cut and remove each file in turn, after a crash and after a clean end
+- put back each page file that a store has had, after a crash and after a clean end
+- open and change stores from before fingerprints, with faults in that first run
 - cut the input at every byte
 - move the store's folder, or change a link to it, during a run
 - run the whole command on a simulated machine that's slow, is killed or loses power
@@ -175,6 +182,6 @@ The tests cover all that's marked above, along with the lock and the reports of 
 
 ### Checked at run time
 
-The checksum of every page, log frame and checkpoint that's read, that the log has no gap and
-reaches its checkpoint and its watermark, and that each new record, or one replayed from after the
-checkpoint, fits the state of its transaction and page.
+The checksum of every page, log frame and checkpoint that's read, each such page's fingerprint, that
+the log has no gap and reaches its checkpoint and its watermark, and that each new record, or one
+replayed from after the checkpoint, fits the state of its transaction and page.
