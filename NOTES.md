@@ -49,8 +49,8 @@ None.
 - A run that changed anything ends with a checkpoint that leaves nothing to replay.
 - The space of an aborted inspection is reused only if it's in its cabin's newest page.
 - Damage is found when the part is read, so a history may print its first lines and then fail.
-- An older `pages` is accepted if the log brings it up to date. If not, `run` and `recover` refuse it
-  at once, so that the right file still fits. So does `history` after a crash. After a clean end,
+- An older `pages` is accepted if the log brings it up to date. If not, `run` and `recover` refuse
+  it at once, so that the right file still fits. So does `history` after a crash. After a clean end,
   `history` still prints a cabin whose pages are up to date.
 - A log that has lost records which were synced is damage, and the store doesn't open. A damaged or
   missing `watermark` file isn't reported, and is written again with the next change.
