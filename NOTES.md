@@ -18,16 +18,28 @@ None.
 9. A kill or a power cut alone, at any moment, is never reported as damage and loses no committed
    inspection. That includes the first run on an old store, and falling back from a half-written
    checkpoint.
+10. Once I've seen an inspection's number, it means that inspection for good, whatever commits,
+    aborts, voids or crashes follow.
+11. A correction shows whole or not at all, whenever the process is killed, and `audit` still shows
+    what it voided, unchanged.
+12. A cabin is never cleared by an inspection that's uncommitted or voided, or because of a void
+    that didn't commit.
+
+Rules 1 to 9 cover voids as they do inspections, and `audit` and `status` as they do `history`.
 
 ## Other rules
 - An inspection has a date, an inspector, an outcome (passed or failed) and notes, and belongs to
   one cabin.
-- A committed inspection is never erased. A correction is a new inspection.
+- A committed inspection is never erased. A correction is a void, with any new inspection in the
+  same transaction.
+- A void may have any real date, even one before its inspection's, and be by any inspector.
+- NUMBER and DAYS may have leading zeros, but no sign. A NUMBER of 0, or one of any length that's
+  too high, is one that no inspection has.
 - Being killed includes a power cut.
 - A commit keeps to one sync. README.md gives the damage that can go unnoticed as a result.
 - A history is in the order that its inspections were recorded, whatever their dates or the order of
   their commits. Cabins are listed by name. An unknown cabin has an empty history.
-- A transaction doesn't see its own inspections until it commits.
+- A transaction doesn't see its own inspections or voids until it commits.
 - A name is one word, and is compared exactly, so `c-12` isn't `C-12`. Notes are the rest of the
   line, of any length. Neither may have control characters, and that includes a tab.
 - A date is written as 2027-01-31. Any real date is accepted, even a future one.
@@ -48,9 +60,10 @@ None.
   takes its place. So checkpoint numbers can have gaps.
 - A run that changed anything ends with a checkpoint that leaves nothing to replay.
 - The space of an aborted inspection is reused only if it's in its cabin's newest page.
-- Damage is found when the part is read, so a history may print its first lines and then fail.
+- Damage is found when the part is read, so `history`, `audit` or `status` may print its first lines
+  and then fail.
 - An older `pages` is accepted if the log brings it up to date. If not, `run` and `recover` refuse
   it at once, so that the right file still fits. So does `history` after a crash. After a clean end,
-  `history` still prints a cabin whose pages are up to date.
+  `history` still prints a cabin whose pages are up to date. `audit` and `status` do as it does.
 - A log that has lost records which were synced is damage, and the store doesn't open. A damaged or
   missing `watermark` file isn't reported, and is written again with the next change.
