@@ -66,7 +66,7 @@ pub fn Engine.begin(edit self) -> Transaction {
   // A transaction is known by a position that no earlier record has.
   claim if succeeds { result == old @log.next and @log.next == result + 1 }
 
-  @append(:begin)
+  @append(if @tables.commit_order.start is none { :first_begin } else { :begin })
 }
 
 // Adds an inspection to the end of a cabin's history. It's hidden until the transaction commits.

@@ -3,6 +3,7 @@
 // A running engine and a recovery both keep the tables up to date through `Tables.note`, and a
 // checkpoint is a copy of them.
 import bytes { Bytes }
+import ./commit_order { CommitOrder }
 import ./fingerprint { Fingerprint, Fingerprints }
 import ./inspection { Name }
 import ./page { PageNumber, Transaction }
@@ -22,9 +23,12 @@ pub type Tables {
 
   // What the page file holds of each page that isn't dirty. An earlier release kept none.
   pub readonly fingerprints: Fingerprints = Map(),
+
+  pub readonly commit_order: CommitOrder = CommitOrder.new(),
 }
   claim every _, first in @dirty { first < @position }
   claim every transaction, _ in @open { transaction < @position }
+  claim @commit_order.next_rank <= @position
 
 pub Tables is Bytes { is_saved = true }
 
@@ -34,6 +38,7 @@ pub fn Tables.new() -> Tables { Tables {} }
 pub fn Tables.allows(self, logged: Record) -> Bool {
   match logged {
     :begin => true
+    :first_begin => @commit_order.start is none and @open.is_empty()
     :old_pages(taken) => taken.all((number, _) => number < @page_count)
     :commit(transaction) => @open.has(transaction)
     :abort(transaction) => @open.get(transaction) is some(pages) and pages.is_empty()
@@ -70,7 +75,7 @@ pub fn Tables.note(edit self, logged: Record) {
   // Only a `begin` opens one, and a commit or an abort ends just the one that it names.
   claim every transaction: Transaction {
     @open.has(transaction) == match logged {
-      :begin => (old @open).has(transaction) or transaction == old @position
+      :begin | :first_begin => (old @open).has(transaction) or transaction == old @position
       :commit(ended) | :abort(ended) => (old @open).has(transaction) and transaction != ended
       :change(_, _) | :old_pages(_) => (old @open).has(transaction)
     }
@@ -88,9 +93,29 @@ pub fn Tables.note(edit self, logged: Record) {
     }
   }
 
+  // A commit ranks above every earlier one, and a transaction that has ended keeps its rank.
+  claim @commit_order.next_rank >= old @commit_order.next_rank
+  claim if logged is :commit(transaction) and @commit_order.covers(transaction) {
+    old @commit_order.next_rank <= @commit_order.rank(transaction) < @commit_order.next_rank
+  }
+
+  claim every ended: Transaction {
+    if ended < old @position and not (old @open).has(ended) {
+      @commit_order.rank(ended) == (old @commit_order).rank(ended)
+    }
+  }
+
   match logged {
     :begin => @open[@position] = Set()
-    :commit(transaction) | :abort(transaction) => _ = @open.swap_remove(transaction)
+    :first_begin => {
+      @open[@position] = Set()
+      @commit_order = CommitOrder.starting_at(@position)
+    }
+    :commit(transaction) => {
+      _ = @open.swap_remove(transaction)
+      @commit_order.add(transaction, @position)
+    }
+    :abort(transaction) => _ = @open.swap_remove(transaction)
     :old_pages(taken) => fingerprint.add_missing(edit @fingerprints, taken)
     :change(number, change) => {
       if not @dirty.has(number) { @dirty[number] = @position }

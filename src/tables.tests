@@ -52,3 +52,26 @@ test "records that don't follow from the log aren't allowed" {
   expect not tables.allows(:change(3, :create("B", none)))
   expect not tables.allows(:change(2, :create("A", 0)))
 }
+
+test "transactions rank in the order of their commits, however they overlap" (steps: List<u8?>) {
+  var tables = after([:first_begin]), committed = List<Transaction>()
+  for step in steps {
+    open = tables.open.keys()
+    if step is some(choice) and not open.is_empty() {
+      transaction = open[Int(choice) % open.size]
+      tables.note(:commit(transaction))
+      committed.push(transaction)
+    } else {
+      tables.note(:begin)
+    }
+  }
+
+  ranks = committed.map(transaction => tables.commit_order.rank(transaction))
+  for at in 1..ranks.size { expect ranks[at - 1] < ranks[at] }
+}
+
+test "an earlier release's transactions rank alike, and below all others" {
+  tables = after([:begin, :begin, :commit(1), :commit(0), :first_begin, :commit(4)])
+  expect [0, 1, 4].map(transaction => tables.commit_order.rank(transaction)) == [0, 0, 4]
+  expect not tables.allows(:first_begin)
+}
