@@ -7,9 +7,11 @@ import bytes
 import io
 import ./cache { Cache, Capacity }
 import ./checkpoint { Checkpoint }
+import ./commit_order { Rank }
 import ./files { Damaged, Series }
 import ./fingerprint { Fingerprints }
-import ./inspection { Inspection, Name }
+import ./inspection { Entry, Inspection, Name }
+import ./numbering
 import ./page { Page, PageNumber, Piece, Transaction }
 import ./record { Change, Position, Record }
 import ./tables { Tables }
@@ -215,10 +217,43 @@ pub fn Engine.cabins(self) -> List<Name> { @tables.newest_pages.keys().sorted() 
 pub fn Engine.history<E>(edit self, cabin: Name, visit: fn(Inspection) fails E) {
   proved require @is_sound()
 
+  surveyed = @survey(cabin)
+  @read_pages(cabin, surveyed.pages, visit)
+}
+
+// Passes on the same inspections, with their numbers.
+pub fn Engine.entries<E>(edit self, cabin: Name, visit: fn(Entry) fails E) {
+  proved require @is_sound()
+
+  surveyed = @survey(cabin)
+  numbers = numbering.numbers(surveyed.ranks)
+  var at = 0
+  @read_pages(cabin, surveyed.pages, inspected => {
+    visit(Entry { number: numbers[at], inspected })
+    at += 1
+  })
+}
+
+// Passes on the same entries, by number.
+pub fn Engine.audit<E>(edit self, cabin: Name, visit: fn(Entry) fails E) {
+  proved require @is_sound()
+
+  var sorter = numbering.Sorter.new()
+  @entries(cabin, entry => sorter.add(entry, visit))
+}
+
+// Passes on what's committed in these pages, oldest first.
+fn Engine.read_pages<E>(
+  edit self,
+  cabin: Name,
+  newest_first: [PageNumber],
+  visit: fn(Inspection) fails E,
+) {
+  proved require @is_sound()
+
   var encoded = List<u8>()
   spec var parts: [Piece] = []
-  chain = @pages_of(cabin)
-  for number in reverse chain {
+  for number in reverse newest_first {
     invariant @is_sound() and @are_committed(parts) and encoded == joined(parts)
 
     for piece in @committed_pieces(number) {
@@ -268,17 +303,31 @@ fn Engine.decode(self, cabin: Name, encoded: [u8], parts: ProofOnly<[Piece]>) ->
 
 spec fn joined(parts: [Piece]) -> [u8] { parts.flat_map(piece => piece.bytes) }
 
-// Returns a cabin's pages, newest first.
-fn Engine.pages_of(edit self, cabin: Name) -> List<PageNumber> {
-  var chain = List<PageNumber>(), next = @tables.newest_pages.get(cabin)
+// What a walk along a cabin's pages finds, without decoding what's in them.
+data Survey {
+  pages: List<PageNumber> = [],  // newest first
+  ranks: List<Rank> = [],        // of each committed inspection, in recording order
+}
+
+fn Engine.survey(edit self, cabin: Name) -> Survey {
+  var surveyed = Survey {}, next = @tables.newest_pages.get(cabin)
   while next is some(number) {
     invariant if (old self).is_sound() { @is_sound() }
 
-    chain.push(number)
-    next = @cache.with_page(number, edit @log, found => found.previous)
+    surveyed.pages.push(number)
+    next = @cache.with_page(number, edit @log, found => {
+      for piece in reverse found.pieces {
+        if piece.is_last and not @tables.open.has(piece.transaction) {
+          surveyed.ranks.push(@tables.commit_order.rank(piece.transaction))
+        }
+      }
+
+      found.previous
+    })
   }
 
-  chain
+  surveyed.ranks.reverse()
+  surveyed
 }
 
 // Returns the cabin's newest page and the room in it, after adding a page if there's no room.

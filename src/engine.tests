@@ -295,3 +295,25 @@ test "an engine keeps to its own store, even if another takes the folder's name"
     expect engine.notes_of("A") == [notes]
   }
 }
+
+fn Engine.audit_of(edit self, cabin: Name) -> List<Entry> {
+  var entries = List<Entry>()
+  @audit(cabin, entry => entries.push(entry))
+  entries
+}
+
+test "inspections are numbered as they commit, and an abort leaves no gap" {
+  folder = store_folder()
+  var engine = open_store(folder).engine
+  (slow, doomed) = (engine.begin(), engine.begin())
+  engine.record(slow, "A", noting("2"))
+  engine.record(doomed, "A", noting("lost"))
+  engine.commit_one("A", "1")
+  engine.record(slow, "A", noting("3"))
+  expect engine.audit_of("A") == [Entry { number: 1, inspected: noting("1") }]
+  engine.abort(doomed)
+  engine.commit(slow)
+  engine.commit_one("A", "4")
+  expect engine.audit_of("A")
+    == [1, 2, 3, 4].map(number => Entry { number, inspected: noting("{number}") })
+}

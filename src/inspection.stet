@@ -15,6 +15,12 @@ pub type Outcome = passed | failed
 pub data Inspection { date: time.Date, inspector: Name, outcome: Outcome, notes: Notes }
 pub Inspection is Bytes { is_saved = true }
 
+// A cabin's committed inspections are numbered from 1.
+pub type Number = Int
+
+// A committed inspection.
+pub data Entry { number: Number, inspected: Inspection }
+
 pub table Mistake | message: Str {
   bad_name        | "expected a name: one word, with no control characters"
   bad_date        | "expected a date, such as 2027-01-31"
@@ -55,3 +61,5 @@ pub fn Inspection.line(self) -> Text {
   fields = "{@date} {@inspector} {@outcome.name}"
   if @notes.is_empty() { fields } else { "{fields} {@notes}" }
 }
+
+pub fn Entry.line(self) -> Text { "{@number} {@inspected.line()}" }

@@ -24,6 +24,7 @@ data Options {
 type Command =
   | run(RunOptions)        // run statements from standard input, and create the store if it's new
   | history(cabin: Name?)  // print the committed inspections of one cabin, or of all
+  | audit(cabin: Name?)    // print them by number
   | recover                // recover the store, as every command does, and say what that took
 
 data RunOptions {
@@ -95,13 +96,14 @@ fn use_store(path: Path, options: Options) {
   if may_create { engine.create_if_missing(folder) }
   var opened = engine.open(folder, Settings {
     cache_pages: options.cache_pages,
-    only_reads: options.command is :history(_),
+    only_reads: options.command is :history(_) | :audit(_),
   })
 
   var problem: BadInput? = none
   match options.command {
     :run(run) => problem = run_session(edit opened.engine, opened.writer, run.checkpoint_every)
     :history(cabin) => _ = session.print_history(edit opened.engine, cabin)
+    :audit(cabin) => _ = session.print_audit(edit opened.engine, cabin)
     :recover => print_recovery(opened.recovery)
   }
 

@@ -466,6 +466,7 @@ fn check_older_file_is_refused(older: [u8], right_history: Str) {
   right = page_file()
   scenarios.write_file("store/pages", older)
   expect blames_page_file(run_command("store history"))
+  expect blames_page_file(run_command("store audit"))
   expect blames_page_file(run_command("store recover"))
   expect blames_page_file(run_input("checkpoint\nwait\n".repeat(2)))
   expect blames_page_file(run_input(one_commit("another cabin")))
@@ -590,5 +591,41 @@ test "an old store's damaged page can be mended later, but not by an older one" 
     expect blames_page_file(run_command("store history"))
     scenarios.write_file("store/pages", concat([right[..4096], later_pages]))
     expect history() == old_history + new_inspection
+  })
+}
+
+// The release before numbers wrote the `unnumbered` stores. There each cabin's second inspection
+// is by the transaction that began and committed first.
+const old_stores: List<Text> = ["ended", "killed", "unnumbered-ended", "unnumbered-killed"]
+
+const old_audit = """
+  A 1 2027-01-06 ann passed one
+  A 2 2027-01-06 ann passed two
+  B 1 2027-01-06 ann passed one
+  B 2 2027-01-06 ann passed two\n
+  """
+
+fn audit() -> Text {
+  listed = run_command("store audit")
+  expect listed.exit_code == 0
+  listed.stdout
+}
+
+test "an old store is numbered in history order, and what's added in commit order" with scenarios {
+  with_tool(() => {
+    write_old_store(each(old_stores))
+    if each(false, true) { expect audit() == old_audit }
+    process = start_command("store run")
+    process.type_text("begin u\nrecord u B 2027-01-07 cy failed\n{new_commit}commit u\n")
+    scenarios.wait_for(1m, () => process.stdout().ends_with("committed u\n"))
+    if each(false, true) {
+      scenarios.power_loss()
+    } else {
+      process.close_input()
+      expect process.wait_for_exit(1m) == 0
+      if each(false, true) { spoil_last_checkpoint() }
+    }
+
+    expect audit() == "{old_audit}B 3 2027-01-07 bo passed\nB 4 2027-01-07 cy failed\n"
   })
 }

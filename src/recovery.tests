@@ -11,10 +11,10 @@ with Fs, Disk, FileInfo, FileControl = FakeDisk.new()
 const cabin_names: List<Name> = ["A", "B", "C"]
 
 // An inspection is told from the others by its notes.
-data Entry { cabin: Name, notes: Text, transaction: Int }
+data Recorded { cabin: Name, notes: Text, transaction: Int }
 
 type Model {
-  recorded: List<Entry> = [],
+  recorded: List<Recorded> = [],
   committed: Set<Int> = Set(),
   in_doubt: Int? = none,  // a transaction whose commit was cut short
   transaction_count: Int = 0,
@@ -73,7 +73,7 @@ fn work(edit model: Model, seed: u64, step_count: Int) {
       0..=7 => {
         cabin = cabin_names[rng.below(3)]
         notes = "{model.recorded.size}{"x".repeat(model.note_sizes[rng.below(4)])}"
-        model.recorded.push(Entry { cabin, notes, transaction: modeled })
+        model.recorded.push(Recorded { cabin, notes, transaction: modeled })
         engine.record(transaction, cabin, inspection.parse("2027-01-06 ann passed {notes}"))
       }
       8..=10 => {

@@ -6,7 +6,7 @@ import tasks
 import ./checkpoint { Checkpoint }
 import ./checkpointer { Checkpoints }
 import ./engine { Engine }
-import ./inspection { Inspection, Name }
+import ./inspection { Entry, Inspection, Name }
 import ./page { Transaction }
 import ./statement { Statement }
 
@@ -160,6 +160,10 @@ fn Session.execute(edit self, parsed: Statement, edit store: Engine) {
       count = print_history(edit store, cabin)
       Console.print(count.with_noun("inspection", "inspections"))
     }
+    :audit(cabin) => {
+      count = print_audit(edit store, cabin)
+      Console.print(count.with_noun("inspection", "inspections"))
+    }
     :checkpoint => {
       started = store.start_checkpoint()
       print_started(started)
@@ -186,6 +190,8 @@ fn print_inspection(cabin: Name, inspected: Inspection) {
   Console.print("{cabin} {inspected.line()}")
 }
 
+fn print_entry(cabin: Name, entry: Entry) { Console.print("{cabin} {entry.line()}") }
+
 fn print_started(started: Checkpoint) {
   noted = started.tables
   open = noted.open.size.with_noun("open transaction", "open transactions")
@@ -205,8 +211,7 @@ pub fn print_history(edit store: Engine, only: Name?) -> Int {
   }
 
   var count = 0
-  cabins: List<Name> = if only is some(cabin) { [cabin] } else { store.cabins() }
-  for cabin in cabins {
+  for cabin in chosen_cabins(store, only) {
     invariant store.is_sound()
 
     store.history(cabin, inspected => {
@@ -216,4 +221,26 @@ pub fn print_history(edit store: Engine, only: Name?) -> Int {
   }
 
   count
+}
+
+// Prints one cabin's inspections by number, or every cabin's, and returns how many there were.
+pub fn print_audit(edit store: Engine, only: Name?) -> Int {
+  proved require store.is_sound()
+  claim if succeeds { store.is_sound() }
+
+  var count = 0
+  for cabin in chosen_cabins(store, only) {
+    invariant store.is_sound()
+
+    store.audit(cabin, entry => {
+      print_entry(cabin, entry)
+      count += 1
+    })
+  }
+
+  count
+}
+
+fn chosen_cabins(store: Engine, only: Name?) -> List<Name> {
+  if only is some(cabin) { [cabin] } else { store.cabins() }
 }

@@ -7,12 +7,13 @@ pub type Statement =
   | commit(transaction: Name)
   | abort(transaction: Name)
   | history(cabin: Name?)
+  | audit(cabin: Name?)
   | checkpoint
   | wait
 
 pub table Mistake | message: Str {
   not_utf8        | "the line isn't UTF-8"
-  unknown         | "expected begin, record, commit, abort, history, checkpoint or wait"
+  unknown         | "expected begin, record, commit, abort, history, audit, checkpoint or wait"
   extra_words     | "expected nothing more on this line"
   cut_off         | "the last line has no line ending"
 }
@@ -32,7 +33,8 @@ pub fn parse(line: [u8]) -> Statement? {
     "record" => parse_record(rest)
     "commit" => :commit(parse_name(rest))
     "abort" => :abort(parse_name(rest))
-    "history" => :history(if rest.is_empty() { none } else { parse_name(rest) })
+    "history" => :history(parse_optional_name(rest))
+    "audit" => :audit(parse_optional_name(rest))
     "checkpoint" | "wait" if not rest.is_empty() => fail Mistake.extra_words
     "checkpoint" => :checkpoint
     "wait" => :wait
@@ -41,6 +43,10 @@ pub fn parse(line: [u8]) -> Statement? {
 }
 
 fn is_skipped(line: [u8]) -> Bool { line.trim_start().first() is none | some('#') }
+
+fn parse_optional_name(word: Str) -> Name? {
+  if word.is_empty() { none } else { parse_name(word) }
+}
 
 fn parse_record(operands: Str) -> Statement {
   (transaction, after_transaction) = split_word(operands)
