@@ -3,18 +3,19 @@
 // After any failure, drop the engine and open the store again.
 part recovery
 
-import bytes
+import bytes { Bytes }
 import io
 import ./cache { Cache, Capacity }
 import ./checkpoint { Checkpoint }
 import ./commit_order { Rank }
 import ./files { Damaged, Series }
 import ./fingerprint { Fingerprints }
-import ./inspection { Entry, Inspection, Name }
+import ./inspection { Entry, Inspection, Name, Number, Void }
 import ./numbering
-import ./page { Page, PageNumber, Piece, Transaction }
+import ./page { Kind, Page, PageNumber, Piece, Transaction }
 import ./record { Change, Position, Record }
 import ./tables { Tables }
+import ./voiding { Register }
 import ./wal { Wal }
 
 pub data Settings {
@@ -30,6 +31,7 @@ pub type Engine {
   checkpoint_number: Size,        // the highest that has been used
   checkpoint_position: Position,  // where the last checkpoint began
   has_all_fingerprints: Bool = false,
+  register: Register = Register.new(),
 
   // For proofs, the transactions whose commits have returned in this run.
   committed: ProofOnly<List<Transaction>> = proof_only([]),
@@ -79,14 +81,43 @@ pub fn Engine.record(edit self, transaction: Transaction, cabin: Name, inspected
       or (change is :add(piece) and piece.transaction == transaction)
   }
 
+  @add_pieces(transaction, cabin, :inspection, bytes.encode(inspected))
+}
+
+// Voids a committed inspection once the transaction commits. After a `voiding.Refusal`, nothing has
+// changed, and the engine can still be used.
+pub fn Engine.void(edit self, transaction: Transaction, cabin: Name, void: Void) {
+  proved require @is_sound()
+
+  // It erases nothing: it only adds pieces, and they're this transaction's.
+  claim before Cache.apply(_, _, _, change, _) {
+    change is :create(_, _) | :image(_)
+      or (change is :add(piece) and piece.transaction == transaction and piece.kind == :void)
+  }
+
+  claim if fails voiding.Refusal(_) and (old self).is_sound() { @is_sound() }
+
+  if not @register.knows(cabin, void.number) {
+    surveyed = @survey(cabin)
+    voids = @read_voids(cabin, surveyed)
+    @register.learn(cabin, surveyed.ranks.size, voids.keys())
+  }
+
+  @register.reserve(cabin, void.number, transaction)
+  @add_pieces(transaction, cabin, :void, bytes.encode(void))
+}
+
+fn Engine.add_pieces(edit self, transaction: Transaction, cabin: Name, kind: Kind, encoded: [u8]) {
+  claim if succeeds and (old self).is_sound() { @is_sound() }
+
   if not @has_all_fingerprints { @fingerprint_old_pages() }
-  encoded = bytes.encode(inspected)
-  var rest = encoded[..]
+  var rest = encoded
   while not rest.is_empty() {
     (number, room) = @page_with_room(cabin)
     size = min(room, rest.size)
     @change_page(number, :add(Piece {
       transaction,
+      kind,
       is_last: size == rest.size,
       bytes: copy rest[..size],
     }))
@@ -115,7 +146,7 @@ fn Engine.fingerprint_old_pages(edit self) {
   @has_all_fingerprints = true
 }
 
-// When this returns, the transaction's inspections are permanent.
+// When this returns, the transaction's inspections and voids are permanent.
 pub fn Engine.commit(edit self, transaction: Transaction) {
   claim if succeeds { @log.next == old @log.next + 1 and @log.durable == @log.next }
   claim if succeeds { Wal.append(logged: Record.commit(transaction)) returned _ }
@@ -123,6 +154,7 @@ pub fn Engine.commit(edit self, transaction: Transaction) {
 
   _ = @append(:commit(transaction))
   @log.flush()
+  @register.commit(transaction)
   @committed = proof_only(@committed + [transaction])
 }
 
@@ -156,6 +188,7 @@ pub fn Engine.abort(edit self, transaction: Transaction) {
   }
 
   _ = @append(:abort(transaction))
+  @register.release(transaction)
 }
 
 pub fn Engine.records_since_checkpoint(self) -> Int { @tables.position - @checkpoint_position }
@@ -213,23 +246,26 @@ fn Engine.start_checkpoint_writing_before(edit self, cutoff: Position) -> Checkp
 // Returns, in order, every cabin that has a page. Its history may still be empty.
 pub fn Engine.cabins(self) -> List<Name> { @tables.newest_pages.keys().sorted() }
 
-// Passes each of a cabin's committed inspections to `visit`, in the order they were recorded.
+// Passes each of a cabin's committed inspections to `visit`, in the order they were recorded,
+// unless it's voided.
 pub fn Engine.history<E>(edit self, cabin: Name, visit: fn(Inspection) fails E) {
   proved require @is_sound()
 
-  surveyed = @survey(cabin)
-  @read_pages(cabin, surveyed.pages, visit)
+  @entries(cabin, entry => {
+    if entry.void is none { visit(entry.inspected) }
+  })
 }
 
-// Passes on the same inspections, with their numbers.
+// Passes on each of a cabin's committed inspections, voided or not, in the order they were
+// recorded.
 pub fn Engine.entries<E>(edit self, cabin: Name, visit: fn(Entry) fails E) {
   proved require @is_sound()
 
   surveyed = @survey(cabin)
   numbers = numbering.numbers(surveyed.ranks)
-  var at = 0
-  @read_pages(cabin, surveyed.pages, inspected => {
-    visit(Entry { number: numbers[at], inspected })
+  var voids = @read_voids(cabin, surveyed), at = 0
+  @read_pages(cabin, surveyed.pages, :inspection, (take inspected: Inspection) => {
+    visit(Entry { number: numbers[at], inspected, void: voids.swap_remove(numbers[at]) })
     at += 1
   })
 }
@@ -242,12 +278,23 @@ pub fn Engine.audit<E>(edit self, cabin: Name, visit: fn(Entry) fails E) {
   @entries(cabin, entry => sorter.add(entry, visit))
 }
 
-// Passes on what's committed in these pages, oldest first.
-fn Engine.read_pages<E>(
+// Returns a cabin's committed voids, by the numbers of their inspections.
+fn Engine.read_voids(edit self, cabin: Name, surveyed: Survey) -> Map<Number, Void> {
+  proved require @is_sound()
+  claim if succeeds { @is_sound() }
+
+  var voids = Map<Number, Void>()
+  @read_pages(cabin, surveyed.void_pages, :void, (take void: Void) => voids[void.number] = void)
+  voids
+}
+
+// Passes on what's committed of one kind in these pages, oldest first.
+fn Engine.read_pages<T: Bytes<bytes.Anywhere> + Owned + Equal, E>(
   edit self,
   cabin: Name,
   newest_first: [PageNumber],
-  visit: fn(Inspection) fails E,
+  kind: Kind,
+  visit: fn(take T) fails E,
 ) {
   proved require @is_sound()
 
@@ -259,10 +306,11 @@ fn Engine.read_pages<E>(
     for piece in @committed_pieces(number) {
       invariant @are_committed(parts) and encoded == joined(parts)
 
+      if piece.kind != kind { continue }
       encoded.extend(piece.bytes)
       spec parts = parts + [piece]
       if piece.is_last {
-        visit(@decode(cabin, encoded, proof_only(parts)))
+        visit(@decode<T>(cabin, encoded, proof_only(parts)))
         encoded.clear()
         spec parts = []
       }
@@ -293,20 +341,26 @@ fn Engine.committed_pieces(edit self, number: PageNumber) -> List<Piece> {
   })
 }
 
-// Reads an inspection from the bytes of these pieces.
-fn Engine.decode(self, cabin: Name, encoded: [u8], parts: ProofOnly<[Piece]>) -> Inspection {
+// Reads an inspection or a void from the bytes of these pieces.
+fn Engine.decode<T: Bytes<bytes.Anywhere> + Owned + Equal>(
+  self,
+  cabin: Name,
+  encoded: [u8],
+  parts: ProofOnly<[Piece]>,
+) -> T {
   proved require @are_committed(parts) and encoded == joined(parts)
-  claim if succeeds { bytes.try_decode<Inspection>(encoded) == result }
+  claim if succeeds { bytes.try_decode<T>(encoded) == result }
 
-  bytes.try_decode<Inspection>(encoded) else fail bad_history(cabin)
+  bytes.try_decode<T>(encoded) else fail bad_history(cabin)
 }
 
 spec fn joined(parts: [Piece]) -> [u8] { parts.flat_map(piece => piece.bytes) }
 
 // What a walk along a cabin's pages finds, without decoding what's in them.
 data Survey {
-  pages: List<PageNumber> = [],  // newest first
-  ranks: List<Rank> = [],        // of each committed inspection, in recording order
+  pages: List<PageNumber> = [],       // newest first
+  void_pages: List<PageNumber> = [],  // those of them that hold committed voids
+  ranks: List<Rank> = [],             // of each committed inspection, in recording order
 }
 
 fn Engine.survey(edit self, cabin: Name) -> Survey {
@@ -317,7 +371,10 @@ fn Engine.survey(edit self, cabin: Name) -> Survey {
     surveyed.pages.push(number)
     next = @cache.with_page(number, edit @log, found => {
       for piece in reverse found.pieces {
-        if piece.is_last and not @tables.open.has(piece.transaction) {
+        if @tables.open.has(piece.transaction) { continue }
+        if piece.kind is :void {
+          if surveyed.void_pages.last() != number { surveyed.void_pages.push(number) }
+        } else if piece.is_last {
           surveyed.ranks.push(@tables.commit_order.rank(piece.transaction))
         }
       }

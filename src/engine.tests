@@ -317,3 +317,56 @@ test "inspections are numbered as they commit, and an abort leaves no gap" {
   expect engine.audit_of("A")
     == [1, 2, 3, 4].map(number => Entry { number, inspected: noting("{number}") })
 }
+
+fn void_of(number: Number, reason: inspection.Notes = "wrong cabin") -> Void {
+  Void { number, date: noting("").date, inspector: "bo", reason }
+}
+
+test "a void takes effect when it commits, and erases nothing" {
+  folder = store_folder()
+  var engine = open_store(folder).engine
+  for notes in ["wrong", "kept"] { engine.commit_one("A", notes) }
+  (fix, void) = (engine.begin(), void_of(1, "x".repeat(each(1, 9000))))
+  engine.void(fix, "A", void)
+  engine.record(fix, "A", noting("right"))
+  expect engine.notes_of("A") == ["wrong", "kept"]
+  engine.commit(fix)
+  expect engine.notes_of("A") == ["kept", "right"]
+  expect engine.audit_of("A") == [
+    Entry { number: 1, inspected: noting("wrong"), void },
+    Entry { number: 2, inspected: noting("kept") },
+    Entry { number: 3, inspected: noting("right") },
+  ]
+}
+
+test "an inspection can be voided once it's committed, by one transaction at a time" {
+  folder = store_folder()
+  var engine = open_store(folder).engine
+  (recorder, first, second) = (engine.begin(), engine.begin(), engine.begin())
+  engine.record(recorder, "A", noting("wrong"))
+  expect engine.void(first, "A", void_of(1)) fails voiding.Refusal.no_inspection
+  engine.commit(recorder)
+  expect engine.void(first, "A", void_of(each(0, 2))) fails voiding.Refusal.no_inspection
+
+  engine.void(first, "A", void_of(1))
+  expect engine.void(each(first, second), "A", void_of(1)) fails voiding.Refusal.being_voided(1)
+  engine.abort(first)
+  engine.void(second, "A", void_of(1))
+  engine.commit(second)
+  expect engine.void(engine.begin(), "A", void_of(1)) fails voiding.Refusal.already_voided
+}
+
+test "a commit takes one sync, even if it has voids and has been overtaken" {
+  folder = store_folder()
+  var engine = open_store(folder, Settings { cache_pages: 1 }).engine
+  slow = engine.begin()
+  for cabin in ["A", "B", "C"] {
+    engine.record(slow, cabin, noting("right"))
+    engine.commit_one(cabin, "wrong")
+    engine.void(slow, cabin, void_of(1))
+  }
+
+  Disk.syncs_before_failure = 1
+  engine.commit(slow)
+  expect Disk.syncs_before_failure == 0
+}

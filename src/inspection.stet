@@ -18,8 +18,12 @@ pub Inspection is Bytes { is_saved = true }
 // A cabin's committed inspections are numbered from 1.
 pub type Number = Int
 
-// A committed inspection.
-pub data Entry { number: Number, inspected: Inspection }
+// Says that the inspection with this number no longer counts.
+pub data Void { number: Number, date: time.Date, inspector: Name, reason: Notes }
+pub Void is Bytes { is_saved = true }
+
+// A committed inspection, with its void if that's committed too.
+pub data Entry { number: Number, inspected: Inspection, void: Void? = none }
 
 pub table Mistake | message: Str {
   bad_name        | "expected a name: one word, with no control characters"

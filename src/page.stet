@@ -1,12 +1,12 @@
 // A fixed-size page, which holds part of one cabin's history.
 //
-// A cabin's pages form a chain from its newest back to its first. An inspection is stored as one
-// piece, or as several in a row if it crosses the end of a page.
+// A cabin's pages form a chain from its newest back to its first. An inspection or a void is stored
+// as one piece, or as several in a row if it crosses the end of a page.
 //
 // On disk, with numbers in little-endian order and zeros up to the end:
 //
 //     page:   checksum (4)  previous page + 1, or 0 (8)  count of pieces (2)  pieces
-//     piece:  transaction (8)  is last (1)  size (2)  bytes
+//     piece:  transaction (8)  flags (1)  size (2)  bytes
 import bytes { Bytes }
 import crc
 import cursor
@@ -14,6 +14,8 @@ import cursor
 pub const page_size = 4096
 const header_size = 14
 const piece_header_size = 11
+const last_flag: u8 = 1
+const void_flag: u8 = 2
 
 // Pages are numbered from 0. The last one ends at the largest offset that a file can have.
 pub type PageNumber = Int where 0 <= it < 1 << 50
@@ -21,7 +23,19 @@ pub type PageNumber = Int where 0 <= it < 1 << 50
 // A transaction is identified by the log position of its `begin` record.
 pub type Transaction = Size
 
-pub data Piece { transaction: Transaction, is_last: Bool, bytes: List<u8> }
+// What a piece is part of.
+pub type Kind = inspection | void
+
+pub data Piece {
+  transaction: Transaction,
+  kind: Kind = :inspection,
+  is_last: Bool,
+  bytes: List<u8>,
+}
+
+fn Piece.flags(self) -> u8 {
+  (if @is_last { last_flag } else { 0 }) | (if @kind is :void { void_flag } else { 0 })
+}
 
 pub type Page { pub readonly previous: PageNumber?, pub readonly pieces: List<Piece> = [] }
   claim header_size + @pieces.sum(piece => piece_header_size + piece.bytes.size) <= page_size
@@ -62,7 +76,7 @@ pub fn Page.encode(self, number: PageNumber) -> List<u8> {
   body.put_le16(u16(@pieces.size))
   for piece in @pieces {
     body.put_le64(u64(piece.transaction))
-    body.push(if piece.is_last { 1 } else { 0 })
+    body.push(piece.flags())
     body.put_le16(u16(piece.bytes.size))
     body.extend(piece.bytes)
   }
@@ -89,10 +103,11 @@ fn decode_body(body: [u8]) -> Page? {
   var page = Page.new(if link == 0 { none } else { try PageNumber.of(link - 1) })
   for _ in 0..input.le16() {
     transaction = try Transaction.of(input.le64())
-    is_last = input.u8() == 1
+    flags = input.u8()
+    kind: Kind = if (flags & void_flag) != 0 { :void } else { :inspection }
     piece_bytes = input.bytes(input.le16())
     if piece_bytes.size > page.room() { return none }
-    page.add(Piece { transaction, is_last, bytes: piece_bytes })
+    page.add(Piece { transaction, kind, is_last: (flags & last_flag) != 0, bytes: piece_bytes })
   }
 
   page

@@ -207,7 +207,7 @@ pub fn print_history(edit store: Engine, only: Name?) -> Int {
   // Each line is an inspection that was put together from committed pieces.
   claim never uses Console except [print_inspection]
   claim before print_inspection(shown_cabin, shown) {
-    last Engine.decode(_, shown_cabin) returned decoded and decoded == shown
+    last Engine.decode<Inspection>(_, shown_cabin) returned decoded and decoded == shown
   }
 
   var count = 0
