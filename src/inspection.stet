@@ -30,6 +30,8 @@ pub table Mistake | message: Str {
   bad_date        | "expected a date, such as 2027-01-31"
   bad_outcome     | "expected the outcome: passed or failed"
   bad_notes       | "the notes have a control character"
+  no_reason       | "expected a reason"
+  bad_reason      | "the reason has a control character"
 }
 
 fn is_printable(text: Str) -> Bool { text.char_list().all(char => not char.is_unsafe_to_print()) }
@@ -47,13 +49,20 @@ pub fn split_word(line: Str) -> (Str, Str) {
 
 pub fn parse_name(word: Str) -> Name { Name.of(word) else fail Mistake.bad_name }
 
+pub fn parse_date(word: Str) -> time.Date { time.Date.parse(word) else fail Mistake.bad_date }
+
+pub fn parse_reason(text: Str) -> Notes {
+  if text.is_empty() { fail Mistake.no_reason }
+  Notes.of(text) else fail Mistake.bad_reason
+}
+
 // Reads "DATE INSPECTOR OUTCOME [NOTES]".
 pub fn parse(line: Str) -> Inspection {
   (date, after_date) = split_word(line)
   (inspector, after_inspector) = split_word(after_date)
   (outcome, notes) = split_word(after_inspector)
   Inspection {
-    date: time.Date.parse(date) else fail Mistake.bad_date,
+    date: parse_date(date),
     inspector: parse_name(inspector),
     outcome: Outcome.from_name(outcome) else fail Mistake.bad_outcome,
     notes: Notes.of(notes) else fail Mistake.bad_notes,
@@ -67,3 +76,5 @@ pub fn Inspection.line(self) -> Text {
 }
 
 pub fn Entry.line(self) -> Text { "{@number} {@inspected.line()}" }
+
+pub fn Void.line(self) -> Text { "{@number} voided {@date} {@inspector} {@reason}" }

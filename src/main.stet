@@ -24,7 +24,7 @@ data Options {
 type Command =
   | run(RunOptions)        // run statements from standard input, and create the store if it's new
   | history(cabin: Name?)  // print the committed inspections of one cabin, or of all
-  | audit(cabin: Name?)    // print them by number
+  | audit(cabin: Name?)    // print them by number, with those that are voided
   | recover                // recover the store, as every command does, and say what that took
 
 data RunOptions {
@@ -43,7 +43,7 @@ claim never uses session.print_committed except [session.Session.execute]
 
 // A page is changed only by a record that has just been logged, or that's being replayed.
 claim never uses cache.Cache.apply except [Engine.log_and_apply, Engine.redo]
-claim never uses Engine.change_page except [Engine.record, Engine.abort]
+claim never uses Engine.change_page except [Engine.record, Engine.void, Engine.abort]
 
 // Only a recovery may have the proofs take the pages' contents on trust.
 claim never uses cache.Cache.inherit_pages except [engine.open]

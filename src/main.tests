@@ -462,7 +462,7 @@ fn blames_page_file(ran: CommandResult) -> Bool {
 }
 
 // Puts an older page file in the store, tries every command on it, and puts the right one back.
-fn check_older_file_is_refused(older: [u8], right_history: Str) {
+fn check_older_file_is_refused(older: [u8], right_history: Str, cabin: Str = "C-12") {
   right = page_file()
   scenarios.write_file("store/pages", older)
   expect blames_page_file(run_command("store history"))
@@ -470,7 +470,7 @@ fn check_older_file_is_refused(older: [u8], right_history: Str) {
   expect blames_page_file(run_command("store recover"))
   expect blames_page_file(run_input("checkpoint\nwait\n".repeat(2)))
   expect blames_page_file(run_input(one_commit("another cabin")))
-  expect blames_page_file(run_command("store history C-12"))
+  expect blames_page_file(run_command("store history {cabin}"))
 
   scenarios.write_file("store/pages", right)
   expect history() == right_history
@@ -627,5 +627,66 @@ test "an old store is numbered in history order, and what's added in commit orde
     }
 
     expect audit() == "{old_audit}B 3 2027-01-07 bo passed\nB 4 2027-01-07 cy failed\n"
+  })
+}
+
+test "a void that's malformed or not allowed is a mistake like any other" with scenarios {
+  (operands, message) = each(
+    ("t A 1 2027-01-07 bo again", "inspection 1 of A is already voided"),
+    ("t A 002 2027-01-07 bo again", "inspection 2 of A is being voided by t"),
+    ("t A 0 2027-01-07 bo wrong", "A has no inspection 0"),
+    ("t A 4 2027-01-07 bo wrong", "A has no inspection 4"),
+    ("t A 18446744073709551619 2027-01-07 bo wrong", "A has no inspection 18446744073709551619"),
+    ("t a 3 2027-01-07 bo wrong", "a has no inspection 3"),
+    ("u A 3 2027-01-07 bo wrong", "transaction u isn't open"),
+    ("t A +3 2027-01-07 bo wrong", "expected an inspection's number"),
+    ("t A", "expected an inspection's number"),
+    ("t A 3 2027-02-29 bo wrong", "expected a date, such as 2027-01-31"),
+    ("t A 3 2027-01-07 bo  ", "expected a reason"),
+    ("t A 3 2027-01-07 bo wrong\tcabin", "the reason has a control character"),
+  )
+  with_tool(() => {
+    voided = "begin t\nvoid t A 1 2027-01-07 bo wrong\ncommit t\n"
+    expect run_input(one_commit("kept").repeat(3) + voided).exit_code == 0
+    expect run_lines(["begin t", "void t A 2 2027-01-07 bo wrong", "void {operands}", "commit t"])
+      == CommandResult {
+        exit_code: 1,
+        stdout: "aborted t\n",
+        stderr: "cabins: line 3: {message}\n",
+      }
+
+    expect history() == "A 2027-01-06 ann passed kept\n".repeat(2)
+  })
+}
+
+const correction = """
+  begin fix
+  void fix A 1 2027-01-07 bo meant B
+  record fix B 2027-01-06 ann passed
+  commit fix\n
+  """
+
+test "a correction happens whole or not at all, even if its recovery fails too" with scenarios {
+  set_time_limit(120s)
+
+  // A second try is refused if the first committed, so its checkpoints are at other positions.
+  checkpoints = List.filled_by(9, number => "store/checkpoint-{number.zero_pad(16)}")
+  with_tool(() => {
+    expect run_input(one_commit("")).exit_code == 0
+    check_all_or_nothing(
+      "store --cache-pages 1 run --checkpoint-every 3",
+      input: correction,
+      reads: ["store audit"],
+      ignored_files: checkpoints + ["store", "store/watermark"],
+    )
+  })
+}
+
+test "an older page file doesn't bring back a voided inspection" with scenarios {
+  with_tool(() => {
+    if each(false, true) { write_old_store("ended") } else { _ = run_input(one_commit("")) }
+    (older, before) = (page_file(), history())
+    expect run_lines(["begin t", "void t A 1 2027-01-07 bo wrong", "commit t"]).exit_code == 0
+    check_older_file_is_refused(older, before.cut('\n').1 else panic("it had a line"), "A")
   })
 }

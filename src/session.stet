@@ -6,9 +6,10 @@ import tasks
 import ./checkpoint { Checkpoint }
 import ./checkpointer { Checkpoints }
 import ./engine { Engine }
-import ./inspection { Entry, Inspection, Name }
+import ./inspection { Entry, Inspection, Name, Void }
 import ./page { Transaction }
-import ./statement { Statement }
+import ./statement { StatedVoid, Statement }
+import ./voiding { Refusal }
 
 // Why a session's input wasn't carried out in full.
 pub data BadInput { message: Text }
@@ -121,7 +122,15 @@ fn Session.execute(edit self, parsed: Statement, edit store: Engine) {
       and inspected == stated
   }
 
+  claim before Engine.void(_, transaction, cabin, void) {
+    parsed is :void(name, stated_cabin, stated)
+      and (old @open).get(name) == transaction
+      and cabin == stated_cabin
+      and stated.digits.parse_digits(10) == void.number
+  }
+
   claim if succeeds and parsed is :record(_, _, _) { Engine.record returned _ }
+  claim if succeeds and parsed is :void(_, _, _) { Engine.void returned _ }
   claim if succeeds and parsed is :abort(_) { Engine.abort returned _ }
 
   // A name stands for the transaction that its `begin` started, until its commit or abort.
@@ -146,6 +155,7 @@ fn Session.execute(edit self, parsed: Statement, edit store: Engine) {
       @open[name] = store.begin()
     }
     :record(name, cabin, inspected) => store.record(@transaction(name), cabin, inspected)
+    :void(name, cabin, stated) => @void(@transaction(name), cabin, stated, edit store)
     :commit(name) => {
       store.commit(@transaction(name))
       _ = @open.swap_remove(name)
@@ -176,6 +186,41 @@ fn Session.execute(edit self, parsed: Statement, edit store: Engine) {
   }
 }
 
+fn Session.void(
+  self,
+  transaction: Transaction,
+  cabin: Name,
+  stated: StatedVoid,
+  edit store: Engine,
+) {
+  proved require store.is_sound()
+
+  number = stated.digits.parse_digits(10) else fail @explain(:no_inspection, cabin, stated.digits)
+  void = Void { number, date: stated.date, inspector: stated.inspector, reason: stated.reason }
+  store.void(transaction, cabin, void) catch Refusal(refusal) {
+    fail @explain(refusal, cabin, "{number}")
+  }
+}
+
+fn Session.explain(self, refusal: Refusal, cabin: Name, number: Str) -> BadInput {
+  BadInput {
+    message: match refusal {
+      :no_inspection => "{cabin} has no inspection {number}"
+      :already_voided => "inspection {number} of {cabin} is already voided"
+      :being_voided(holder) =>
+        "inspection {number} of {cabin} is being voided by {@name_of(holder)}"
+    },
+  }
+}
+
+fn Session.name_of(self, transaction: Transaction) -> Name {
+  for name, named in @open {
+    if named == transaction { return name }
+  }
+
+  panic("every open transaction was begun by this session")
+}
+
 fn Session.transaction(self, name: Name) -> Transaction {
   @open.get(name) else fail BadInput { message: "transaction {name} isn't open" }
 }
@@ -190,7 +235,10 @@ fn print_inspection(cabin: Name, inspected: Inspection) {
   Console.print("{cabin} {inspected.line()}")
 }
 
-fn print_entry(cabin: Name, entry: Entry) { Console.print("{cabin} {entry.line()}") }
+fn print_entry(cabin: Name, entry: Entry) {
+  Console.print("{cabin} {entry.line()}")
+  if entry.void is some(void) { Console.print("{cabin} {void.line()}") }
+}
 
 fn print_started(started: Checkpoint) {
   noted = started.tables

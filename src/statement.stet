@@ -1,9 +1,11 @@
 // The statements that `cabins DIR run` reads, one on each line.
-import ./inspection { Inspection, Name, parse_name, split_word }
+import time
+import ./inspection { Inspection, Name, Notes, parse_date, parse_name, split_word }
 
 pub type Statement =
   | begin(transaction: Name)
   | record(transaction: Name, cabin: Name, Inspection)
+  | void(transaction: Name, cabin: Name, StatedVoid)
   | commit(transaction: Name)
   | abort(transaction: Name)
   | history(cabin: Name?)
@@ -11,10 +13,14 @@ pub type Statement =
   | checkpoint
   | wait
 
+// The number is left as its digits, since it may be too large for an Int.
+pub data StatedVoid { digits: Text, date: time.Date, inspector: Name, reason: Notes }
+
 pub table Mistake | message: Str {
   not_utf8        | "the line isn't UTF-8"
-  unknown         | "expected begin, record, commit, abort, history, audit, checkpoint or wait"
+  unknown         | "expected begin, record, void, commit, abort, history, audit, checkpoint or wait"
   extra_words     | "expected nothing more on this line"
+  bad_number      | "expected an inspection's number"
   cut_off         | "the last line has no line ending"
 }
 
@@ -31,6 +37,7 @@ pub fn parse(line: [u8]) -> Statement? {
   match verb {
     "begin" => :begin(parse_name(rest))
     "record" => parse_record(rest)
+    "void" => parse_void(rest)
     "commit" => :commit(parse_name(rest))
     "abort" => :abort(parse_name(rest))
     "history" => :history(parse_optional_name(rest))
@@ -52,6 +59,25 @@ fn parse_record(operands: Str) -> Statement {
   (transaction, after_transaction) = split_word(operands)
   (cabin, details) = split_word(after_transaction)
   :record(parse_name(transaction), parse_name(cabin), inspection.parse(details))
+}
+
+fn parse_void(operands: Str) -> Statement {
+  (transaction, after_transaction) = split_word(operands)
+  (cabin, after_cabin) = split_word(after_transaction)
+  (digits, after_digits) = split_word(after_cabin)
+  (date, after_date) = split_word(after_digits)
+  (inspector, reason) = split_word(after_date)
+  :void(parse_name(transaction), parse_name(cabin), StatedVoid {
+    digits: parse_digits(digits),
+    date: parse_date(date),
+    inspector: parse_name(inspector),
+    reason: inspection.parse_reason(reason),
+  })
+}
+
+fn parse_digits(word: Str) -> Text {
+  if word.is_empty() or not word.bytes.all(byte => byte.is_digit()) { fail Mistake.bad_number }
+  word
 }
 
 expect parse("  # begin a\n") is none
