@@ -3,6 +3,7 @@ import cli
 import io
 import system
 import tasks
+import time
 import ./cache { Capacity }
 import ./checkpoint
 import ./checkpointer { Checkpoints, Interrupted }
@@ -10,6 +11,7 @@ import ./engine { Engine, NoStore, Recovery, Settings }
 import ./files { Damaged }
 import ./inspection { Name }
 import ./session { BadInput }
+import ./status { Days }
 
 // How long to wait for another run to finish with the store.
 const lock_wait = 5s
@@ -22,10 +24,16 @@ data Options {
 }
 
 type Command =
-  | run(RunOptions)        // run statements from standard input, and create the store if it's new
-  | history(cabin: Name?)  // print the committed inspections of one cabin, or of all
-  | audit(cabin: Name?)    // print them by number, with those that are voided
-  | recover                // recover the store, as every command does, and say what that took
+  // run statements from standard input, and create the store if it's new
+  | run(RunOptions)
+  // print the committed inspections of one cabin, or of all
+  | history(cabin: Name?)
+  // print them by number, with those that are voided
+  | audit(cabin: Name?)
+  // say which cabins may run on DATE, if a pass is good for DAYS more days (0)
+  | status(date: time.Date, days: Days?)
+  // recover the store, as every command does, and say what that took
+  | recover
 
 data RunOptions {
   checkpoint_every: Interval = 20_000,  // start a checkpoint after this many log records
@@ -96,7 +104,7 @@ fn use_store(path: Path, options: Options) {
   if may_create { engine.create_if_missing(folder) }
   var opened = engine.open(folder, Settings {
     cache_pages: options.cache_pages,
-    only_reads: options.command is :history(_) | :audit(_),
+    only_reads: options.command is :history(_) | :audit(_) | :status(_, _),
   })
 
   var problem: BadInput? = none
@@ -104,6 +112,7 @@ fn use_store(path: Path, options: Options) {
     :run(run) => problem = run_session(edit opened.engine, opened.writer, run.checkpoint_every)
     :history(cabin) => _ = session.print_history(edit opened.engine, cabin)
     :audit(cabin) => _ = session.print_audit(edit opened.engine, cabin)
+    :status(date, days) => _ = session.print_statuses(edit opened.engine, date, days)
     :recover => print_recovery(opened.recovery)
   }
 

@@ -467,6 +467,7 @@ fn check_older_file_is_refused(older: [u8], right_history: Str, cabin: Str = "C-
   scenarios.write_file("store/pages", older)
   expect blames_page_file(run_command("store history"))
   expect blames_page_file(run_command("store audit"))
+  expect blames_page_file(run_command("store status 2027-01-06"))
   expect blames_page_file(run_command("store recover"))
   expect blames_page_file(run_input("checkpoint\nwait\n".repeat(2)))
   expect blames_page_file(run_input(one_commit("another cabin")))
@@ -688,5 +689,178 @@ test "an older page file doesn't bring back a voided inspection" with scenarios 
     (older, before) = (page_file(), history())
     expect run_lines(["begin t", "void t A 1 2027-01-07 bo wrong", "commit t"]).exit_code == 0
     check_older_file_is_refused(older, before.cut('\n').1 else panic("it had a line"), "A")
+  })
+}
+
+test "a few days of numbers, voids and morning lists" with scenarios {
+  with_tool(() => {
+    expect run_lines([
+      "begin a",
+      "begin b",
+      "begin x",
+      "record a C-12 2027-01-06 ann failed grip worn",
+      "record x C-12 2027-01-06 cy passed",
+      "record x C-99 2027-01-06 cy passed",
+      "record b C-12 2027-01-06 bo passed",
+      "record b C-13 2027-01-04 bo passed",
+      "status 2027-01-06",
+      "commit b",
+      "audit C-12",
+      "abort x",
+      "commit a",
+      "audit",
+      "history C-12",
+      "status 2027-01-06",
+    ])
+      == CommandResult {
+        stdout: """
+          0 cabins
+          committed b
+          C-12 1 2027-01-06 bo passed
+          1 inspection
+          aborted x
+          committed a
+          C-12 1 2027-01-06 bo passed
+          C-12 2 2027-01-06 ann failed grip worn
+          C-13 1 2027-01-04 bo passed
+          3 inspections
+          C-12 2027-01-06 ann failed grip worn
+          C-12 2027-01-06 bo passed
+          2 inspections
+          C-12 cleared 1 2027-01-06 bo passed
+          C-13 overdue 1 2027-01-04 bo passed
+          2 cabins\n
+          """,
+      }
+
+    expect run_lines([
+      "begin fix",
+      "void fix C-12 1 2027-01-07 bo meant C-21",
+      "record fix C-21 2027-01-06 bo passed",
+      "status 2027-01-06 2",
+      "commit fix",
+      "status 2027-01-06 1",
+      "history C-12",
+      "audit C-12",
+    ])
+      == CommandResult {
+        stdout: """
+          C-12 cleared 1 2027-01-06 bo passed
+          C-13 cleared 1 2027-01-04 bo passed
+          2 cabins
+          committed fix
+          C-12 stopped 2 2027-01-06 ann failed grip worn
+          C-13 overdue 1 2027-01-04 bo passed
+          C-21 cleared 1 2027-01-06 bo passed
+          3 cabins
+          C-12 2027-01-06 ann failed grip worn
+          1 inspection
+          C-12 1 2027-01-06 bo passed
+          C-12 1 voided 2027-01-07 bo meant C-21
+          C-12 2 2027-01-06 ann failed grip worn
+          2 inspections\n
+          """,
+      }
+
+    expect run_lines([
+      "begin p",
+      "begin q",
+      "begin r",
+      "void p C-13 1 2027-01-07 ann not done",
+      "abort p",
+      "void q C-13 1 2027-01-07 bo not done",
+      "void r C-13 1 2027-01-07 cy not done",
+      "commit q",
+    ])
+      == CommandResult {
+        exit_code: 1,
+        stdout: "aborted p\naborted q\naborted r\n",
+        stderr: "cabins: line 7: inspection 1 of C-13 is being voided by q\n",
+      }
+
+    expect run_lines([
+      "begin t",
+      "record t C-13 2027-01-07 ann passed",
+      "void t C-13 2 2027-01-07 ann too soon",
+      "commit t",
+    ])
+      == CommandResult {
+        exit_code: 1,
+        stdout: "aborted t\n",
+        stderr: "cabins: line 3: C-13 has no inspection 2\n",
+      }
+
+    expect run_lines([
+      "begin late",
+      "record late C-12 2027-01-05 cy passed from the paper sheet",
+      "record late C-21 2027-01-07 ann failed door sticks",
+      "record late C-21 2027-01-07 ann passed door freed",
+      "record late c-21 2027-01-07 ann passed",
+      "record late C-30 2027-01-08 ann passed",
+      "commit late",
+      "begin typo",
+      "void typo c-21 1 2027-01-07 ann no such cabin",
+      "commit typo",
+      "begin again",
+      "void again C-12 1 2027-01-07 ann wrong cabin",
+      "commit again",
+    ])
+      == CommandResult {
+        exit_code: 1,
+        stdout: "committed late\ncommitted typo\naborted again\n",
+        stderr: "cabins: line 12: inspection 1 of C-12 is already voided\n",
+      }
+
+    expect run_command("store status 2027-01-07") == CommandResult {
+      stdout: """
+        C-12 stopped 2 2027-01-06 ann failed grip worn
+        C-13 overdue 1 2027-01-04 bo passed
+        C-21 cleared 3 2027-01-07 ann passed door freed
+        C-30 uninspected\n
+        """,
+    }
+
+    expect run_command("store audit") == CommandResult {
+      stdout: """
+        C-12 1 2027-01-06 bo passed
+        C-12 1 voided 2027-01-07 bo meant C-21
+        C-12 2 2027-01-06 ann failed grip worn
+        C-12 3 2027-01-05 cy passed from the paper sheet
+        C-13 1 2027-01-04 bo passed
+        C-21 1 2027-01-06 bo passed
+        C-21 2 2027-01-07 ann failed door sticks
+        C-21 3 2027-01-07 ann passed door freed
+        C-30 1 2027-01-08 ann passed
+        c-21 1 2027-01-07 ann passed
+        c-21 1 voided 2027-01-07 ann no such cabin\n
+        """,
+    }
+  })
+}
+
+test "a bad DATE or DAYS is a mistake in a statement, and a wrong command line" with scenarios {
+  (bad_date, bad_days) = ("a date, such as 2027-01-31", "a number of days, from 0 to 9999")
+  (operands, expected) = each(
+    ("", bad_date),
+    (" 2027-02-29", bad_date),
+    (" 2027-1-6", bad_date),
+    (" +012027-01-06", bad_date),
+    (" -0001-01-06", bad_date),
+    (" 12027-01-06", bad_date),
+    (" 2027-01-06 10000", bad_days),
+    (" 2027-01-06 +1", bad_days),
+    (" 2027-01-06 -0", bad_days),
+    (" 2027-01-06 1 2", bad_days),
+  )
+  with_tool(() => {
+    expect run_input(one_commit("") + "status 2027-01-06 9999\nstatus{operands}\n")
+      == CommandResult {
+        exit_code: 1,
+        stdout: "committed t\nA cleared 1 2027-01-06 ann passed\n1 cabin\n",
+        stderr: "cabins: line 5: expected {expected}\n",
+      }
+
+    refused = run_command("store status{operands}")
+    expect refused.exit_code == 2 and refused.stdout == ""
   })
 }

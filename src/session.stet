@@ -3,12 +3,14 @@ import io
 import streams
 import system
 import tasks
+import time
 import ./checkpoint { Checkpoint }
 import ./checkpointer { Checkpoints }
 import ./engine { Engine }
 import ./inspection { Entry, Inspection, Name, Void }
 import ./page { Transaction }
 import ./statement { StatedVoid, Statement }
+import ./status { Days, Status }
 import ./voiding { Refusal }
 
 // Why a session's input wasn't carried out in full.
@@ -174,6 +176,10 @@ fn Session.execute(edit self, parsed: Statement, edit store: Engine) {
       count = print_audit(edit store, cabin)
       Console.print(count.with_noun("inspection", "inspections"))
     }
+    :status(date, days) => {
+      count = print_statuses(edit store, date, days)
+      Console.print(count.with_noun("cabin", "cabins"))
+    }
     :checkpoint => {
       started = store.start_checkpoint()
       print_started(started)
@@ -284,6 +290,26 @@ pub fn print_audit(edit store: Engine, only: Name?) -> Int {
       print_entry(cabin, entry)
       count += 1
     })
+  }
+
+  count
+}
+
+// Prints the status of each cabin whose history isn't empty, and returns how many there were.
+pub fn print_statuses(edit store: Engine, date: time.Date, days: Days?) -> Int {
+  proved require store.is_sound()
+  claim if succeeds { store.is_sound() }
+
+  var count = 0
+  for cabin in store.cabins() {
+    invariant store.is_sound()
+
+    var found = Status.new(date, days)
+    store.entries(cabin, entry => found.add(entry))
+    if found.has_history {
+      Console.print("{cabin} {found.line()}")
+      count += 1
+    }
   }
 
   count

@@ -1,6 +1,7 @@
 // The statements that `cabins DIR run` reads, one on each line.
 import time
 import ./inspection { Inspection, Name, Notes, parse_date, parse_name, split_word }
+import ./status { Days }
 
 pub type Statement =
   | begin(transaction: Name)
@@ -10,6 +11,7 @@ pub type Statement =
   | abort(transaction: Name)
   | history(cabin: Name?)
   | audit(cabin: Name?)
+  | status(time.Date, Days?)
   | checkpoint
   | wait
 
@@ -18,9 +20,10 @@ pub data StatedVoid { digits: Text, date: time.Date, inspector: Name, reason: No
 
 pub table Mistake | message: Str {
   not_utf8        | "the line isn't UTF-8"
-  unknown         | "expected begin, record, void, commit, abort, history, audit, checkpoint or wait"
+  unknown         | "expected begin, record, void, commit, abort, history, audit, status, checkpoint or wait"
   extra_words     | "expected nothing more on this line"
   bad_number      | "expected an inspection's number"
+  bad_days        | "expected a number of days, from 0 to 9999"
   cut_off         | "the last line has no line ending"
 }
 
@@ -42,6 +45,7 @@ pub fn parse(line: [u8]) -> Statement? {
     "abort" => :abort(parse_name(rest))
     "history" => :history(parse_optional_name(rest))
     "audit" => :audit(parse_optional_name(rest))
+    "status" => parse_status(rest)
     "checkpoint" | "wait" if not rest.is_empty() => fail Mistake.extra_words
     "checkpoint" => :checkpoint
     "wait" => :wait
@@ -73,6 +77,12 @@ fn parse_void(operands: Str) -> Statement {
     inspector: parse_name(inspector),
     reason: inspection.parse_reason(reason),
   })
+}
+
+fn parse_status(operands: Str) -> Statement {
+  (date, days) = split_word(operands)
+  if days.is_empty() { return :status(parse_date(date), none) }
+  :status(parse_date(date), some(status.parse_days(days) else fail Mistake.bad_days))
 }
 
 fn parse_digits(word: Str) -> Text {
