@@ -13,11 +13,16 @@ const cabin_names: List<Name> = ["A", "B", "C"]
 // An inspection is told from the others by its notes.
 data Recorded { cabin: Name, notes: Text, transaction: Int }
 
+data Voided { cabin: Name, void: Void, transaction: Int }
+
 type Model {
   recorded: List<Recorded> = [],
-  committed: Set<Int> = Set(),
-  in_doubt: Int? = none,  // a transaction whose commit was cut short
+  voided: List<Voided> = [],
+  committed: Set<Int> = Set(),  // in the order of their commits
+  in_doubt: Int? = none,        // a transaction whose commit was cut short
   transaction_count: Int = 0,
+  first_numbered: Int? = 0,  // The transactions before this one are an earlier release's.
+  makes_voids: Bool = true,
   note_sizes: [Int; 4] = [0, 0, 1500, 5000],
   keeps_page_files: Bool = false,
   page_files: List<List<u8>> = [],  // what the page file has held
@@ -29,31 +34,104 @@ fn Model.copy_page_file(edit self) {
   }
 }
 
+fn passed_with(notes: Str) -> Inspection { inspection.parse("2027-01-06 ann passed {notes}") }
+
+// Returns the notes and any void of each committed inspection, by number.
+fn Model.audit(self, cabin: Name) -> List<(Text, Void?)> {
+  commits = @committed.keys()
+  var numbered = @recorded.filter(entry => entry.cabin == cabin and commits.has(entry.transaction))
+  if @first_numbered is some(first) {
+    numbered.sort_by_int(entry => {
+      if entry.transaction < first {
+        -1
+      } else {
+        commits.find(entry.transaction) else panic("it's there")
+      }
+    })
+  }
+
+  var audited: List<(Text, Void?)> = []
+  for entry in numbered { audited.push((entry.notes, none)) }
+  for made in @voided {
+    if made.cabin == cabin and commits.has(made.transaction) {
+      audited[made.void.number - 1].1 = made.void
+    }
+  }
+
+  audited
+}
+
 fn Model.history(self, cabin: Name) -> List<Text> {
+  audited = @audit(cabin)
   @recorded
     .filter(entry => entry.cabin == cabin and @committed.has(entry.transaction))
     .map(entry => entry.notes)
+    .filter(notes => audited.any(((listed, void)) => listed == notes and void is none))
 }
 
 // A commit that was cut short may have happened or not. Whichever is seen first has to stand.
 fn Model.check(edit self, edit engine: Engine) {
-  var found = List<List<Text>>()
+  var found = List<List<Text>>(), audits = List<List<(Text, Void?)>>()
   for cabin in cabin_names {
     var notes = List<Text>()
     engine.history(cabin, inspected => notes.push(inspected.notes))
     found.push(notes)
+
+    var audited = List<(Text, Void?)>()
+    engine.audit(cabin, entry => {
+      audited.push((entry.inspected.notes, entry.void))
+      expect entry.number == audited.size
+    })
+
+    audits.push(audited)
   }
 
-  if @in_doubt.take() is some(doubted) and found != cabin_names.map(cabin => @history(cabin)) {
+  if @in_doubt.take() is some(doubted) and audits != cabin_names.map(cabin => @audit(cabin)) {
     _ = @committed.add(doubted)
   }
 
   expect found == cabin_names.map(cabin => @history(cabin))
+  expect audits == cabin_names.map(cabin => @audit(cabin))
+}
+
+// Returns why this void can't be made while these transactions are open, if it can't.
+fn Model.refusal(self, tried: Voided, active: [(Transaction, Int)]) -> voiding.Refusal? {
+  (_, void) = @audit(tried.cabin).get(tried.void.number - 1) else return :no_inspection
+  if void is not none { return :already_voided }
+  for made in @voided {
+    if made.cabin == tried.cabin and made.void.number == tried.void.number {
+      for (transaction, modeled) in active {
+        if modeled == made.transaction { return :being_voided(transaction) }
+      }
+    }
+  }
+
+  none
+}
+
+// Has one of the open transactions try a void, which the engine may have to refuse.
+fn Model.try_void(
+  edit self,
+  edit engine: Engine,
+  active: [(Transaction, Int)],
+  edit rng: random.Rng,
+) {
+  (transaction, modeled) = active[rng.below(active.size)]
+  cabin = cabin_names[rng.below(3)]
+  why = passed_with("{@voided.size}{"y".repeat(@note_sizes[rng.below(4)])}")
+  number = 1 + rng.below(@audit(cabin).size + 1)
+  void = Void { number, date: why.date, inspector: "bo", reason: why.notes }
+  tried = Voided { cabin, void, transaction: modeled }
+
+  var refusal: voiding.Refusal? = none
+  engine.void(transaction, cabin, void) catch voiding.Refusal(found) { refusal = found }
+  expect refusal == @refusal(tried, active)
+  if refusal is none { @voided.push(tried) }
 }
 
 // Opens the store, and takes random steps in up to three transactions and one checkpoint at once.
 fn work(edit model: Model, seed: u64, step_count: Int) {
-  var rng = random.new(seed)
+  var rng = random.new(seed), void_rng = random.new(~seed)
   folder = store_folder()
   create_if_missing(folder)
   var opened = open(folder, Settings { cache_pages: 1 + rng.below(5), segment_bytes: 6000 })
@@ -63,8 +141,13 @@ fn work(edit model: Model, seed: u64, step_count: Int) {
   var active = List<(Transaction, Int)>(), started: Checkpoint? = none
   for _ in 0..step_count {
     if active.size < 3 {
-      active.push((engine.begin(), model.transaction_count))
+      begun = if model.first_numbered is none { engine.append(:begin) } else { engine.begin() }
+      active.push((begun, model.transaction_count))
       model.transaction_count += 1
+    }
+
+    if model.makes_voids and void_rng.below(3) == 0 {
+      model.try_void(edit engine, active, edit void_rng)
     }
 
     chosen = rng.below(active.size)
@@ -74,7 +157,7 @@ fn work(edit model: Model, seed: u64, step_count: Int) {
         cabin = cabin_names[rng.below(3)]
         notes = "{model.recorded.size}{"x".repeat(model.note_sizes[rng.below(4)])}"
         model.recorded.push(Recorded { cabin, notes, transaction: modeled })
-        engine.record(transaction, cabin, inspection.parse("2027-01-06 ann passed {notes}"))
+        engine.record(transaction, cabin, passed_with(notes))
       }
       8..=10 => {
         _ = active.remove(chosen)
@@ -136,7 +219,11 @@ test "a fault at each change to the disk loses nothing and exposes nothing" {
   changes = each(0..=150)
   has_failed =
     work_until(edit model, 3, 60, each(Fault.power_cut(0), :power_cut(5), :disk_error), changes)
-  if changes == 150 { expect not has_failed }  // So no change was left out.
+  if changes == 150 {
+    expect not has_failed  // So no change was left out.
+    expect model.voided.any(made => model.committed.has(made.transaction))
+  }
+
   check_survivor(edit model)
 }
 
@@ -205,8 +292,8 @@ test "damage to any file is reported or repaired, after a crash too" {
   }
 }
 
-fn damage_log_after_kill(seed: u64, kind: Damage) {
-  var model = Model {}, rng = random.new(seed)
+fn damage_log_after_kill(seed: u64, kind: Damage, makes_voids: Bool = true) {
+  var model = Model { makes_voids }, rng = random.new(seed)
 
   // Each run stops at some change to the disk, or when its steps are done. The last only recovers.
   for steps in [30, 30, 0][..1 + rng.below(3)] {
@@ -225,7 +312,9 @@ test "after a kill, so is damage to the log's very last write" (seed: u64, kind:
   damage_log_after_kill(seed, kind)
 }
 
-test "even if the run ended as it was writing the watermark" { damage_log_after_kill(54, :removed) }
+test "even if the run ended as it was writing the watermark" {
+  damage_log_after_kill(54, :removed, makes_voids: false)
+}
 
 test "a restart can always do without the latest checkpoint" (seed: u64) {
   set_time_limit(120s)
@@ -242,8 +331,8 @@ test "a restart can always do without the latest checkpoint" (seed: u64) {
 }
 
 // Does a few runs, each of which ends cleanly, or in a kill, a disk error or a power cut.
-fn work_and_copy_page_files(seed: u64) -> Model {
-  var model = Model { keeps_page_files: true }, rng = random.new(seed)
+fn work_and_copy_page_files(seed: u64, start: Model = Model {}) -> Model {
+  var model = Model { ..start, keeps_page_files: true }, rng = random.new(seed)
   work(edit model, 0, 0)
 
   // With short notes the file seldom grows, so its size doesn't give an older copy away.
@@ -294,7 +383,10 @@ test "with any older page file a history is right or reports it, whatever runs n
 }
 
 test "even with one that holds inspections which were never committed" {
-  with_each_page_file(work_and_copy_page_files(7), check_right_or_reported)
+  with_each_page_file(
+    work_and_copy_page_files(7, Model { makes_voids: false }),
+    check_right_or_reported,
+  )
 }
 
 fn check_histories(edit model: Model, only_reads: Bool) {
@@ -366,8 +458,10 @@ test "any old store outlasts faults, and once it's changed no older page file mi
   seed: u64,
 ) {
   set_time_limit(120s)
-  var model = work_and_copy_page_files(seed), rng = random.new(seed)
+  old_release = Model { first_numbered: none, makes_voids: false }
+  var model = work_and_copy_page_files(seed, old_release), rng = random.new(seed)
   turn_into_old_store()
+  model.first_numbered = model.transaction_count
   old_count = model.recorded.size
   while not model.recorded[old_count..].any(entry => model.committed.has(entry.transaction)) {
     fault: Fault = if rng.below(2) == 0 { :power_cut(u8(rng.below(256))) } else { :disk_error }
