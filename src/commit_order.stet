@@ -36,6 +36,8 @@ pub fn CommitOrder.rank(self, transaction: Transaction) -> Rank {
 
 // Ranks a transaction whose commit was logged at this position.
 pub fn CommitOrder.add(edit self, transaction: Transaction, position: Position) {
+  proved require @next_rank <= position
+
   if not @covers(transaction) { return }
   if transaction < @next_rank { @late_commits[transaction] = position }
   @next_rank = @rank(transaction) + 1

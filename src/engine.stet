@@ -95,6 +95,10 @@ pub fn Engine.void(edit self, transaction: Transaction, cabin: Name, void: Void)
       or (change is :add(piece) and piece.transaction == transaction and piece.kind == :void)
   }
 
+  claim before Engine.add_pieces(_, adder, changed, _, encoded) {
+    Register.reserve(_, changed, void.number, adder) returned _ and encoded == bytes.encode(void)
+  }
+
   claim if fails voiding.Refusal(_) and (old self).is_sound() { @is_sound() }
 
   if not @register.knows(cabin, void.number) {
@@ -263,9 +267,10 @@ pub fn Engine.entries<E>(edit self, cabin: Name, visit: fn(Entry) fails E) {
 
   surveyed = @survey(cabin)
   numbers = numbering.numbers(surveyed.ranks)
-  var voids = @read_voids(cabin, surveyed), at = 0
+  voids = @read_voids(cabin, surveyed)
+  var at = 0
   @read_pages(cabin, surveyed.pages, :inspection, (take inspected: Inspection) => {
-    visit(Entry { number: numbers[at], inspected, void: voids.swap_remove(numbers[at]) })
+    visit(Entry { number: numbers[at], inspected, void: voids.get(numbers[at]) })
     at += 1
   })
 }
@@ -283,6 +288,16 @@ fn Engine.read_voids(edit self, cabin: Name, surveyed: Survey) -> Map<Number, Vo
   proved require @is_sound()
   claim if succeeds { @is_sound() }
 
+  // Each was put together from committed pieces.
+  claim if succeeds {
+    every number, void in result {
+      void.number == number
+        and any Engine.decode<Void>(_, decoded_cabin) returned decoded {
+          decoded_cabin == cabin and decoded == void
+        }
+    }
+  }
+
   var voids = Map<Number, Void>()
   @read_pages(cabin, surveyed.void_pages, :void, (take void: Void) => voids[void.number] = void)
   voids
@@ -297,6 +312,7 @@ fn Engine.read_pages<T: Bytes<bytes.Anywhere> + Owned + Equal, E>(
   visit: fn(take T) fails E,
 ) {
   proved require @is_sound()
+  claim if succeeds { @is_sound() }
 
   var encoded = List<u8>()
   spec var parts: [Piece] = []
@@ -364,6 +380,8 @@ data Survey {
 }
 
 fn Engine.survey(edit self, cabin: Name) -> Survey {
+  claim if succeeds and (old self).is_sound() { @is_sound() }
+
   var surveyed = Survey {}, next = @tables.newest_pages.get(cabin)
   while next is some(number) {
     invariant if (old self).is_sound() { @is_sound() }

@@ -300,6 +300,16 @@ pub fn print_statuses(edit store: Engine, date: time.Date, days: Days?) -> Int {
   proved require store.is_sound()
   claim if succeeds { store.is_sound() }
 
+  // A verdict rests only on inspections that were put together from committed pieces.
+  claim before Status.add(_, entry) {
+    last Engine.decode<Inspection> returned decoded and decoded == entry.inspected
+  }
+
+  // One is left out only for a committed void that has its number.
+  claim before Status.add(_, entry) {
+    last Engine.read_voids returned voids and entry.void == voids.get(entry.number)
+  }
+
   var count = 0
   for cabin in store.cabins() {
     invariant store.is_sound()

@@ -24,7 +24,24 @@ pub type Status {
   pub readonly days: Int,
   pub readonly has_history: Bool = false,
   pub readonly deciding: Entry? = none,
+
+  // For proofs, the entries so far that aren't voided, and those of them before the deciding one.
+  history: ProofOnly<List<Entry>> = proof_only([]),
+  earlier: ProofOnly<List<Entry>> = proof_only([]),
 }
+  claim @has_history == not @history.is_empty()
+  claim if @deciding is some(entry) {
+    entry.void is none and entry.inspected.date <= @date and @history.get(@earlier.size) == entry
+  }
+
+  // No inspection whose date has come is later than the deciding one, or after it on the same date.
+  claim every at, other in @history {
+    if other.inspected.date <= @date {
+      @deciding is some(entry)
+        and other.inspected.date <= entry.inspected.date
+        and (other.inspected.date < entry.inspected.date or at <= @earlier.size)
+    }
+  }
 
 pub fn Status.new(date: time.Date, days: Days?) -> Status {
   Status { date, days: days?.count else 0 }
@@ -32,14 +49,34 @@ pub fn Status.new(date: time.Date, days: Days?) -> Status {
 
 // Takes in the cabin's next entry, in recording order.
 pub fn Status.add(edit self, entry: Entry) {
+  claim @history == if entry.void is none { old @history + [entry] } else { old @history }
+
   if entry.void is not none { return }
+  @history = proof_only(@history + [entry])
   @has_history = true
   if entry.inspected.date > @date { return }
   if @deciding is some(latest) and latest.inspected.date > entry.inspected.date { return }
   @deciding = entry
+  @earlier = proof_only(@history[..@history.size - 1])
 }
 
 pub fn Status.verdict(self) -> Verdict {
+  claim (result is :uninspected) == (@deciding is none)
+  claim (result is :stopped) == (@deciding is some(entry) and entry.inspected.outcome is :failed)
+  claim (result is :cleared)
+    == (@deciding is some(entry)
+      and entry.inspected.outcome is :passed
+      and entry.inspected.date.day_number() + @days >= @date.day_number())
+
+  // A cabin that has failed doesn't run until it has passed since, and not by a future pass.
+  claim every at, bad in @history {
+    if result is :cleared and bad.inspected.outcome is :failed and bad.inspected.date <= @date {
+      @deciding is some(good)
+        and bad.inspected.date <= good.inspected.date <= @date
+        and (bad.inspected.date < good.inspected.date or at < @earlier.size)
+    }
+  }
+
   inspected = @deciding?.inspected else return :uninspected
   if inspected.outcome is :failed { return :stopped }
   if @date.day_number() - inspected.date.day_number() <= @days { :cleared } else { :overdue }

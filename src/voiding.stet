@@ -27,6 +27,13 @@ pub fn Register.learn(edit self, cabin: Name, count: Size, voided: [Number]) {
 
 // Lets this transaction void an inspection, and no other until it ends.
 pub fn Register.reserve(edit self, cabin: Name, number: Number, transaction: Transaction) {
+  claim succeeds == ((old self).knows(cabin, number) and not (old self).is_taken((cabin, number)))
+  claim if succeeds {
+    @reserved.get((cabin, number)) == transaction
+  } else {
+    identical(self, old self)
+  }
+
   if not @knows(cabin, number) { fail Refusal.no_inspection }
   if @voided.has((cabin, number)) { fail Refusal.already_voided }
   if @reserved.get((cabin, number)) is some(holder) { fail Refusal.being_voided(holder) }
@@ -34,6 +41,10 @@ pub fn Register.reserve(edit self, cabin: Name, number: Number, transaction: Tra
 }
 
 pub fn Register.commit(edit self, transaction: Transaction) {
+  claim every target, holder in old @reserved {
+    if holder == transaction { @voided.has(target) } else { @reserved.get(target) == holder }
+  }
+
   for target, holder in @reserved {
     if holder == transaction { _ = @voided.add(target) }
   }
@@ -42,5 +53,11 @@ pub fn Register.commit(edit self, transaction: Transaction) {
 }
 
 pub fn Register.release(edit self, transaction: Transaction) {
+  claim every target, holder in old @reserved { @reserved.has(target) == (holder != transaction) }
+
   @reserved.retain((_, holder) => holder != transaction)
+}
+
+spec fn Register.is_taken(self, target: (Name, Number)) -> Bool {
+  @voided.has(target) or @reserved.has(target)
 }
