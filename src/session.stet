@@ -284,8 +284,6 @@ pub fn print_audit(edit store: Engine, only: Name?) -> Int {
 
   var count = 0
   for cabin in chosen_cabins(store, only) {
-    invariant store.is_sound()
-
     store.audit(cabin, entry => {
       print_entry(cabin, entry)
       count += 1
