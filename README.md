@@ -30,7 +30,9 @@ prints
 | Command | What it does |
 |-|-|
 | `cabins DIR run` | Runs statements from standard input as they arrive. Creates the store if it's new. |
-| `cabins DIR history [CABIN]` | Prints the committed inspections of one cabin, or of all. |
+| `cabins DIR history [CABIN]` | Prints the committed inspections of one cabin, or of all, unless they're voided. |
+| `cabins DIR audit [CABIN]` | Prints them by number, with those that are voided, and their voids. |
+| `cabins DIR status DATE [DAYS]` | Says which cabins may run on DATE. |
 | `cabins DIR recover` | Recovers the store, as every command does, and says what that took. |
 
 `--cache-pages N` sets how many 4 KB pages stay in memory (1,024). `run --checkpoint-every N` sets
@@ -40,9 +42,10 @@ after how many log records a checkpoint starts by itself (20,000).
 |-|-|
 | `begin NAME` | Opens a transaction. Several can be open at once. |
 | `record NAME CABIN DATE INSPECTOR OUTCOME [NOTES]` | Adds an inspection to it. OUTCOME is `passed` or `failed`. |
-| `commit NAME` | Prints `committed NAME` once its inspections are on the disk. |
+| `void NAME CABIN NUMBER DATE INSPECTOR REASON` | Voids a committed inspection, once NAME commits. |
+| `commit NAME` | Prints `committed NAME` once its inspections and voids are on the disk. |
 | `abort NAME` | Undoes it. |
-| `history [CABIN]` | Prints committed inspections, and then their count. |
+| `history [CABIN]`, `audit [CABIN]`, `status DATE [DAYS]` | Prints what the command does, and then a count of inspections or cabins. |
 | `checkpoint` | Starts a checkpoint, and goes on without waiting for it. |
 | `wait` | Waits until the last checkpoint that was started is complete. |
 
@@ -54,21 +57,81 @@ The exit code is 1 for a mistake in the input, 2 for a wrong command line, 3 if 
 or in use or the disk fails, 4 if the store is damaged, 101 if output couldn't be written, and 141
 if its reader went away. NOTES.md has the smaller rules.
 
+## A morning's list, and a correction
+
+    cabins lift run <<END
+    begin round
+    record round C-12 2027-01-06 ann failed grip worn
+    record round C-12 2027-01-06 bo passed
+    record round C-13 2027-01-04 bo passed
+    record round C-30 2027-01-08 ann passed
+    commit round
+    END
+    cabins lift status 2027-01-07 1
+
+prints
+
+    committed round
+    C-12 cleared 2 2027-01-06 bo passed
+    C-13 overdue 1 2027-01-04 bo passed
+    C-30 uninspected
+
+Each cabin whose history isn't empty gets a verdict, followed by the deciding inspection and its
+number. That's the one with the latest date that isn't after DATE, and of several on that date, the
+last in the history.
+
+| Verdict | The deciding inspection |
+|-|-|
+| `stopped` | failed, however long ago |
+| `cleared` | passed at most DAYS days before DATE. DAYS is from 0 to 9999, and 0 if left out. |
+| `overdue` | passed earlier than that |
+| `uninspected` | doesn't exist |
+
+But bo's pass was meant for C-21, and it hides a failure. One transaction puts that right:
+
+    cabins lift run <<END
+    begin fix
+    void fix C-12 2 2027-01-07 bo meant C-21
+    record fix C-21 2027-01-06 bo passed
+    commit fix
+    status 2027-01-07 1
+    audit C-12
+    END
+
+prints
+
+    committed fix
+    C-12 stopped 1 2027-01-06 ann failed grip worn
+    C-13 overdue 1 2027-01-04 bo passed
+    C-21 cleared 1 2027-01-06 bo passed
+    C-30 uninspected
+    4 cabins
+    C-12 1 2027-01-06 ann failed grip worn
+    C-12 2 2027-01-06 bo passed
+    C-12 2 voided 2027-01-07 bo meant C-21
+    2 inspections
+
+An inspection gets its number when it commits, and keeps it for good. Those from a release without
+numbers are numbered in history order. That release can't be used on a store once this one has
+written to it. A committed void counts whatever its own date, and can't be taken back.
+
 ## Copies, and damage that can go unnoticed
 
 Copy or restore the whole folder at once, while no run has it. It then opens with that copy's
 history.
 
-If just `pages` is swapped for an older copy, a history is right, or else reports damage to the page
-file, with exit code 4. Put the right file back, or restore the whole folder.
+If just `pages` is swapped for an older copy, a history, an audit or a status is right, or else
+reports damage to the page file, with exit code 4. Put the right file back, or restore the whole
+folder.
 
 These limits remain:
 - A commit keeps to one sync. So damage to the log's last writes can go unnoticed after a power cut,
-  or if `watermark` is lost too. Committed inspections may then go, or uncommitted ones show.
-- A store from a release that kept no fingerprints is guarded once its next `record` is on the disk.
-  Its `pages` is taken on trust at that point, so an older copy that's already in place isn't
-  noticed, and the right one no longer fits. Restore a damaged one first, too: a page whose checksum
-  is itself damaged by then stays unreadable. The earlier release can't be used on it afterward.
+  or if `watermark` is lost too. Committed inspections and voids may then go, or uncommitted ones
+  show, and a number may be given again.
+- A store from a release that kept no fingerprints is guarded once its next `record` or `void` is
+  on the disk. Its `pages` is taken on trust at that point, so an older copy that's already in place
+  isn't noticed, and the right one no longer fits. Restore a damaged one first, too: a page whose
+  checksum is itself damaged by then stays unreadable.
 - An older page passes if it has the same 64-bit hash. That's a guard against accidents, and not
   against forgery.
 
@@ -76,6 +139,11 @@ These limits remain:
 
 - **Pages** (`pages`). Each cabin has a chain of 4 KB pages. A cached page may be written before its
   transactions commit, but never before its log records are on the disk.
+- **Voids** are added to their cabin's pages just as inspections are, so they commit, abort and
+  recover in the same way.
+- **Numbers** are worked out from the order of commits. That's usually the order in which the
+  transactions began, which the pages show. Checkpoints list each transaction that another overtook,
+  at about 8 bytes each, for good.
 - **The log** (`log-N`). Every change goes here first, and a commit syncs only the log. The record
   that makes a page dirty holds the whole page, so a torn page can be rebuilt.
 - **The watermark** (`watermark`). It says how far the log was synced, so that a restart can tell a
@@ -105,8 +173,8 @@ it should. A *piece* is the part of an inspection that's in one page.
 
 **Commits**
 - Each statement that's run, other than an `abort`, was read from a line that has its line ending.
-- A `record`, `commit` or `abort` acts on the transaction that was begun under its name, and on no
-  other. A `commit` prints `committed NAME` only after that transaction's commit has returned.
+- A `record`, `void`, `commit` or `abort` acts on the transaction that was begun under its name, and
+  on no other. A `commit` prints `committed NAME` only after that transaction's commit has returned.
 - A commit returns only after its record was added to the log and the log was flushed. A flush
   counts records as durable only after it has written all that were waiting, as one frame, and
   synced it. Only then does it raise the watermark, and it does so before it returns.
@@ -139,6 +207,28 @@ The claims about what pages hold assume that the page file gives back what was w
 that recovery leaves just committed pieces, and that a history finds all of a cabin's pages and
 prints each inspection whole, once and in order.
 
+**Numbers**
+- Once a store keeps the order of commits, each commit ranks above all before it. A transaction that
+  has ended keeps its rank.
+- Given their ranks, a cabin's inspections are numbered by rank and then in recording order. So a
+  later one gets the next number, and changes no other.
+
+*Only tested:* that each inspection is matched with its own rank, that ranks come out the same after
+a restart, and that `audit` prints every committed inspection and void, in order, and no other.
+
+**Voids and verdicts**
+- A void only adds pieces of its own transaction, so it erases nothing.
+- It's refused unless the run knows the inspection to be committed, and knows of no other void for
+  it, committed or open.
+- Each inspection and void that `status` takes in is read from committed pieces, as a history's are.
+  It leaves an inspection out just if one of the voids that were read has its number.
+- Of the rest, the deciding inspection and the verdict are as given above. A cabin that has failed
+  by DATE is cleared only by a pass that comes after the failure, and not after DATE.
+
+*Only tested:* that all of a cabin's committed inspections and voids are found, and therefore that a
+voided pass never clears it. So is that `history` leaves out just the voided ones, and that the
+printed line has the verdict for the DATE and DAYS that were asked for.
+
 **Checkpoints**
 - Starting one leaves the open transactions as they are, and lists them. It lists each dirty page
   with the position where it first became dirty, unless that page has been written. The record at
@@ -168,17 +258,18 @@ prints each inspection whole, once and in order.
 ### Tested
 
 The tests cover all that's marked above, along with the lock and the reports of damage. They:
-- compare the engine with a plain list, after a power cut or a disk error at each change to the
-  disk, including those that a recovery makes, and after long random series of such faults, with and
-  without the latest checkpoint
+- compare the engine's histories, numbers and voids with plain lists, after a power cut or a disk
+  error at each change to the disk, including those that a recovery makes, and after long random
+  series of such faults, with and without the latest checkpoint
 - compare the cache with plain lists, and check after each step that no page is ahead of the log
 - damage, cut and remove each file in turn, after a crash and after a clean end
 - put back each page file that a store has had, after a crash and after a clean end
-- open and change stores from before fingerprints, with faults in that first run
+- open and change stores from before fingerprints or numbers, with faults in that first run
 - cut the input at every byte
 - move the store's folder, or change a link to it, during a run
 - run the whole command on a simulated machine that's slow, is killed or loses power
 - kill the built program at random moments, and run it on 300,000 inspections
+- compare its `status` and `audit` with a model's for 80 cabins over ten years, each within a second
 
 ### Checked at run time
 
