@@ -1,7 +1,9 @@
 # Notes
 
 ## Open questions about the spec
-None.
+- **With `--keep-going`, should a transaction commit without its mistaken lines?** Read alone, the
+  ticket would let it. But half a round or half a correction would then show, against rules 2 and 11,
+  and a mistyped failure could leave its cabin cleared. So its `commit` aborts it, as given below.
 
 ## Rules that must always hold
 1. Once I'm told that a transaction is committed, its inspections are never lost, changed or
@@ -24,6 +26,9 @@ None.
     what it voided, unchanged.
 12. A cabin is never cleared by an inspection that's uncommitted or voided, or because of a void
     that didn't commit.
+13. With `--keep-going`, every mistaken line is reported once, in order, with its own number.
+14. Input with no mistake gives the same replies, history and exit code with `--keep-going` as
+    without it.
 
 Rules 1 to 9 cover voids as they do inspections, and `audit` and `status` as they do `history`.
 
@@ -45,8 +50,16 @@ Rules 1 to 9 cover voids as they do inspections, and `audit` and `status` as the
 - A date is written as 2027-01-31. Any real date is accepted, even a future one.
 - Blank lines, and lines that begin with `#`, are skipped. So is a last comment that's cut off in
   the middle of a character.
-- The first mistake in the input ends the run, so that no transaction commits with a part missing.
-  Open transactions are aborted, and earlier commits stand.
+- Without `--keep-going`, the first mistake in the input ends the run, so that no transaction commits
+  with a part missing. Open transactions are aborted, and earlier commits stand.
+- With it, a mistaken `record` or `void`, or an unknown statement, *spoils* the open transaction that
+  its second word names. If that names none, it spoils all that are open, since it may have been
+  meant for any of them.
+- A transaction that was open at a mistaken `abort` is spoiled by a second `begin` of its name, so
+  that what was to be thrown away doesn't commit with the next round. No other mistake spoils one.
+- A spoiled transaction stays open, and its later lines are checked as usual. Its `commit` replies
+  `aborted NAME`, and says why on standard error. That line isn't a mistake, and isn't counted.
+- The count is of mistaken lines, so it leaves out `the input ended without a commit` too.
 - Transactions that are open when the input ends are aborted, and the exit code is 1.
 - If a run dies or its disk fails during a commit, before `committed` is printed, the transaction may
   have committed or not. Look at the history before recording it again.
