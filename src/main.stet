@@ -1,7 +1,6 @@
 // The `cabins` command, which drives the storage engine.
 import cli
 import io
-import system
 import tasks
 import time
 import ./cache { Capacity }
@@ -10,7 +9,7 @@ import ./checkpointer { Checkpoints, Interrupted }
 import ./engine { Engine, NoStore, Recovery, Settings }
 import ./files { Damaged }
 import ./inspection { Name }
-import ./session { BadInput }
+import ./session { BadInput, Summary }
 import ./status { Days }
 
 // How long to wait for another run to finish with the store.
@@ -37,6 +36,7 @@ type Command =
 
 data RunOptions {
   checkpoint_every: Interval = 20_000,  // start a checkpoint after this many log records
+  keep_going: Bool,                     // report each mistaken line, and go on with the next
 }
 
 type Interval = Int where it >= 1
@@ -80,7 +80,7 @@ claim never uses io.Folder.remove except [checkpoint.Writer.complete, files.remo
 
 fn main() -> u8 {
   options = cli.read<Options>("cabins") catch e { return cli.report(e) }
-  use_store(options.folder.path(), options) catch e {
+  summary = use_store(options.folder.path(), options) catch e {
     return match e {
       BadInput(bad) => report(1, bad.message)
       io.Error(error) => report(3, "{error}")
@@ -91,10 +91,16 @@ fn main() -> u8 {
     }
   }
 
-  0
+  var exit_code: u8 = 0
+  if summary.problem is some(bad) { exit_code = report(1, bad.message) }
+  if summary.reported_lines > 0 {
+    exit_code = report(1, summary.reported_lines.with_noun("mistake", "mistakes"))
+  }
+
+  exit_code
 }
 
-fn use_store(path: Path, options: Options) {
+fn use_store(path: Path, options: Options) -> Summary {
   claim io.Folder.open_to_edit.calls.size <= 1
 
   may_create = options.command is :run(_)
@@ -107,9 +113,9 @@ fn use_store(path: Path, options: Options) {
     only_reads: options.command is :history(_) | :audit(_) | :status(_, _),
   })
 
-  var problem: BadInput? = none
+  var summary = Summary {}
   match options.command {
-    :run(run) => problem = run_session(edit opened.engine, opened.writer, run.checkpoint_every)
+    :run(run) => summary = run_session(edit opened.engine, opened.writer, run)
     :history(cabin) => _ = session.print_history(edit opened.engine, cabin)
     :audit(cabin) => _ = session.print_audit(edit opened.engine, cabin)
     :status(date, days) => _ = session.print_statuses(edit opened.engine, date, days)
@@ -117,24 +123,24 @@ fn use_store(path: Path, options: Options) {
   }
 
   if opened.engine.start_final_checkpoint() is some(last) { opened.writer.complete(last) }
-  if problem is some(bad) { fail bad }
+  summary
 }
 
 // Runs a session beside the checkpointer. If either fails, the other is stopped.
-fn run_session(edit store: Engine, writer: checkpoint.Writer, checkpoint_every: Int) -> BadInput? {
+fn run_session(edit store: Engine, writer: checkpoint.Writer, options: RunOptions) -> Summary {
   proved require store.is_sound()
 
   with Checkpoints = checkpointer.Handover.new() {
-    (problem, _) = tasks.all(
+    (summary, _) = tasks.all(
       () => {
-        problem = session.run(edit store, checkpoint_every)
+        summary = session.run(edit store, options.checkpoint_every, options.keep_going)
         Checkpoints.close()
-        problem
+        summary
       },
       () => checkpointer.run(writer),
     )
 
-    problem
+    summary
   }
 }
 
@@ -150,5 +156,6 @@ fn print_recovery(recovery: Recovery) {
 }
 
 fn report(exit_code: u8, message: Str) -> u8 {
-  io.report(exit_code, "cabins: {system.unquoted_line(message)}")
+  session.report(message)
+  exit_code
 }

@@ -864,3 +864,121 @@ test "a bad DATE or DAYS is a mistake in a statement, and a wrong command line" 
     expect refused.exit_code == 2 and refused.stdout == ""
   })
 }
+
+fn keep_going(input: [u8]) -> CommandResult { run_command("store run --keep-going", input: input) }
+
+fn with_reports(stdout: Text, messages: [Text]) -> CommandResult {
+  stderr = messages.map(message => "cabins: {message}\n").join("")
+  CommandResult { exit_code: 1, stdout, stderr }
+}
+
+fn not_committed(name: Str) -> Text {
+  "{name} wasn't committed, since a mistaken line may have been part of it"
+}
+
+const expected_date = "expected a date, such as 2027-01-31"
+
+const expected_verb =
+  "expected begin, record, void, commit, abort, history, audit, status, checkpoint or wait"
+
+test "a week of rounds, going on after each mistake" with scenarios {
+  extra_words = "expected nothing more on this line"
+  with_tool(() => {
+    expect keep_going("begin mon\nrecord mon C-12 2027-01-04 ann passed\ncommit mon\nhistory\n")
+      == CommandResult { stdout: "committed mon\nC-12 2027-01-04 ann passed\n1 inspection\n" }
+
+    tuesday = "begin tue\nrecord tue C-12 2027-01-05 bo failed grip worn\ncommit tue\n"
+    expect keep_going("# week 1\n\nstatus 2027-02-30\n{tuesday}")
+      == with_reports("committed tue\n", ["line 3: {expected_date}", "1 mistake"])
+
+    wednesday = "begn wed\nrecord wed C-12 2027-01-06 ann passed\ncommit wed\n"
+    thursday = "begin thu\nrecord thu C-13 2027-01-07 ann passed\ncommit thu\n"
+    listed = "C-12 stopped 2 2027-01-05 bo failed grip worn\nC-13 cleared 1 2027-01-07 ann passed\n"
+    expect run_command(
+      "store run --keep-going --checkpoint-every 2",
+      input: "{wednesday}{thursday}status 2027-01-07\n",
+    )
+      == with_reports("committed thu\n{listed}2 cabins\n", [
+        "line 1: {expected_verb}",
+        "line 2: transaction wed isn't open",
+        "line 3: transaction wed isn't open",
+        "3 mistakes",
+      ])
+
+    expect keep_going("checkpoint now\nbegin fri\nrecord fri C-12 2027-01-08 bo passed\n")
+      == with_reports("aborted fri\n", [
+        "line 1: {extra_words}",
+        "the input ended without a commit of fri",
+        "1 mistake",
+      ])
+
+    expect keep_going("abort fri\nhistory C-13\nhistory C-1")
+      == with_reports("C-13 2027-01-07 ann passed\n1 inspection\n", [
+        "line 1: transaction fri isn't open",
+        "line 3: the last line has no line ending",
+        "2 mistakes",
+      ])
+
+    saturday = "begin sat\nrecord sat C-12 2027-01-09 bo passed\ncommit sat\n"
+    audited = """
+      C-12 1 2027-01-04 ann passed
+      C-12 2 2027-01-05 bo failed grip worn
+      C-13 1 2027-01-07 ann passed
+      3 inspections\n
+      """
+    expect run_input("audit\ncheckpoint now\n{saturday}")
+      == with_reports(audited, ["line 2: {extra_words}"])
+  })
+}
+
+test "--keep-going is only for run, and takes no value" with scenarios {
+  with_tool(() => {
+    for command in ["history", "audit", "status 2027-01-06", "recover"] {
+      refused = run_command("store {command} --keep-going")
+      expect refused.exit_code == 2 and refused.stdout == ""
+      expect refused.stderr.contains("--keep-going")
+    }
+
+    expect run_command("store run --keep-going=true").exit_code == 2
+    expect run_command("store run --keep-going true").exit_code == 2
+  })
+}
+
+test "an unfinished transaction is reported, but isn't counted as a mistaken line" with scenarios {
+  with_tool(() => {
+    expect keep_going("begin t\n")
+      == with_reports("aborted t\n", ["the input ended without a commit of t"])
+  })
+}
+
+test "going on never commits a round without its mistyped failure" with scenarios {
+  (line, message) = each(
+    (concat(["record t A 2027-01-6 ann failed"]), expected_date),
+    (concat(["recrod t A 2027-01-06 ann failed"]), expected_verb),
+    (concat(["recordt A 2027-01-06 ann failed"]), expected_verb),
+    (concat(["record tt A 2027-01-06 ann failed"]), "transaction tt isn't open"),
+    (concat(["record A 2027-01-06 ann failed"]), expected_date),
+    (concat(["record t A 2027-01-06 ann failed us", [233]]), "the line isn't UTF-8"),
+  )
+  with_tool(() => {
+    input = concat(["begin t\nrecord t A 2027-01-06 ann passed\n", line, "\ncommit t\n"])
+    expect keep_going(input)
+      == with_reports("aborted t\n", ["line 3: {message}", not_committed("t"), "1 mistake"])
+    expect audit() == ""
+  })
+}
+
+test "going on never commits half a correction, and it can be made again" with scenarios {
+  (right, wrong, message) = each(
+    ("A 1", "A 2", "line 2: A has no inspection 2"),
+    ("passed", "pased", "line 3: expected the outcome: passed or failed"),
+  )
+  with_tool(() => {
+    expect run_input(one_commit("")).exit_code == 0
+    before = audit()
+    replies = "aborted fix\n{before}1 inspection\ncommitted fix\n"
+    expect keep_going("{correction.replace(right, wrong)}audit\n{correction}")
+      == with_reports(replies, [message, not_committed("fix"), "1 mistake"])
+    expect history() == "B 2027-01-06 ann passed\n"
+  })
+}

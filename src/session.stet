@@ -9,6 +9,7 @@ import ./checkpointer { Checkpoints }
 import ./engine { Engine }
 import ./inspection { Entry, Inspection, Name, Void }
 import ./page { Transaction }
+import ./spoiling { Tracker }
 import ./statement { StatedVoid, Statement }
 import ./status { Days, Status }
 import ./voiding { Refusal }
@@ -16,16 +17,19 @@ import ./voiding { Refusal }
 // Why a session's input wasn't carried out in full.
 pub data BadInput { message: Text }
 
+// What's left to say about the input, once the store has been saved.
+pub data Summary { problem: BadInput? = none, reported_lines: Int = 0 }
+
 const byte_order_mark = "\u{feff}"
 
-type Session { open: Map<Name, Transaction> = Map() }
+type Session { open: Map<Name, Transaction> = Map(), tracker: Tracker = Tracker.new() }
 
 // Runs the statements on standard input, and then aborts any transaction that's still open. It
-// stops at the first mistake, since a later `commit` would save a transaction with a part missing.
+// stops at the first mistake, or with `keep_going` reports each one and goes on.
 //
 // A checkpoint starts by itself whenever `checkpoint_every` records have been logged since the
 // last.
-pub fn run(edit store: Engine, checkpoint_every: Int) -> BadInput? {
+pub fn run(edit store: Engine, checkpoint_every: Int, keep_going: Bool) -> Summary {
   proved require store.is_sound()
 
   // Completing a checkpoint is left to the checkpointer's task.
@@ -40,10 +44,17 @@ pub fn run(edit store: Engine, checkpoint_every: Int) -> BadInput? {
         and line.ends_with("\n"))
   }
 
-  var session = Session {}, line_number = 0, problem: BadInput? = none
+  var session = Session {}, line_number = 0, reported_lines = 0, problem: BadInput? = none
   each_input_line(line => {
     line_number += 1
-    if parse(line) is some(parsed) { session.execute(parsed, edit store) }
+    session.run_line(line, edit store) catch BadInput(bad) {
+      located = BadInput { message: "line {line_number}: {bad.message}" }
+      if not keep_going { fail located }
+      report(located.message)
+      reported_lines += 1
+      session.note_mistake(line)
+    }
+
     if store.records_since_checkpoint() >= checkpoint_every {
       Checkpoints.submit(store.start_checkpoint())
     }
@@ -51,7 +62,7 @@ pub fn run(edit store: Engine, checkpoint_every: Int) -> BadInput? {
     // Input that never makes this task wait mustn't starve the checkpointer.
     if not Checkpoints.is_idle() { _ = tasks.yield_now() }
   }) catch BadInput(bad) {
-    problem = BadInput { message: "line {line_number}: {bad.message}" }
+    problem = bad
   }
 
   unfinished = session.open.keys().sorted()
@@ -62,10 +73,28 @@ pub fn run(edit store: Engine, checkpoint_every: Int) -> BadInput? {
   }
 
   if problem is none and not unfinished.is_empty() {
-    return BadInput { message: "the input ended without a commit of {unfinished.join(", ")}" }
+    problem = BadInput { message: "the input ended without a commit of {unfinished.join(", ")}" }
   }
 
-  problem
+  Summary { problem, reported_lines }
+}
+
+fn Session.run_line(edit self, line: [u8], edit store: Engine) {
+  proved require store.is_sound()
+
+  parsed = parse(line) else return
+  if parsed is :commit(name) and @open.has(name) and not @tracker.is_whole(name) {
+    @execute(:abort(name), edit store)
+    report("{name} wasn't committed, since a mistaken line may have been part of it")
+  } else {
+    @execute(parsed, edit store)
+  }
+}
+
+fn Session.note_mistake(edit self, line: [u8]) {
+  (intent, named) = statement.guess_intent(line)
+  is_open = named is some(name) and @open.has(name)
+  @tracker.note_mistake(intent, if is_open { named } else { none })
 }
 
 // Passes each line of standard input to `visit`, with its line ending if it has one.
@@ -155,17 +184,20 @@ fn Session.execute(edit self, parsed: Statement, edit store: Engine) {
       }
 
       @open[name] = store.begin()
+      @tracker.begin(name)
     }
     :record(name, cabin, inspected) => store.record(@transaction(name), cabin, inspected)
     :void(name, cabin, stated) => @void(@transaction(name), cabin, stated, edit store)
     :commit(name) => {
       store.commit(@transaction(name))
       _ = @open.swap_remove(name)
+      @tracker.end(name)
       print_committed(name)
     }
     :abort(name) => {
       store.abort(@transaction(name))
       _ = @open.swap_remove(name)
+      @tracker.end(name)
       Console.print("aborted {name}")
     }
     :history(cabin) => {
@@ -230,6 +262,9 @@ fn Session.name_of(self, transaction: Transaction) -> Name {
 fn Session.transaction(self, name: Name) -> Transaction {
   @open.get(name) else fail BadInput { message: "transaction {name} isn't open" }
 }
+
+// Prints a line on standard error.
+pub fn report(message: Str) { Log.line("cabins: {system.unquoted_line(message)}") }
 
 fn print_committed(name: Name) {
   claim io.printed() == "committed {name}\n"
