@@ -1,4 +1,5 @@
 // These tests run the real main on a simulated machine.
+import random
 import server/scenarios {
   CommandResult, check_all_or_nothing, check_concurrent, run_command, start_command,
 }
@@ -980,5 +981,165 @@ test "going on never commits half a correction, and it can be made again" with s
     expect keep_going("{correction.replace(right, wrong)}audit\n{correction}")
       == with_reports(replies, [message, not_committed("fix"), "1 mistake"])
     expect history() == "B 2027-01-06 ann passed\n"
+  })
+}
+
+test "a mistake is reported at once, and a later disk error ends the run with no count"
+    with scenarios {
+  with_tool(() => {
+    process = start_command("store run --keep-going")
+    process.type_text(one_commit("kept") + "status\n")
+    scenarios.wait_for(1m, () => process.stderr() == "cabins: line 4: {expected_date}\n")
+
+    // The sync that fails is a commit's, a checkpoint's or the final checkpoint's.
+    scenarios.main_host().edit_disk(disk => disk.failing_syncs = 1)
+    process.type_text(each(one_commit("") + "status\n", "checkpoint\nwait\nstatus\n", "\n"))
+    process.close_input()
+    expect process.wait_for_exit(1m) == 3
+    expect process.stderr().lines() is [_, last] and last.contains("store/")
+    expect process.stdout().count("committed") == 1
+  })
+}
+
+test "damage ends a run that keeps going, with no count" with scenarios {
+  with_tool(() => {
+    write_old_store("ended")
+    right = page_file()
+    scenarios.write_file("store/pages", concat([right[..100], "?", right[101..]]))
+    ran = keep_going("status\nhistory A\nstatus\n{new_commit}")
+    expect ran.exit_code == 4 and ran.stdout == ""
+    expect ran.stderr.lines() is [first, last]
+      and first == "cabins: line 1: {expected_date}"
+      and last.starts_with("cabins: the store is damaged")
+  })
+}
+
+test "whatever fails while going on, a spoiled transaction never shows" with scenarios {
+  set_time_limit(120s)
+  input = busy_script.replace("begin t2", "record u\nbegin t2").replace("abort u", "commit u")
+  with_tool(() => {
+    expect run_lines([]).exit_code == 0
+    ran = simulate(() => run_command("store --cache-pages 1 run --keep-going", input: input))
+    acknowledged = ran.stdout.count("committed")
+    if ran.exit_code == 1 { expect acknowledged == 2 }
+
+    recovered = history()
+    expect recovered == history_after(acknowledged)
+      or (acknowledged < 2 and recovered == history_after(acknowledged + 1))
+  })
+}
+
+test "input with no mistake does the same with --keep-going as without" with scenarios {
+  input = each(busy_script, fragile_lines.join(""), one_commit("") + correction, "begin t\n", "")
+  with_tool(() => {
+    expect keep_going(input) == run_command("plain run", input: input)
+    expect audit() == run_command("plain audit").stdout
+  })
+}
+
+type Round = a | b
+type Verb = begin | record | commit | abort | status
+
+// A line of a typed-up file. With `has_typo`, it's mistaken after its second word.
+data TypedLine { verb: Verb, round: Round, has_typo: Bool }
+
+// A plain model of `run --keep-going`, in which an open transaction keeps the lines since its
+// begin.
+data Load {
+  open: Map<Round, List<Seen>> = Map(),
+  committed_lines: List<Int> = [],
+  replies: Text = "",
+  reports: List<Text> = [],
+}
+
+data Seen { number: Int, line: TypedLine, is_mistake: Bool, names_open: Bool }
+
+fn TypedLine.text(self, number: Int) -> Text {
+  start = "{@verb.name} {@round.name}"
+  if @has_typo { return "{start} A never\n" }
+  if @verb is :record { "{start} A 2027-01-06 ann passed {number}\n" } else { "{start}\n" }
+}
+
+fn TypedLine.mistake(self, is_open: Bool) -> Text? {
+  if @verb is :status or (@verb is :record and @has_typo) { return "{expected_date}" }
+  if @has_typo {
+    return "expected a name: one word, with no control characters"
+  }
+
+  if @verb is :begin and is_open { return "transaction {@round.name} is already open" }
+  if @verb is not :begin and not is_open { return "transaction {@round.name} isn't open" }
+  none
+}
+
+fn is_spoiled(round: Round, since_begin: [Seen]) -> Bool {
+  var missed_abort = false
+  for seen in since_begin.filter(seen => seen.is_mistake) {
+    is_own = seen.line.round == round
+    if seen.line.verb is :record and (is_own or not seen.names_open) { return true }
+    if seen.line.verb is :begin and is_own and missed_abort { return true }
+    if seen.line.verb is :abort { missed_abort = true }
+  }
+
+  false
+}
+
+fn Load.add(edit self, number: Int, line: TypedLine) {
+  names_open = @open.has(line.round)
+  mistake = line.mistake(names_open)
+  for round in @open.keys() {
+    @open[round].push(Seen { number, line, is_mistake: mistake is not none, names_open })
+  }
+
+  if mistake is some(message) {
+    @reports.push("line {number}: {message}")
+  } else if line.verb is :begin {
+    @open[line.round] = []
+  } else if line.verb is :commit | :abort {
+    @end(line.round, line.verb)
+  }
+}
+
+fn Load.end(edit self, round: Round, verb: Verb) {
+  since_begin = @open.swap_remove(round) else panic("it's open")
+  if verb is :abort or is_spoiled(round, since_begin) {
+    @replies.add("aborted {round.name}\n")
+    if verb is :commit { @reports.push(not_committed(round.name)) }
+    return
+  }
+
+  @replies.add("committed {round.name}\n")
+
+  // This takes in mistaken records too, since a transaction that commits mustn't have lost any.
+  for seen in since_begin {
+    if seen.line.verb is :record and seen.line.round == round { @committed_lines.push(seen.number) }
+  }
+}
+
+fn Load.finish(edit self) {
+  count = @reports.count(message => message.starts_with("line"))
+  unfinished = Round.all.filter(round => @open.has(round))
+  for round in unfinished { @end(round, :abort) }
+  names = unfinished.map(round => "{round.name}").join(", ")
+  if not unfinished.is_empty() { @reports.push("the input ended without a commit of {names}") }
+  if count > 0 {
+    @reports.push(if count == 1 { "1 mistake" } else { "{count} mistakes" })
+  }
+}
+
+test "going on through a file with typos matches a plain model" (seed: u64) with scenarios {
+  set_time_limit(120s)
+  var rng = random.new(seed), input = "", load = Load {}
+  for number in 1..=100 {
+    verb = Verb.all[rng.below(Verb.all.size)]
+    line = TypedLine { verb, round: Round.all[rng.below(2)], has_typo: rng.below(6) == 0 }
+    input.add(line.text(number))
+    load.add(number, line)
+  }
+
+  load.finish()
+  kept = load.committed_lines.sorted().map(number => "A 2027-01-06 ann passed {number}\n")
+  with_tool(() => {
+    expect keep_going(input) == with_reports(load.replies, load.reports)
+    expect history() == kept.join("")
   })
 }
