@@ -44,8 +44,17 @@ pub fn run(edit store: Engine, checkpoint_every: Int, keep_going: Bool) -> Summa
         and line.ends_with("\n"))
   }
 
+  // Every mistake that the run goes on from is held against the open transactions, and counted.
+  claim if succeeds and keep_going {
+    after Session.run_line(_, line, _) failed BadInput(_) { Session.note_mistake(_, line) called }
+  }
+
+  claim if succeeds { result.reported_lines == Session.note_mistake.calls.size }
+
   var session = Session {}, line_number = 0, reported_lines = 0, problem: BadInput? = none
   each_input_line(line => {
+    invariant store.is_sound()
+
     line_number += 1
     session.run_line(line, edit store) catch BadInput(bad) {
       located = BadInput { message: "line {line_number}: {bad.message}" }
@@ -81,6 +90,17 @@ pub fn run(edit store: Engine, checkpoint_every: Int, keep_going: Bool) -> Summa
 
 fn Session.run_line(edit self, line: [u8], edit store: Engine) {
   proved require store.is_sound()
+  claim if succeeds or fails BadInput(_) { store.is_sound() }
+
+  // A spoiled transaction never commits, and no other is aborted unless its line says so.
+  claim before Session.execute(_, executed, _) {
+    if executed is :commit(name) and (old @open).has(name) { (old @tracker).is_whole(name) }
+  }
+
+  claim before Session.execute(_, executed, _) {
+    (last statement.parse returned some(found) and found == executed)
+      or (executed is :abort(name) and not (old @tracker).is_whole(name))
+  }
 
   parsed = parse(line) else return
   if parsed is :commit(name) and @open.has(name) and not @tracker.is_whole(name) {
@@ -175,6 +195,11 @@ fn Session.execute(edit self, parsed: Statement, edit store: Engine) {
         @open.get(name) == (old @open).get(name)
       }
     }
+  }
+
+  // A transaction begins whole, and no statement spoils one or makes it whole again.
+  claim every name, _ in @open {
+    @tracker.is_whole(name) == (not (old @open).has(name) or (old @tracker).is_whole(name))
   }
 
   match parsed {

@@ -26,6 +26,20 @@ pub fn Tracker.end(edit self, name: Name) {
 
 // Takes in a mistaken line. `named` is the open transaction that it names, if there is one.
 pub fn Tracker.note_mistake(edit self, intent: Intent, named: Name?) {
+  // It spoils each transaction that may have lost a change, and a spoiled one stays so.
+  claim every name: Name {
+    if @is_whole(name) {
+      (old self).is_whole(name) and not (intent is :change and (named is none or named == name))
+    }
+  }
+
+  // It spoils none that the line can't have been meant for.
+  claim every name: Name {
+    if intent is :abort | :other or (named is some(other) and other != name) {
+      @is_whole(name) == (old self).is_whole(name)
+    }
+  }
+
   match intent {
     :change => if named is some(name) { _ = @whole.swap_remove(name) } else { @whole = Set() }
     :abort => @wanted = Set()
