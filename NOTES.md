@@ -59,7 +59,8 @@ Rules 1 to 9 cover voids as they do inspections, and `audit` and `status` as the
   that what was to be thrown away doesn't commit with the next round. No other mistake spoils one.
 - A spoiled transaction stays open, and its later lines are checked as usual. Its `commit` replies
   `aborted NAME`, and says why on standard error. That line isn't a mistake, and isn't counted.
-- The count is of mistaken lines, so it leaves out `the input ended without a commit` too.
+- The count is of mistaken lines, so it leaves out `the input ended without a commit` too. Like the
+  other counts, it has commas from 1,000 on.
 - Transactions that are open when the input ends are aborted, and the exit code is 1.
 - If a run dies or its disk fails during a commit, before `committed` is printed, the transaction may
   have committed or not. Look at the history before recording it again.

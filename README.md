@@ -36,7 +36,8 @@ prints
 | `cabins DIR recover` | Recovers the store, as every command does, and says what that took. |
 
 `--cache-pages N` sets how many 4 KB pages stay in memory (1,024). `run --checkpoint-every N` sets
-after how many log records a checkpoint starts by itself (20,000).
+after how many log records a checkpoint starts by itself (20,000). With `run --keep-going`, a
+mistake in the input doesn't end the run.
 
 | Statement | What it does |
 |-|-|
@@ -115,6 +116,38 @@ An inspection gets its number when it commits, and keeps it for good. Those from
 numbers are numbered in history order. That release can't be used on a store once this one has
 written to it. A committed void counts whatever its own date, and can't be taken back.
 
+## Loading a file with typos
+
+    cabins yard run --keep-going <<END
+    begin mon
+    record mon C-12 2027-01-04 ann passed
+    commit mon
+    begin tue
+    record tue C-12 2027-01-05 bo passed
+    record tue C-13 2027-1-5 bo failed grip worn
+    commit tue
+    begin wed
+    record wed C-12 2027-01-06 ann passed
+    commit wed
+    END
+
+exits with 1, and prints this. The lines that begin with `cabins:` go to standard error.
+
+    committed mon
+    cabins: line 6: expected a date, such as 2027-01-31
+    aborted tue
+    cabins: tue wasn't committed, since a mistaken line may have been part of it
+    committed wed
+    cabins: 1 mistake
+
+**A transaction still commits whole or not at all.** One that may have lost a `record` or a `void`
+to a mistake is *spoiled*, and its `commit` aborts it. If such a line names no open transaction, all
+that are open are spoiled. NOTES.md has the exact rule.
+
+Mend the transactions that weren't committed, and run just those again. They get their numbers then,
+after those that did commit. So take the NUMBER for a `void` from `audit`, and not by counting the
+records above it in the same file.
+
 ## Copies, and damage that can go unnoticed
 
 Copy or restore the whole folder at once, while no run has it. It then opens with that copy's
@@ -182,6 +215,16 @@ it should. A *piece* is the part of an inspection that's in one page.
 
 *Only tested:* splitting the input into lines, reading a statement from its line, reading records
 out of a file's frames, and that the watermark reads back.
+
+**Going on after a mistake**
+- A spoiled transaction's `commit` doesn't commit it, and no other's is turned into an abort.
+- A transaction begins unspoiled, and running a statement neither spoils one nor mends it. Given
+  what a mistaken line was for, each that may have lost a record or a void to it is spoiled.
+
+*Only tested:* telling what a mistaken line was for and which transaction it names, and therefore
+that none commits with a part missing. So are the rule for a mistaken `abort`, that each mistaken
+line is reported once, in order and with its number, and that the option changes nothing for input
+with no mistake.
 
 **Pages**
 - A changed page is written only once the log is durable past its last change, and it doesn't leave
@@ -266,6 +309,7 @@ The tests cover all that's marked above, along with the lock and the reports of 
 - put back each page file that a store has had, after a crash and after a clean end
 - open and change stores from before fingerprints or numbers, with faults in that first run
 - cut the input at every byte
+- compare `--keep-going` with a plain model on random files with typos, and run it on 50,000 typos
 - move the store's folder, or change a link to it, during a run
 - run the whole command on a simulated machine that's slow, is killed or loses power
 - kill the built program at random moments, and run it on 300,000 inspections
