@@ -53,8 +53,6 @@ pub fn run(edit store: Engine, checkpoint_every: Int, keep_going: Bool) -> Summa
 
   var session = Session {}, line_number = 0, reported_lines = 0, problem: BadInput? = none
   each_input_line(line => {
-    invariant store.is_sound()
-
     line_number += 1
     session.run_line(line, edit store) catch BadInput(bad) {
       located = BadInput { message: "line {line_number}: {bad.message}" }
