@@ -140,13 +140,16 @@ exits with 1, and prints this. The lines that begin with `cabins:` go to standar
     committed wed
     cabins: 1 mistake
 
-**A transaction still commits whole or not at all.** One that may have lost a `record` or a `void`
-to a mistake is *spoiled*, and its `commit` aborts it. If such a line names no open transaction, all
-that are open are spoiled. NOTES.md has the exact rule.
+**A mistaken `record` or `void`, or an unknown statement, keeps its transaction from committing.**
+That transaction is *spoiled*, and its `commit` aborts it. If the line names no open transaction,
+all that are open are spoiled. A line is judged by its first two words, so a `record` that's joined
+onto a `checkpoint` line is reported, but its transaction commits without it. NOTES.md has the exact
+rule.
 
 Mend the transactions that weren't committed, and run just those again. They get their numbers then,
 after those that did commit. So take the NUMBER for a `void` from `audit`, and not by counting the
-records above it in the same file.
+records above it in the same file. They also come last in the history, so check `status` afterward:
+a mended morning's pass overrides a failure from later that day.
 
 ## Copies, and damage that can go unnoticed
 
@@ -200,7 +203,10 @@ To read the code, start at src/engine.stet, src/tables.stet and src/recovery.ste
 
 Each proof is about one run. That they add up to **no committed inspection lost and no uncommitted
 one shown after a crash** is tested, and not proved. Nor is it proved that a command succeeds when
-it should. A *piece* is the part of an inspection that's in one page.
+it should.
+
+A *piece* is the part of an inspection or a void that's in one page. A *frame* is a batch of log
+records with a checksum.
 
 ### Proved
 
@@ -208,9 +214,8 @@ it should. A *piece* is the part of an inspection that's in one page.
 - Each statement that's run, other than an `abort`, was read from a line that has its line ending.
 - A `record`, `void`, `commit` or `abort` acts on the transaction that was begun under its name, and
   on no other. A `commit` prints `committed NAME` only after that transaction's commit has returned.
-- A commit returns only after its record was added to the log and the log was flushed. A flush
-  counts records as durable only after it has written all that were waiting, as one frame, and
-  synced it. Only then does it raise the watermark, and it does so before it returns.
+- A commit returns only after its log record, and all that were waiting before it, are written and
+  synced. The watermark is raised after that sync, and before the commit returns.
 - A frame reads back as it was written, and one that was cut off anywhere doesn't.
 
 *Only tested:* splitting the input into lines, reading a statement from its line, reading records
@@ -218,24 +223,24 @@ out of a file's frames, and that the watermark reads back.
 
 **Going on after a mistake**
 - A spoiled transaction's `commit` doesn't commit it, and no other's is turned into an abort.
-- A transaction begins unspoiled, and running a statement neither spoils one nor mends it. Given
-  what a mistaken line was for, each that may have lost a record or a void to it is spoiled.
+- A transaction begins unspoiled, and running a statement neither spoils one nor mends it.
+- Once a line is noted as a lost `record` or `void`, the open transaction that it names is spoiled.
+  If it names none, they all are.
 
-*Only tested:* telling what a mistaken line was for and which transaction it names, and therefore
-that none commits with a part missing. So are the rule for a mistaken `abort`, that each mistaken
-line is reported once, in order and with its number, and that the option changes nothing for input
-with no mistake.
+*Only tested:* that each such line is noted, with the right name, and therefore that its transaction
+doesn't commit. So are the rule for a mistaken `abort`, that each mistaken line is reported once, in
+order and with its number, and that the option changes nothing for input with no mistake.
 
 **Pages**
-- A changed page is written only once the log is durable past its last change, and it doesn't leave
+- A changed page is written only once the log of its changes is on the disk, and it doesn't leave
   memory until it's written.
 - Each logged change is made to its page, and no other page changes. Recording adds only the
   transaction's own pieces, and an abort undoes only its own.
 - A page that's read from the file is used only if it matches any fingerprint that the run has for
   it.
 
-*Only tested:* that each page has a fingerprint of what was last written, and therefore that an
-older page file is noticed.
+*Only tested:* that each page has a fingerprint of what was last written, that other contents don't
+match it, and therefore that an older page file is noticed.
 
 **Nothing uncommitted is shown**
 - Each inspection that a history prints is read from pieces whose commit has returned in this run,
@@ -246,31 +251,33 @@ older page file is noticed.
 - When a history reads a page, it picks every piece there that this run has committed.
 
 The claims about what pages hold assume that the page file gives back what was written to it.
-*Only tested:* the page format, that a `record` stores all of its inspection under its own cabin,
+*Only tested:* the page format, that a `record` or a `void` is stored in full under its own cabin,
 that recovery leaves just committed pieces, and that a history finds all of a cabin's pages and
 prints each inspection whole, once and in order.
 
 **Numbers**
-- Once a store keeps the order of commits, each commit ranks above all before it. A transaction that
-  has ended keeps its rank.
-- Given their ranks, a cabin's inspections are numbered by rank and then in recording order. So a
-  later one gets the next number, and changes no other.
+- Once a store keeps the order of commits, each new commit comes last in it, and moves no other.
+- A cabin's numbers are worked out in that order, and within a commit in recording order. So a later
+  inspection gets the next number, and changes no other.
 
-*Only tested:* that each inspection is matched with its own rank, that ranks come out the same after
-a restart, and that `audit` prints every committed inspection and void, in order, and no other.
+*Only tested:* that each inspection is matched with its own commit and shown with its own number,
+that numbers are the same after a restart, and that `audit` prints every committed inspection and
+void, in order, and no other.
 
 **Voids and verdicts**
 - A void only adds pieces of its own transaction, so it erases nothing.
-- It's refused unless the run knows the inspection to be committed, and knows of no other void for
-  it, committed or open.
-- Each inspection and void that `status` takes in is read from committed pieces, as a history's are.
-  It leaves an inspection out just if one of the voids that were read has its number.
-- Of the rest, the deciding inspection and the verdict are as given above. A cabin that has failed
-  by DATE is cleared only by a pass that comes after the failure, and not after DATE.
+- A void is refused unless the run has its inspection listed as committed, and has no other void
+  listed for it, committed or open.
+- A verdict rests only on inspections and voids that are read from committed pieces. Of the
+  inspections that it's given, it ignores just those for which a void was read.
+- Among the rest, the deciding inspection and the verdict are as given above. If one of them failed
+  by DATE, the cabin is cleared only by a pass that comes after that failure, and not after DATE.
 
-*Only tested:* that all of a cabin's committed inspections and voids are found, and therefore that a
-voided pass never clears it. So is that `history` leaves out just the voided ones, and that the
-printed line has the verdict for the DATE and DAYS that were asked for.
+*Only tested:* that a verdict is given all of its cabin's committed inspections and voids and no
+others, and therefore that **no failure is missed, and no voided pass clears a cabin**. So are:
+- that the run's lists are right, and therefore that only a committed inspection is voided, and once
+- that `history` leaves out just the voided inspections
+- that the printed line has the verdict for the DATE and DAYS that were asked for
 
 **Checkpoints**
 - Starting one leaves the open transactions as they are, and lists them. It lists each dirty page
@@ -278,10 +285,11 @@ printed line has the verdict for the DATE and DAYS that were asked for.
   that position holds the whole page.
 - A session doesn't complete checkpoints itself, and only `wait` asks to wait for one.
 - A checkpoint is saved only after the page file is synced, and nothing is discarded until it's
-  saved. Neither it nor the last complete one before it is removed, and a log file is removed only
-  if the next one starts no later than any position that those two need.
+  saved. It's kept, along with an earlier complete one as a spare, and each log file that either
+  needs.
 
-*Only tested:* that writes really go on while a checkpoint is being saved, and that old files do go.
+*Only tested:* that writes really go on while a checkpoint is being saved, that the spare is the
+last complete one before it, and that old files do go.
 
 **Restart**
 - It uses the highest-numbered checkpoint in the folder that's complete, and numbers its own after
