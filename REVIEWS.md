@@ -50,3 +50,71 @@ store. Their typo is reported, but its effect on the cabin isn't.
    endings that begins with a comment is all one comment, so nothing is recorded, with exit code 0.
    And a failure for `C-12` followed by a no-break space goes to a second cabin that looks the same,
    while C-12 stays `cleared`.
+
+## 2027-01-07, at 1ef4b22
+
+**One bug, in a narrow case.** This review looked where the one above didn't, and doesn't repeat
+its list for the owner.
+
+### Bug: an older `pages` with a torn page is accepted, and then the right file no longer fits
+It takes a copy of `pages` from just after a power cut, before recovery, that's put back later.
+Here `dd` makes that copy: of the last write of A's page, only the first sector reached the disk.
+
+    add() { printf 'begin t\nrecord t %s\ncommit t\n' "$*" | cabins s run; }
+    add A 2027-01-04 ann passed
+    add B 2027-01-04 ann passed
+    cp s/pages older
+    add A 2027-01-05 ann failed $(seq 200)
+    cp s/pages right
+    dd if=right of=older bs=512 count=1 conv=notrunc
+    cp older s/pages
+    cabins s recover
+    add B 2027-01-06 bo failed
+    cabins s status 2027-01-06
+    cp right s/pages
+    cabins s status 2027-01-06
+
+- **The right answer.** `recover` and the last `add` exit with 4, and the last `status` works.
+  NOTES.md says that if the log doesn't bring an older `pages` up to date, "`run` and `recover`
+  refuse it at once, so that the right file still fits". Without the `dd` line, that's what happens.
+- **What it did.** `recover` exits with 0, and the `add` prints `committed t`. The first `status`
+  exits with 4: `page 0 can't be read`. With the right file back, as README.md advises, `status`,
+  `recover` and `history B` exit with 4 too: `page 1 isn't as it was last written`. So neither file
+  gives the whole history any more. No wrong history was shown.
+
+### Tried, on the built program
+- About 49,000 power cuts, simulated from the system calls of 2,000 runs and recoveries, with
+  unsynced sectors and file names lost in any order. They were chained with kills, and some began
+  from the old stores. `audit` always matched a separate model, and never reported damage.
+- About 45,000 swaps of `pages` for what it held at an earlier moment, even in mid-recovery, some
+  with the last checkpoint cut short. That found the bug, and never a wrong history.
+- 770 runs that took stores through three earlier releases and this one, with kills and power cuts.
+- A background checkpoint that fails while the input is busy or idle, signals, 200 runs at once on a
+  new store, slow and non-blocking pipes, and input that comes a byte at a time.
+- Every Unicode character in an inspector's name and in notes, and cabins named like options.
+- Ten years of rounds with daily voids or checkpoints, with a small cache, and after 20 aborted loads.
+
+### For the owner to decide
+Each was seen, and the worst is first. `/` separates lines.
+
+1. **A mistyped `commit` joins its round to the next of that name.** With `--keep-going`, load
+   `begin r / record r A 2027-01-04 ann passed / commit rr / begin r / record r A 2027-01-05 bo
+   passed / commit r`. Lines 3 and 4 are reported, and one `committed r` commits both rounds. Nothing
+   says so, and whoever mends the first round and runs it again records it twice. If the second round
+   ends with `abort r`, the first is thrown away with it.
+2. **Restoring a backup over the folder doesn't restore it.** Run `tar cf b.tar s`, commit a round,
+   and run `tar xf b.tar`. The newer checkpoint is still there, so `history` exits with 4, and the
+   good `pages` has been overwritten. If that round's run was killed, the store opens with exit code
+   0 and still has the round. README.md says to "restore the whole folder", but not to empty it first.
+3. **Damage to a log that isn't needed shuts the whole store.** After a clean end, `recover` replays
+   nothing. But change one byte of the last `log-N`, or tidy the `log-N` files away, and `history`
+   exits with 4, though `pages` holds every inspection. NOTES.md allows this, and no command gets
+   them back. Likewise, one bad page ends `status` there, so later cabins get no verdict.
+4. **Each `status` statement takes as long as the first.** Ten years of 80 cabins load in 1.5 s, but
+   in 190 s with a `status` after each day's round. Each one takes at most about 0.1 s, which is
+   within the second that was asked for.
+5. **Appending the mistakes to the input never ends.** With one bad line in `f`, `run --keep-going
+   < f 2>> f` reads its own reports as more mistakes. `f` had 120 MB when it was stopped after 2 s.
+6. **Two more kinds of typed-up text are refused.** A comment in Latin-1 is a mistake, though NOTES.md
+   says that comments are skipped. And if two files that each begin with a byte order mark are joined,
+   the second's first line is an unknown statement, though it looks right.
