@@ -882,6 +882,8 @@ const expected_date = "expected a date, such as 2027-01-31"
 const expected_verb =
   "expected begin, record, void, commit, abort, history, audit, status, checkpoint or wait"
 
+const expected_name = "expected a name: one word, with no control characters"
+
 test "a week of rounds, going on after each mistake" with scenarios {
   extra_words = "expected nothing more on this line"
   with_tool(() => {
@@ -966,6 +968,68 @@ test "going on never commits a round without its mistyped failure" with scenario
     expect keep_going(input)
       == with_reports("aborted t\n", ["line 3: {message}", not_committed("t"), "1 mistake"])
     expect audit() == ""
+  })
+}
+
+test "a round doesn't commit in part, or with another, after a joined line or a wrong commit"
+    with scenarios {
+  input = """
+    begin t
+    record t A 2027-01-04 ann passed
+    checkpoint record t A 2027-01-04 ann failed
+    commit t
+    begin t
+    record t A 2027-01-05 ann passed
+    abort t begin t
+    record t B 2027-01-05 ann passed
+    commit t
+    begin t
+    record t A 2027-01-06 ann passed
+    commit tt
+    begin t
+    record t A 2027-01-07 bo passed
+    commit t
+    begin t
+    record t B 2027-01-08 bo passed
+    commit t
+    history\n
+    """
+  replies = "aborted t\n".repeat(3) + "committed t\nB 2027-01-08 bo passed\n1 inspection\n"
+  with_tool(() => {
+    expect keep_going(input) == with_reports(replies, [
+      "line 3: expected nothing more on this line",
+      not_committed("t"),
+      "line 7: {expected_name}",
+      not_committed("t"),
+      "line 12: transaction tt isn't open",
+      "line 13: transaction t is already open",
+      not_committed("t"),
+      "4 mistakes",
+    ])
+  })
+}
+
+test "a mistaken line spoils every round that's open, and none that begins later" with scenarios {
+  input = """
+    begin p
+    begin q
+    record q B 2027-01-05 bo passed
+    record p A 2027-01-04 ann pased
+    begin r
+    record r C 2027-01-06 cy passed
+    commit r
+    commit q
+    commit p
+    history\n
+    """
+  replies = "committed r\naborted q\naborted p\nC 2027-01-06 cy passed\n1 inspection\n"
+  with_tool(() => {
+    expect keep_going(input) == with_reports(replies, [
+      "line 4: expected the outcome: passed or failed",
+      not_committed("q"),
+      not_committed("p"),
+      "1 mistake",
+    ])
   })
 }
 
@@ -1062,10 +1126,7 @@ fn TypedLine.text(self, number: Int) -> Text {
 
 fn TypedLine.mistake(self, is_open: Bool) -> Text? {
   if @verb is :status or (@verb is :record and @has_typo) { return "{expected_date}" }
-  if @has_typo {
-    return "expected a name: one word, with no control characters"
-  }
-
+  if @has_typo { return "{expected_name}" }
   if @verb is :begin and is_open { return "transaction {@round.name} is already open" }
   if @verb is not :begin and not is_open { return "transaction {@round.name} isn't open" }
   none
