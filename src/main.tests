@@ -1116,7 +1116,7 @@ data Load {
   reports: List<Text> = [],
 }
 
-data Seen { number: Int, line: TypedLine, is_mistake: Bool, names_open: Bool }
+data Seen { number: Int, line: TypedLine, is_mistake: Bool }
 
 fn TypedLine.text(self, number: Int) -> Text {
   start = "{@verb.name} {@round.name}"
@@ -1124,31 +1124,19 @@ fn TypedLine.text(self, number: Int) -> Text {
   if @verb is :record { "{start} A 2027-01-06 ann passed {number}\n" } else { "{start}\n" }
 }
 
-fn TypedLine.mistake(self, is_open: Bool) -> Text? {
-  if @verb is :status or (@verb is :record and @has_typo) { return "{expected_date}" }
-  if @has_typo { return "{expected_name}" }
-  if @verb is :begin and is_open { return "transaction {@round.name} is already open" }
-  if @verb is not :begin and not is_open { return "transaction {@round.name} isn't open" }
+fn Load.mistake(self, line: TypedLine) -> Text? {
+  (name, is_open) = (line.round.name, @open.has(line.round))
+  if line.verb is :status or (line.verb is :record and line.has_typo) { return "{expected_date}" }
+  if line.has_typo { return "{expected_name}" }
+  if line.verb is :begin and is_open { return "transaction {name} is already open" }
+  if line.verb is not :begin and not is_open { return "transaction {name} isn't open" }
   none
 }
 
-fn is_spoiled(round: Round, since_begin: [Seen]) -> Bool {
-  var missed_abort = false
-  for seen in since_begin.filter(seen => seen.is_mistake) {
-    is_own = seen.line.round == round
-    if seen.line.verb is :record and (is_own or not seen.names_open) { return true }
-    if seen.line.verb is :begin and is_own and missed_abort { return true }
-    if seen.line.verb is :abort { missed_abort = true }
-  }
-
-  false
-}
-
 fn Load.add(edit self, number: Int, line: TypedLine) {
-  names_open = @open.has(line.round)
-  mistake = line.mistake(names_open)
+  mistake = @mistake(line)
   for round in @open.keys() {
-    @open[round].push(Seen { number, line, is_mistake: mistake is not none, names_open })
+    @open[round].push(Seen { number, line, is_mistake: mistake is not none })
   }
 
   if mistake is some(message) {
@@ -1162,7 +1150,7 @@ fn Load.add(edit self, number: Int, line: TypedLine) {
 
 fn Load.end(edit self, round: Round, verb: Verb) {
   since_begin = @open.swap_remove(round) else panic("it's open")
-  if verb is :abort or is_spoiled(round, since_begin) {
+  if verb is :abort or since_begin.any(seen => seen.is_mistake) {
     @replies.add("aborted {round.name}\n")
     if verb is :commit { @reports.push(not_committed(round.name)) }
     return
@@ -1187,12 +1175,23 @@ fn Load.finish(edit self) {
   }
 }
 
+fn random_line(edit rng: random.Rng) -> TypedLine {
+  verb = Verb.all[rng.below(Verb.all.size)]
+  TypedLine { verb, round: Round.all[rng.below(2)], has_typo: rng.below(6) == 0 }
+}
+
 test "going on through a file with typos matches a plain model" (seed: u64) with scenarios {
   set_time_limit(120s)
   var rng = random.new(seed), input = "", load = Load {}
+
+  // Most random lines are mistaken, and then few rounds commit. So some typists try again.
+  retries = rng.below(8)
   for number in 1..=100 {
-    verb = Verb.all[rng.below(Verb.all.size)]
-    line = TypedLine { verb, round: Round.all[rng.below(2)], has_typo: rng.below(6) == 0 }
+    var line = random_line(edit rng)
+    for _ in 0..retries {
+      if load.mistake(line) is not none { line = random_line(edit rng) }
+    }
+
     input.add(line.text(number))
     load.add(number, line)
   }

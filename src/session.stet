@@ -110,6 +110,9 @@ fn Session.run_line(edit self, line: [u8], edit store: Engine) {
 }
 
 fn Session.note_mistake(edit self, line: [u8]) {
+  // Whatever the line says, no transaction that's open at it may commit.
+  claim every name, _ in @open { not @tracker.is_whole(name) }
+
   (intent, named) = statement.guess_intent(line)
   is_open = named is some(name) and @open.has(name)
   @tracker.note_mistake(intent, if is_open { named } else { none })
