@@ -1,9 +1,7 @@
 # Notes
 
 ## Open questions about the spec
-- **With `--keep-going`, should a transaction commit without its mistaken lines?** Read alone, the
-  ticket would let it. But half a round or half a correction would then show, against rules 2 and 11,
-  and a mistyped failure could leave its cabin cleared. So its `commit` aborts it, as given below.
+None.
 
 ## Rules that must always hold
 1. Once I'm told that a transaction is committed, its inspections are never lost, changed or
@@ -29,6 +27,7 @@
 13. With `--keep-going`, every mistaken line is reported once, in order, with its own number.
 14. Input with no mistake gives the same replies, history and exit code with `--keep-going` as
     without it.
+15. No transaction commits if a line was mistaken while it was open.
 
 Rules 1 to 9 cover voids as they do inspections, and `audit` and `status` as they do `history`.
 
@@ -52,11 +51,8 @@ Rules 1 to 9 cover voids as they do inspections, and `audit` and `status` as the
   the middle of a character.
 - Without `--keep-going`, the first mistake in the input ends the run, so that no transaction commits
   with a part missing. Open transactions are aborted, and earlier commits stand.
-- With it, a mistaken `record` or `void`, or an unknown statement, *spoils* the open transaction that
-  its second word names. If that names none, it spoils all that are open, since it may have been
-  meant for any of them.
-- A transaction that was open at a mistaken `abort` is spoiled by a second `begin` of its name, so
-  that what was to be thrown away doesn't commit with the next round. No other mistake spoils one.
+- With it, every mistaken line *spoils* all the transactions that are open, whatever it says or
+  names. That includes a comment that isn't UTF-8.
 - A spoiled transaction stays open, and its later lines are checked as usual. Its `commit` replies
   `aborted NAME`, and says why on standard error. That line isn't a mistake, and isn't counted.
 - The count is of mistaken lines, so it leaves out `the input ended without a commit` too. Like the

@@ -140,11 +140,8 @@ exits with 1, and prints this. The lines that begin with `cabins:` go to standar
     committed wed
     cabins: 1 mistake
 
-**A mistaken `record` or `void`, or an unknown statement, keeps its transaction from committing.**
-That transaction is *spoiled*, and its `commit` aborts it. If the line names no open transaction,
-all that are open are spoiled. A line is judged by its first two words, so a `record` that's joined
-onto a `checkpoint` line is reported, but its transaction commits without it. NOTES.md has the exact
-rule.
+**A mistaken line keeps every open transaction from committing,** whatever it says or names. They're
+*spoiled*, and a spoiled transaction's `commit` aborts it.
 
 Mend the transactions that weren't committed, and run just those again. They get their numbers then,
 after those that did commit. So take the NUMBER for a `void` from `audit`, and not by counting the
@@ -224,11 +221,9 @@ out of a file's frames, and that the watermark reads back.
 **Going on after a mistake**
 - A spoiled transaction's `commit` doesn't commit it, and no other's is turned into an abort.
 - A transaction begins unspoiled, and running a statement neither spoils one nor mends it.
-- Once a line is noted as a lost `record` or `void`, the open transaction that it names is spoiled.
-  If it names none, they all are.
+- Once a line is noted as mistaken, every open transaction is spoiled.
 
-*Only tested:* that each such line is noted, with the right name, and therefore that its transaction
-doesn't commit. So are the rule for a mistaken `abort`, that each mistaken line is reported once, in
+*Only tested:* that each mistaken line is reported once, in
 order and with its number, and that the option changes nothing for input with no mistake.
 
 **Pages**

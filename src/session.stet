@@ -46,7 +46,7 @@ pub fn run(edit store: Engine, checkpoint_every: Int, keep_going: Bool) -> Summa
 
   // Every mistake that the run goes on from is held against the open transactions, and counted.
   claim if succeeds and keep_going {
-    after Session.run_line(_, line, _) failed BadInput(_) { Session.note_mistake(_, line) called }
+    after Session.run_line(_, _, _) failed BadInput(_) { Session.note_mistake called }
   }
 
   claim if succeeds { result.reported_lines == Session.note_mistake.calls.size }
@@ -59,7 +59,7 @@ pub fn run(edit store: Engine, checkpoint_every: Int, keep_going: Bool) -> Summa
       if not keep_going { fail located }
       report(located.message)
       reported_lines += 1
-      session.note_mistake(line)
+      session.note_mistake()
     }
 
     if store.records_since_checkpoint() >= checkpoint_every {
@@ -109,13 +109,11 @@ fn Session.run_line(edit self, line: [u8], edit store: Engine) {
   }
 }
 
-fn Session.note_mistake(edit self, line: [u8]) {
+fn Session.note_mistake(edit self) {
   // Whatever the line says, no transaction that's open at it may commit.
   claim every name, _ in @open { not @tracker.is_whole(name) }
 
-  (intent, named) = statement.guess_intent(line)
-  is_open = named is some(name) and @open.has(name)
-  @tracker.note_mistake(intent, if is_open { named } else { none })
+  @tracker.note_mistake()
 }
 
 // Passes each line of standard input to `visit`, with its line ending if it has one.

@@ -1,29 +1,16 @@
-// Begins a and b, and returns those that are whole after these mistakes.
-fn whole_after(mistakes: [(Intent, Name?)]) -> List<Name> {
-  names: List<Name> = ["a", "b"]
+test "a mistake spoils the transactions that are open, and no later one" {
   var tracker = Tracker.new()
-  for name in names { tracker.begin(name) }
-  for (intent, named) in mistakes { tracker.note_mistake(intent, named) }
-  names.filter(name => tracker.is_whole(name))
-}
-
-test "a lost change spoils the transaction that it names, or else all of them" {
-  expect whole_after([(:change, "a")]) == ["b"]
-  expect whole_after([(:change, none)]).is_empty()
-}
-
-test "a second begin spoils a transaction only after a mistaken abort" {
-  expect whole_after([(:other, "a"), (:begin, "a"), (:abort, none)]) == ["a", "b"]
-  expect whole_after([(:abort, none), (:begin, "a")]) == ["b"]
+  for name in ["a", "b"] { tracker.begin(name) }
+  tracker.note_mistake()
+  tracker.begin("c")
+  expect not tracker.is_whole("a") and not tracker.is_whole("b") and tracker.is_whole("c")
 }
 
 test "a name starts afresh once its transaction has ended" {
   var tracker = Tracker.new()
   tracker.begin("a")
-  tracker.note_mistake(:change, "a")
-  tracker.note_mistake(:abort, "a")
+  tracker.note_mistake()
   tracker.end("a")
   tracker.begin("a")
-  tracker.note_mistake(:begin, "a")
   expect tracker.is_whole("a")
 }

@@ -90,24 +90,6 @@ fn parse_digits(word: Str) -> Text {
   word
 }
 
-// What a mistaken line may have been meant to do. A change is a record or a void.
-pub type Intent = begin | change | abort | other
-
-// Returns what a mistaken line may have been for, and the name in its transaction's place.
-pub fn guess_intent(line: [u8]) -> (Intent, Name?) {
-  if is_skipped(line) { return (:other, none) }
-  text = line.utf8_lossy()
-  (verb, rest) = split_word(text)
-  intent: Intent = match verb {
-    "begin" => :begin
-    "abort" => :abort
-    "commit" | "history" | "audit" | "status" | "checkpoint" | "wait" => :other
-    else => :change  // An unknown word may be a mistyped `record` or `void`.
-  }
-
-  (intent, Name.of(split_word(rest).0))
-}
-
 expect parse("  # begin a\n") is none
 expect parse(" commit  a \r\n") == :commit("a")
 expect parse("history\n") == :history(none)
@@ -115,11 +97,3 @@ expect parse("commit a b\n") fails inspection.Mistake.bad_name
 expect parse("checkpoint now\n") fails Mistake.extra_words
 expect parse("comit a\n") fails Mistake.unknown
 expect parse([255, '\n']) fails Mistake.not_utf8
-
-expect guess_intent("record a A 2027-02-30 ann passed\n") == (:change, "a")
-expect guess_intent(" viod\ta A 1 2027-01-07 bo wrong\r\n") == (:change, "a")
-expect guess_intent(concat(["record a A 2027-01-06 ann failed us", [233, '\n']])) == (:change, "a")
-expect guess_intent([255, '\n']) == (:change, none)
-expect guess_intent(['#', 255, '\n']) == (:other, none)
-expect guess_intent("abort a now\n") == (:abort, "a")
-expect guess_intent("commit a now\n") == (:other, "a")
