@@ -877,6 +877,10 @@ fn not_committed(name: Str) -> Text {
   "{name} wasn't committed, since a mistaken line may have been part of it"
 }
 
+fn held_back(name: Str, date: Str) -> Text {
+  "{name} wasn't committed, since {date} has a round to mend first"
+}
+
 const expected_date = "expected a date, such as 2027-01-31"
 
 const expected_verb =
@@ -1029,6 +1033,74 @@ test "a mistaken line spoils every round that's open, and none that begins later
       not_committed("q"),
       not_committed("p"),
       "1 mistake",
+    ])
+  })
+}
+
+test "mending the morning's round doesn't clear a cabin that failed in the afternoon"
+    with scenarios {
+  day = """
+    begin am
+    record am C-12 2027-01-06 ann passed
+    record am C-13 2027-01-06 ann passed
+    commit am
+    begin pm
+    record pm C-12 2027-01-06 bo failed grip worn
+    commit pm\n
+    """
+  typed = day.replace("C-13 2027-01-06", "C-13 2027-1-6")
+  thursday = "begin thu\nrecord thu C-13 2027-01-07 ann passed\ncommit thu\n"
+  with_tool(() => {
+    expect keep_going("{typed}{thursday}audit\n")
+      == with_reports(
+        "aborted am\naborted pm\ncommitted thu\nC-13 1 2027-01-07 ann passed\n1 inspection\n",
+        [
+          "line 3: {expected_date}",
+          not_committed("am"),
+          held_back("pm", "2027-01-06"),
+          "1 mistake",
+        ],
+      )
+
+    expect keep_going("{day}status 2027-01-06\n") == CommandResult {
+      stdout: """
+        committed am
+        committed pm
+        C-12 stopped 2 2027-01-06 bo failed grip worn
+        C-13 cleared 2 2027-01-06 ann passed
+        2 cabins\n
+        """,
+    }
+  })
+}
+
+test "a round that never began holds its date, and one that waits for it holds its own"
+    with scenarios {
+  input = """
+    begn a
+    record a A 2027-01-04 ann passed
+    commit a
+    begin b
+    record b A 2027-01-04 bo failed
+    record b B 2027-01-05 bo passed
+    commit b
+    begin c
+    record c B 2027-01-05 cy failed
+    commit c
+    begin d
+    record d A 2027-01-06 ann passed
+    commit d
+    history\n
+    """
+  replies = "aborted b\naborted c\ncommitted d\nA 2027-01-06 ann passed\n1 inspection\n"
+  with_tool(() => {
+    expect keep_going(input) == with_reports(replies, [
+      "line 1: {expected_verb}",
+      "line 2: transaction a isn't open",
+      "line 3: transaction a isn't open",
+      held_back("b", "2027-01-04"),
+      held_back("c", "2027-01-05"),
+      "3 mistakes",
     ])
   })
 }
