@@ -27,7 +27,8 @@ None.
 13. With `--keep-going`, every mistaken line is reported once, in order, with its own number.
 14. Input with no mistake gives the same replies, history and exit code with `--keep-going` as
     without it.
-15. No transaction commits if a line was mistaken while it was open.
+15. No transaction commits if a line was mistaken while it was open, or it has an inspection on a
+    held date.
 
 Rules 1 to 9 cover voids as they do inspections, and `audit` and `status` as they do `history`.
 
@@ -55,6 +56,10 @@ Rules 1 to 9 cover voids as they do inspections, and `audit` and `status` as the
   names. That includes a comment that isn't UTF-8.
 - A spoiled transaction stays open, and its later lines are checked as usual. Its `commit` replies
   `aborted NAME`, and says why on standard error. That line isn't a mistake, and isn't counted.
+- A spoiled transaction holds the dates of its inspections at once, and of those that it gets later,
+  even if it's then aborted. A void's date is neither held nor held back.
+- A transaction that's on a held date is spoiled only at its `commit`. So its other dates aren't held
+  before then, or at all if it's aborted. One that's already spoiled is reported as spoiled.
 - The count is of mistaken lines, so it leaves out `the input ended without a commit` too. Like the
   other counts, it has commas from 1,000 on.
 - Transactions that are open when the input ends are aborted, and the exit code is 1.

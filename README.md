@@ -143,10 +143,21 @@ exits with 1, and prints this. The lines that begin with `cabins:` go to standar
 **A mistaken line keeps every open transaction from committing,** whatever it says or names. They're
 *spoiled*, and a spoiled transaction's `commit` aborts it.
 
-Mend the transactions that weren't committed, and run just those again. They get their numbers then,
-after those that did commit. So take the NUMBER for a `void` from `audit`, and not by counting the
-records above it in the same file. They also come last in the history, so check `status` afterward:
-a mended morning's pass overrides a failure from later that day.
+**A date that has a round to mend is *held* for the rest of the run.** That's any date on which a
+spoiled transaction has an inspection, or that's the fourth word of a mistaken line other than a
+comment. Any other transaction with an inspection on a held date is spoiled at its `commit`, and
+aborted. Otherwise a mended morning's pass would come last in the history, and override a failure
+from that afternoon. It isn't counted as a mistake, and standard error names the earliest such date:
+
+    cabins: pm wasn't committed, since 2027-01-06 has a round to mend first
+
+**Mend the rounds that weren't committed, and run just those again, in order, before you trust
+`status`.** Holding dates has two limits, and in both a mended round comes after others of its date:
+- An unreadable date, such as `2027-1-5`, holds nothing.
+- Earlier commits stand, even on a date that's held later.
+
+Mended rounds get their numbers after those that did commit. So take the NUMBER for a `void` from
+`audit`, and not by counting the records above it in the same file.
 
 ## Copies, and damage that can go unnoticed
 

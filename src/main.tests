@@ -1113,9 +1113,14 @@ test "going on never commits half a correction, and it can be made again" with s
   with_tool(() => {
     expect run_input(one_commit("")).exit_code == 0
     before = audit()
-    replies = "aborted fix\n{before}1 inspection\ncommitted fix\n"
-    expect keep_going("{correction.replace(right, wrong)}audit\n{correction}")
-      == with_reports(replies, [message, not_committed("fix"), "1 mistake"])
+    expect keep_going("{correction.replace(right, wrong)}audit\n")
+      == with_reports("aborted fix\n{before}1 inspection\n", [
+        message,
+        not_committed("fix"),
+        "1 mistake",
+      ])
+
+    expect keep_going(correction) == CommandResult { stdout: "committed fix\n" }
     expect history() == "B 2027-01-06 ann passed\n"
   })
 }
@@ -1152,7 +1157,10 @@ test "damage ends a run that keeps going, with no count" with scenarios {
 
 test "whatever fails while going on, a spoiled transaction never shows" with scenarios {
   set_time_limit(120s)
-  input = busy_script.replace("begin t2", "record u\nbegin t2").replace("abort u", "commit u")
+  input = busy_script
+    .replace("2027-01-06 bo", "2027-01-05 bo")  // Otherwise u would hold t2's date.
+    .replace("begin t2", "record u\nbegin t2")
+    .replace("abort u", "commit u")
   with_tool(() => {
     expect run_lines([]).exit_code == 0
     ran = simulate(() => run_command("store --cache-pages 1 run --keep-going", input: input))
@@ -1176,70 +1184,94 @@ test "input with no mistake does the same with --keep-going as without" with sce
 type Round = a | b
 type Verb = begin | record | commit | abort | status
 
-// A line of a typed-up file. With `has_typo`, it's mistaken after its second word.
-data TypedLine { verb: Verb, round: Round, has_typo: Bool }
+// A line of a typed-up file. With `has_typo`, it has just four words, and the last is its date.
+data TypedLine { verb: Verb, round: Round, day: Int, has_typo: Bool }
 
 // A plain model of `run --keep-going`, in which an open transaction keeps the lines since its
 // begin.
 data Load {
   open: Map<Round, List<Seen>> = Map(),
-  committed_lines: List<Int> = [],
+  committed: List<Seen> = [],
+  held_days: List<Int> = [],
   replies: Text = "",
   reports: List<Text> = [],
 }
 
 data Seen { number: Int, line: TypedLine, is_mistake: Bool }
 
+fn january(day: Int) -> Text { "2027-01-{day.zero_pad(2)}" }
+
+fn Seen.inspection(self) -> Text { "A {january(@line.day)} ann passed {@number}\n" }
+
 fn TypedLine.text(self, number: Int) -> Text {
   start = "{@verb.name} {@round.name}"
-  if @has_typo { return "{start} A never\n" }
-  if @verb is :record { "{start} A 2027-01-06 ann passed {number}\n" } else { "{start}\n" }
+  if @has_typo { return "{start} A {january(@day)}\n" }
+  if @verb is :record { "{start} A {january(@day)} ann passed {number}\n" } else { "{start}\n" }
 }
 
 fn Load.mistake(self, line: TypedLine) -> Text? {
   (name, is_open) = (line.round.name, @open.has(line.round))
-  if line.verb is :status or (line.verb is :record and line.has_typo) { return "{expected_date}" }
+  if line.verb is :status or (line.verb is :record and line.day > 31) { return "{expected_date}" }
   if line.has_typo { return "{expected_name}" }
   if line.verb is :begin and is_open { return "transaction {name} is already open" }
   if line.verb is not :begin and not is_open { return "transaction {name} isn't open" }
   none
 }
 
+// This takes in mistaken records too, since a transaction that commits mustn't have lost any.
+fn Load.records(self, round: Round) -> List<Seen> {
+  @open[round].filter(seen => seen.line.verb is :record and seen.line.round == round)
+}
+
+fn Load.is_spoiled(self, round: Round) -> Bool { @open[round].any(seen => seen.is_mistake) }
+
+fn Load.hold_days_of(edit self, round: Round) {
+  for seen in @records(round) { @held_days.push(seen.line.day) }
+}
+
 fn Load.add(edit self, number: Int, line: TypedLine) {
   mistake = @mistake(line)
   for round in @open.keys() {
     @open[round].push(Seen { number, line, is_mistake: mistake is not none })
+    if @is_spoiled(round) { @hold_days_of(round) }
   }
 
   if mistake is some(message) {
     @reports.push("line {number}: {message}")
+    if line.has_typo or line.verb is :record { @held_days.push(line.day) }
   } else if line.verb is :begin {
     @open[line.round] = []
-  } else if line.verb is :commit | :abort {
-    @end(line.round, line.verb)
+  } else if line.verb is :commit {
+    @commit(line.round)
+  } else if line.verb is :abort {
+    @end(line.round, "aborted")
   }
 }
 
-fn Load.end(edit self, round: Round, verb: Verb) {
-  since_begin = @open.swap_remove(round) else panic("it's open")
-  if verb is :abort or since_begin.any(seen => seen.is_mistake) {
-    @replies.add("aborted {round.name}\n")
-    if verb is :commit { @reports.push(not_committed(round.name)) }
-    return
+fn Load.commit(edit self, round: Round) {
+  days = @records(round).map(seen => seen.line.day)
+  if @is_spoiled(round) {
+    @reports.push(not_committed(round.name))
+  } else if days.sorted().first_where(day => @held_days.has(day)) is some(day) {
+    @reports.push(held_back(round.name, january(day)))
+    @hold_days_of(round)
+  } else {
+    @committed.append(@records(round))
+    return @end(round, "committed")
   }
 
-  @replies.add("committed {round.name}\n")
+  @end(round, "aborted")
+}
 
-  // This takes in mistaken records too, since a transaction that commits mustn't have lost any.
-  for seen in since_begin {
-    if seen.line.verb is :record and seen.line.round == round { @committed_lines.push(seen.number) }
-  }
+fn Load.end(edit self, round: Round, reply: Str) {
+  _ = @open.swap_remove(round)
+  @replies.add("{reply} {round.name}\n")
 }
 
 fn Load.finish(edit self) {
   count = @reports.count(message => message.starts_with("line"))
   unfinished = Round.all.filter(round => @open.has(round))
-  for round in unfinished { @end(round, :abort) }
+  for round in unfinished { @end(round, "aborted") }
   names = unfinished.map(round => "{round.name}").join(", ")
   if not unfinished.is_empty() { @reports.push("the input ended without a commit of {names}") }
   if count > 0 {
@@ -1247,9 +1279,14 @@ fn Load.finish(edit self) {
   }
 }
 
-fn random_line(edit rng: random.Rng) -> TypedLine {
-  verb = Verb.all[rng.below(Verb.all.size)]
-  TypedLine { verb, round: Round.all[rng.below(2)], has_typo: rng.below(6) == 0 }
+// The days move on as the file does, and the last lines have some that January doesn't.
+fn random_line(edit rng: random.Rng, number: Int) -> TypedLine {
+  TypedLine {
+    verb: Verb.all[rng.below(Verb.all.size)],
+    round: Round.all[rng.below(2)],
+    day: 1 + number * 3 / 10 + rng.below(4),
+    has_typo: rng.below(6) == 0,
+  }
 }
 
 test "going on through a file with typos matches a plain model" (seed: u64) with scenarios {
@@ -1259,9 +1296,9 @@ test "going on through a file with typos matches a plain model" (seed: u64) with
   // Most random lines are mistaken, and then few rounds commit. So some typists try again.
   retries = rng.below(8)
   for number in 1..=100 {
-    var line = random_line(edit rng)
+    var line = random_line(edit rng, number)
     for _ in 0..retries {
-      if load.mistake(line) is not none { line = random_line(edit rng) }
+      if load.mistake(line) is not none { line = random_line(edit rng, number) }
     }
 
     input.add(line.text(number))
@@ -1269,7 +1306,7 @@ test "going on through a file with typos matches a plain model" (seed: u64) with
   }
 
   load.finish()
-  kept = load.committed_lines.sorted().map(number => "A 2027-01-06 ann passed {number}\n")
+  kept = load.committed.sorted_by(seen => seen.number).map(seen => seen.inspection())
   with_tool(() => {
     expect keep_going(input) == with_reports(load.replies, load.reports)
     expect history() == kept.join("")

@@ -46,7 +46,7 @@ pub fn run(edit store: Engine, checkpoint_every: Int, keep_going: Bool) -> Summa
 
   // Every mistake that the run goes on from is held against the open transactions, and counted.
   claim if succeeds and keep_going {
-    after Session.run_line(_, _, _) failed BadInput(_) { Session.note_mistake called }
+    after Session.run_line(_, line, _) failed BadInput(_) { Session.note_mistake(_, line) called }
   }
 
   claim if succeeds { result.reported_lines == Session.note_mistake.calls.size }
@@ -59,7 +59,7 @@ pub fn run(edit store: Engine, checkpoint_every: Int, keep_going: Bool) -> Summa
       if not keep_going { fail located }
       report(located.message)
       reported_lines += 1
-      session.note_mistake()
+      session.note_mistake(line)
     }
 
     if store.records_since_checkpoint() >= checkpoint_every {
@@ -97,23 +97,24 @@ fn Session.run_line(edit self, line: [u8], edit store: Engine) {
 
   claim before Session.execute(_, executed, _) {
     (last statement.parse returned some(found) and found == executed)
-      or (executed is :abort(name) and not (old @tracker).is_whole(name))
+      or (executed is :abort(name) and (old @tracker).objection(name) is not none)
   }
 
   parsed = parse(line) else return
-  if parsed is :commit(name) and @open.has(name) and not @tracker.is_whole(name) {
+  if parsed is :commit(name) and @open.has(name) and @tracker.objection(name) is some(objection) {
+    @tracker.spoil(name)
     @execute(:abort(name), edit store)
-    report("{name} wasn't committed, since a mistaken line may have been part of it")
+    report("{name} wasn't committed, since {objection.reason()}")
   } else {
     @execute(parsed, edit store)
   }
 }
 
-fn Session.note_mistake(edit self) {
+fn Session.note_mistake(edit self, line: [u8]) {
   // Whatever the line says, no transaction that's open at it may commit.
   claim every name, _ in @open { not @tracker.is_whole(name) }
 
-  @tracker.note_mistake()
+  @tracker.note_mistake(statement.guess_date(line))
 }
 
 // Passes each line of standard input to `visit`, with its line ending if it has one.
@@ -210,7 +211,10 @@ fn Session.execute(edit self, parsed: Statement, edit store: Engine) {
       @open[name] = store.begin()
       @tracker.begin(name)
     }
-    :record(name, cabin, inspected) => store.record(@transaction(name), cabin, inspected)
+    :record(name, cabin, inspected) => {
+      store.record(@transaction(name), cabin, inspected)
+      @tracker.record(name, inspected.date)
+    }
     :void(name, cabin, stated) => @void(@transaction(name), cabin, stated, edit store)
     :commit(name) => {
       store.commit(@transaction(name))

@@ -90,6 +90,15 @@ fn parse_digits(word: Str) -> Text {
   word
 }
 
+// Returns a mistaken line's fourth word if it's a date, since that's where a `record` has its own.
+pub fn guess_date(line: [u8]) -> time.Date? {
+  if is_skipped(line) { return none }
+  text = line.utf8_lossy()
+  var rest: Str = text
+  for _ in 0..3 { rest = split_word(rest).1 }
+  time.Date.parse(split_word(rest).0)
+}
+
 expect parse("  # begin a\n") is none
 expect parse(" commit  a \r\n") == :commit("a")
 expect parse("history\n") == :history(none)
@@ -97,3 +106,9 @@ expect parse("commit a b\n") fails inspection.Mistake.bad_name
 expect parse("checkpoint now\n") fails Mistake.extra_words
 expect parse("comit a\n") fails Mistake.unknown
 expect parse([255, '\n']) fails Mistake.not_utf8
+
+expect guess_date(" recrod\ta  A 2027-01-06\r\n") == parse_date("2027-01-06")
+expect guess_date(concat(["record a ", [233], " 2027-01-06 ann\n"])) == parse_date("2027-01-06")
+expect guess_date("record a A 2027-1-6 ann passed 2027-01-06\n") is none
+expect guess_date("record A 2027-01-06 ann passed\n") is none
+expect guess_date(concat(["# round ", [233], " 2027-01-06\n"])) is none
