@@ -883,6 +883,8 @@ fn held_back(name: Str, date: Str) -> Text {
 
 const expected_date = "expected a date, such as 2027-01-31"
 
+const numbers_moved = "numbers may have moved since a mistake, so check this one with audit"
+
 const expected_verb =
   "expected begin, record, void, commit, abort, history, audit, status, checkpoint or wait"
 
@@ -1122,6 +1124,54 @@ test "going on never commits half a correction, and it can be made again" with s
 
     expect keep_going(correction) == CommandResult { stdout: "committed fix\n" }
     expect history() == "B 2027-01-06 ann passed\n"
+  })
+}
+
+test "a void doesn't hit another inspection because a spoiled round moved the numbers"
+    with scenarios {
+  first = """
+    begin a
+    record a C-12 2027-1-4 ann passed
+    commit a
+    begin b
+    record b C-12 2027-01-05 bo passed
+    record b C-12 2027-01-05 ann failed grip worn
+    commit b
+    begin fix
+    void fix C-12 2 2027-01-05 bo meant C-21
+    commit fix
+    status 2027-01-05\n
+    """
+  second = """
+    begin fix
+    void fix C-12 1 2027-01-05 bo meant C-21
+    commit fix
+    status today
+    begin a
+    record a C-12 2027-01-04 ann passed
+    commit a
+    audit\n
+    """
+  with_tool(() => {
+    stopped = "C-12 stopped 2 2027-01-05 ann failed grip worn\n1 cabin\n"
+    expect keep_going(first) == with_reports("aborted a\ncommitted b\naborted fix\n{stopped}", [
+      "line 2: {expected_date}",
+      not_committed("a"),
+      "line 9: {numbers_moved}",
+      not_committed("fix"),
+      "2 mistakes",
+    ])
+
+    replies = """
+      committed fix
+      committed a
+      C-12 1 2027-01-05 bo passed
+      C-12 1 voided 2027-01-05 bo meant C-21
+      C-12 2 2027-01-05 ann failed grip worn
+      C-12 3 2027-01-04 ann passed
+      3 inspections\n
+      """
+    expect keep_going(second) == with_reports(replies, ["line 4: {expected_date}", "1 mistake"])
   })
 }
 
