@@ -49,6 +49,9 @@ pub fn run(edit store: Engine, checkpoint_every: Int, keep_going: Bool) -> Summa
     after Session.run_line(_, line, _) failed BadInput(_) { Session.note_mistake(_, line) called }
   }
 
+  // A mistake may move the numbers of later inspections, so nothing is voided after one.
+  claim before Engine.void(_, _, _, _) { Session.note_mistake never called }
+
   claim if succeeds { result.reported_lines == Session.note_mistake.calls.size }
 
   var session = Session {}, line_number = 0, reported_lines = 0, problem: BadInput? = none
