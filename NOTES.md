@@ -29,6 +29,7 @@ None.
     without it.
 15. No transaction commits if a line was mistaken while it was open, or it has an inspection on a
     held date.
+16. No void that follows a mistaken line in its run ever commits.
 
 Rules 1 to 9 cover voids as they do inspections, and `audit` and `status` as they do `history`.
 
@@ -60,6 +61,8 @@ Rules 1 to 9 cover voids as they do inspections, and `audit` and `status` as the
   even if it's then aborted. A void's date is neither held nor held back.
 - A transaction that's on a held date is spoiled only at its `commit`. So its other dates aren't held
   before then, or at all if it's aborted. One that's already spoiled is reported as spoiled.
+- After a mistaken line, a `void` that's malformed or isn't in an open transaction keeps its usual
+  message. Any other is told that numbers may have moved, even if no inspection has its number.
 - The count is of mistaken lines, so it leaves out `the input ended without a commit` too. Like the
   other counts, it has commas from 1,000 on.
 - Transactions that are open when the input ends are aborted, and the exit code is 1.

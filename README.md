@@ -156,8 +156,13 @@ from that afternoon. It isn't counted as a mistake, and standard error names the
 - An unreadable date, such as `2027-1-5`, holds nothing.
 - Earlier commits stand, even on a date that's held later.
 
-Mended rounds get their numbers after those that did commit. So take the NUMBER for a `void` from
-`audit`, and not by counting the records above it in the same file.
+**After a run's first mistaken line, every `void` is a mistaken line too,** since a round that didn't
+commit moves the numbers of those after it:
+
+    cabins: line 9: numbers may have moved since a mistake, so check this one with audit
+
+Mended rounds get their numbers after those that did commit. So check the NUMBER with `audit` before
+you run that `void` again.
 
 ## Copies, and damage that can go unnoticed
 

@@ -1175,6 +1175,29 @@ test "a void doesn't hit another inspection because a spoiled round moved the nu
   })
 }
 
+test "after a mistake, every void is one too, and spoils what's open" with scenarios {
+  (operands, message) = each(
+    ("t A 1 2027-01-07 bo wrong", numbers_moved),
+    ("t A 2 2027-01-07 bo wrong", numbers_moved),
+    ("t A 18446744073709551619 2027-01-07 bo wrong", numbers_moved),
+    ("u A 1 2027-01-07 bo wrong", "transaction u isn't open"),
+    ("t A 1 2027-01-07 bo", "expected a reason"),
+  )
+  with_tool(() => {
+    expect run_input(one_commit("kept")).exit_code == 0
+    expect keep_going("status\nbegin t\nbegin v\nvoid {operands}\ncommit t\ncommit v\n")
+      == with_reports("aborted t\naborted v\n", [
+        "line 1: {expected_date}",
+        "line 4: {message}",
+        not_committed("t"),
+        not_committed("v"),
+        "2 mistakes",
+      ])
+
+    expect history() == "A 2027-01-06 ann passed kept\n"
+  })
+}
+
 test "a mistake is reported at once, and a later disk error ends the run with no count"
     with scenarios {
   with_tool(() => {

@@ -54,12 +54,20 @@ pub fn run(edit store: Engine, checkpoint_every: Int, keep_going: Bool) -> Summa
 
   claim if succeeds { result.reported_lines == Session.note_mistake.calls.size }
 
-  var session = Session {}, line_number = 0, reported_lines = 0, problem: BadInput? = none
-  each_input_line(line => {
-    line_number += 1
+  var session = Session {}, reported_lines = 0, problem: BadInput? = none
+  var lines = streams.LineReader.new(system.no_limit)
+  while next_line(edit lines) {
+    invariant store.is_sound()
+    invariant session.tracker.has_seen_mistake == (Session.note_mistake.calls.size > 0)
+
+    line = current_line(lines)
     session.run_line(line, edit store) catch BadInput(bad) {
-      located = BadInput { message: "line {line_number}: {bad.message}" }
-      if not keep_going { fail located }
+      located = BadInput { message: "line {lines.number}: {bad.message}" }
+      if not keep_going {
+        problem = located
+        break
+      }
+
       report(located.message)
       reported_lines += 1
       session.note_mistake(line)
@@ -71,8 +79,6 @@ pub fn run(edit store: Engine, checkpoint_every: Int, keep_going: Bool) -> Summa
 
     // Input that never makes this task wait mustn't starve the checkpointer.
     if not Checkpoints.is_idle() { _ = tasks.yield_now() }
-  }) catch BadInput(bad) {
-    problem = bad
   }
 
   unfinished = session.open.keys().sorted()
@@ -103,6 +109,10 @@ fn Session.run_line(edit self, line: [u8], edit store: Engine) {
       or (executed is :abort(name) and (old @tracker).objection(name) is not none)
   }
 
+  // Once a mistake has been noted, that isn't forgotten, and nothing is voided.
+  claim before Engine.void(_, _, _, _) { not (old @tracker).has_seen_mistake }
+  claim @tracker.has_seen_mistake == (old @tracker).has_seen_mistake
+
   parsed = parse(line) else return
   if parsed is :commit(name) and @open.has(name) and @tracker.objection(name) is some(objection) {
     @tracker.spoil(name)
@@ -116,17 +126,15 @@ fn Session.run_line(edit self, line: [u8], edit store: Engine) {
 fn Session.note_mistake(edit self, line: [u8]) {
   // Whatever the line says, no transaction that's open at it may commit.
   claim every name, _ in @open { not @tracker.is_whole(name) }
+  claim @tracker.has_seen_mistake
 
   @tracker.note_mistake(statement.guess_date(line))
 }
 
-// Passes each line of standard input to `visit`, with its line ending if it has one.
-fn each_input_line<E>(visit: fn([u8]) fails E) {
-  var lines = streams.LineReader.new(system.no_limit)
-  while next_line(edit lines) {
-    line = lines.line_with_ending()
-    visit(if lines.number == 1 { line.strip_prefix(byte_order_mark) else line } else { line })
-  }
+// Returns the line that was just read, with its line ending if it has one.
+fn current_line(lines: streams.LineReader) -> [u8] {
+  line = lines.line_with_ending()
+  if lines.number == 1 { line.strip_prefix(byte_order_mark) else line } else { line }
 }
 
 fn next_line(edit lines: streams.LineReader) -> Bool {
@@ -178,6 +186,7 @@ fn Session.execute(edit self, parsed: Statement, edit store: Engine) {
 
   claim before Engine.void(_, transaction, cabin, void) {
     parsed is :void(name, stated_cabin, stated)
+      and not (old @tracker).has_seen_mistake
       and (old @open).get(name) == transaction
       and cabin == stated_cabin
       and stated.digits.parse_digits(10) == void.number
@@ -204,6 +213,8 @@ fn Session.execute(edit self, parsed: Statement, edit store: Engine) {
   claim every name, _ in @open {
     @tracker.is_whole(name) == (not (old @open).has(name) or (old @tracker).is_whole(name))
   }
+
+  claim @tracker.has_seen_mistake == (old @tracker).has_seen_mistake
 
   match parsed {
     :begin(name) => {
@@ -263,6 +274,13 @@ fn Session.void(
   edit store: Engine,
 ) {
   proved require store.is_sound()
+
+  // The number may count on a round that didn't commit, and a void can't be taken back.
+  if @tracker.has_seen_mistake {
+    fail BadInput {
+      message: "numbers may have moved since a mistake, so check this one with audit",
+    }
+  }
 
   number = stated.digits.parse_digits(10) else fail @explain(:no_inspection, cabin, stated.digits)
   void = Void { number, date: stated.date, inspector: stated.inspector, reason: stated.reason }

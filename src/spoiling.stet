@@ -10,6 +10,7 @@ pub type Tracker {
   // The open transactions that aren't spoiled, with the dates of their inspections.
   whole: Map<Name, Set<Date>> = Map(),
   held: Set<Date> = Set(),
+  pub readonly has_seen_mistake: Bool = false,
 }
 
 // Why a transaction may not commit.
@@ -48,6 +49,7 @@ pub fn Tracker.spoil(edit self, name: Name) {
 // A mistaken line may have been meant for any open transaction, whatever it says. `stated` is the
 // date of the inspection that it may have been.
 pub fn Tracker.note_mistake(edit self, stated: Date?) {
+  @has_seen_mistake = true
   for _, dates in @whole { @held.add_all(dates) }
   @whole = Map()
   if stated is some(date) { _ = @held.add(date) }
