@@ -235,12 +235,18 @@ records with a checksum.
 out of a file's frames, and that the watermark reads back.
 
 **Going on after a mistake**
-- A spoiled transaction's `commit` doesn't commit it, and no other's is turned into an abort.
-- A transaction begins unspoiled, and running a statement neither spoils one nor mends it.
-- Once a line is noted as mistaken, every open transaction is spoiled.
+- A transaction begins unspoiled. Each mistaken line that the run goes on from spoils all that are
+  open, and no statement mends one.
+- A transaction doesn't commit if it's spoiled, or has an inspection on a held date. No other's
+  `commit` is turned into an abort.
+- The dates of a spoiled transaction's inspections are held, and so is a date that's read from a
+  mistaken line. They stay held for the rest of the run.
+- Nothing is voided after a mistaken line in the same run.
 
-*Only tested:* that each mistaken line is reported once, in
-order and with its number, and that the option changes nothing for input with no mistake.
+*Only tested:* which lines are mistaken, that the date read from one is its fourth word, that no
+other date is held, and that running the mended rounds again gives the right verdicts. So are the
+messages, that each mistaken line is reported once, in order and with its number, and that the
+option changes nothing for input with no mistake.
 
 **Pages**
 - A changed page is written only once the log of its changes is on the disk, and it doesn't leave

@@ -23,6 +23,16 @@ pub data Summary { problem: BadInput? = none, reported_lines: Int = 0 }
 const byte_order_mark = "\u{feff}"
 
 type Session { open: Map<Name, Transaction> = Map(), tracker: Tracker = Tracker.new() }
+  // No date of an inspection is forgotten while its transaction is open, and a held one never is.
+  claim every method {
+    every date: time.Date {
+      (not (old @tracker).is_held(date) or @tracker.is_held(date)) and every name, _ in @open {
+        if (old @open).has(name) and (old @tracker).accounts_for(name, date) {
+          @tracker.accounts_for(name, date)
+        }
+      }
+    }
+  }
 
 // Runs the statements on standard input, and then aborts any transaction that's still open. It
 // stops at the first mistake, or with `keep_going` reports each one and goes on.
@@ -99,14 +109,23 @@ fn Session.run_line(edit self, line: [u8], edit store: Engine) {
   proved require store.is_sound()
   claim if succeeds or fails BadInput(_) { store.is_sound() }
 
-  // A spoiled transaction never commits, and no other is aborted unless its line says so.
+  // A transaction never commits if it's spoiled, or has an inspection on a held date.
   claim before Session.execute(_, executed, _) {
-    if executed is :commit(name) and (old @open).has(name) { (old @tracker).is_whole(name) }
+    if executed is :commit(name) and (old @open).has(name) {
+      (old @tracker).is_whole(name) and every date: time.Date {
+        not ((old @tracker).accounts_for(name, date) and (old @tracker).is_held(date))
+      }
+    }
   }
 
-  claim before Session.execute(_, executed, _) {
+  // No other is aborted unless its line says so, and one that is aborted holds all of its dates.
+  claim before Session.execute(session, executed, _) {
     (last statement.parse returned some(found) and found == executed)
-      or (executed is :abort(name) and (old @tracker).objection(name) is not none)
+      or (executed is :abort(name)
+        and (old @tracker).objection(name) is not none
+        and every date: time.Date {
+          if (old @tracker).accounts_for(name, date) { session.tracker.is_held(date) }
+        })
   }
 
   // Once a mistake has been noted, that isn't forgotten, and nothing is voided.
@@ -127,6 +146,9 @@ fn Session.note_mistake(edit self, line: [u8]) {
   // Whatever the line says, no transaction that's open at it may commit.
   claim every name, _ in @open { not @tracker.is_whole(name) }
   claim @tracker.has_seen_mistake
+  claim any statement.guess_date(read_line) returned guessed {
+    read_line == line and if guessed is some(date) { @tracker.is_held(date) }
+  }
 
   @tracker.note_mistake(statement.guess_date(line))
 }
@@ -195,6 +217,10 @@ fn Session.execute(edit self, parsed: Statement, edit store: Engine) {
   claim if succeeds and parsed is :record(_, _, _) { Engine.record returned _ }
   claim if succeeds and parsed is :void(_, _, _) { Engine.void returned _ }
   claim if succeeds and parsed is :abort(_) { Engine.abort returned _ }
+
+  claim if succeeds and parsed is :record(name, _, inspected) {
+    @tracker.accounts_for(name, inspected.date)
+  }
 
   // A name stands for the transaction that its `begin` started, until its commit or abort.
   claim if succeeds {

@@ -12,6 +12,12 @@ pub type Tracker {
   held: Set<Date> = Set(),
   pub readonly has_seen_mistake: Bool = false,
 }
+  // A date is held for the rest of the run.
+  claim every method {
+    every date: Date {
+      if (old self).is_held(date) { @is_held(date) }
+    }
+  }
 
 // Why a transaction may not commit.
 pub type Objection = spoiled | held(Date)
@@ -38,19 +44,57 @@ pub fn Tracker.end(edit self, name: Name) { _ = @whole.swap_remove(name) }
 
 // Returns why this open transaction may not commit, if it may not.
 pub fn Tracker.objection(self, name: Name) -> Objection? {
+  claim (result == :spoiled) == not @is_whole(name)
+  claim if result is some(:held(named)) { @has_date(name, named) and @is_held(named) }
+  claim every date: Date {
+    if @has_date(name, date) and @is_held(date) { result is some(:held(named)) and named <= date }
+  }
+
   dates = @whole.get(name) else return :spoiled
   :held(try dates.keys().filter(date => @held.has(date)).min())
 }
 
 pub fn Tracker.spoil(edit self, name: Name) {
+  claim every date: Date {
+    @is_held(date) == ((old self).is_held(date) or (old self).has_date(name, date))
+  }
+
   if @whole.swap_remove(name) is some(dates) { @held.add_all(dates) }
 }
 
 // A mistaken line may have been meant for any open transaction, whatever it says. `stated` is the
 // date of the inspection that it may have been.
 pub fn Tracker.note_mistake(edit self, stated: Date?) {
+  claim every date: Date {
+    @is_held(date)
+      == ((old self).is_held(date)
+        or stated == date
+        or any _, dates in old @whole { dates.has(date) })
+  }
+
   @has_seen_mistake = true
-  for _, dates in @whole { @held.add_all(dates) }
+  for _, dates in @whole {
+    invariant every date: Date {
+      @is_held(date)
+        == ((old self).is_held(date)
+          or any name, done in @whole { not _rest.has(name) and done.has(date) })
+    }
+
+    @held.add_all(dates)
+  }
+
   @whole = Map()
   if stated is some(date) { _ = @held.add(date) }
+}
+
+pub spec fn Tracker.is_held(self, date: Date) -> Bool { @held.has(date) }
+
+// This transaction isn't spoiled, and has an inspection on this date.
+pub spec fn Tracker.has_date(self, name: Name, date: Date) -> Bool {
+  @whole.get(name) is some(dates) and dates.has(date)
+}
+
+// An open transaction's date is checked at its commit, or else it's spoiled and the date is held.
+pub spec fn Tracker.accounts_for(self, name: Name, date: Date) -> Bool {
+  if @is_whole(name) { @has_date(name, date) } else { @is_held(date) }
 }
