@@ -502,6 +502,26 @@ test "an older page file doesn't bring back an aborted inspection" with scenario
   })
 }
 
+fn add(inspected: Str) -> CommandResult { run_input("begin t\nrecord t {inspected}commit t\n") }
+
+test "an older page file with a torn page is refused, so the right one still fits" with scenarios {
+  (a_passed, b_passed) = ("A 2027-01-04 ann passed\n", "B 2027-01-04 ann passed\n")
+  a_failed = "A 2027-01-05 ann failed {"x".repeat(700)}\n"
+  with_tool(() => {
+    expect add(a_passed).exit_code == 0 and add(b_passed).exit_code == 0
+    older = page_file()
+    expect add(a_failed).exit_code == 0
+    right = page_file()
+
+    // Of the last write of A's page, only the first sector reached the disk.
+    scenarios.write_file("store/pages", concat([right[..512], older[512..]]))
+    expect blames_page_file(run_command("store recover"))
+    expect blames_page_file(add("B 2027-01-06 bo failed\n"))
+    scenarios.write_file("store/pages", right)
+    expect history() == a_passed + a_failed + b_passed
+  })
+}
+
 // The release before fingerprints wrote these two stores. The last run of one was killed, with an
 // uncommitted inspection in its page file. `older-pages` is from after the first commit of both.
 const old_files: [(Str, [u8])] = embed "../test/old-stores/"
