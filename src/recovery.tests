@@ -395,26 +395,12 @@ fn check_histories(edit model: Model, only_reads: Bool) {
   model.check(edit opened.engine)
 }
 
-fn has_torn_page(contents: [u8]) -> Bool {
-  for number, saved in contents.chunks(page.page_size).list() {
-    if page.decode(number, saved) is none and saved.any(byte => byte != 0) { return true }
-  }
-
-  false
-}
-
-fn check_refused_at_once(seed: u64) {
-  worked = work_and_copy_page_files(seed)
+fn check_refused_at_once(worked: Model) {
   right = io.read("store/pages")
   with_each_page_file(worked, (edit model) => {
-    // A torn page is like any other damage, which is found only when it's read.
-    is_torn = has_torn_page(io.read("store/pages"))
     check_histories(edit model, only_reads: true) catch Damaged(found) {
       expect found.what.contains("page file")
-      if not is_torn {
-        expect open(store_folder(), Settings {}) fails Damaged { .. }
-      }
-
+      expect open(store_folder(), Settings {}) fails Damaged { .. }
       io.save("store/pages", right)
     }
 
@@ -424,7 +410,29 @@ fn check_refused_at_once(seed: u64) {
 
 test "a page file that's behind isn't opened to write, so the right one still fits" (seed: u64) {
   set_time_limit(120s)
-  check_refused_at_once(seed)
+  check_refused_at_once(work_and_copy_page_files(seed))
+}
+
+// After this, the log no longer rebuilds any page.
+fn recover_and_finish() {
+  folder = store_folder()
+  var opened = open(folder, Settings {})
+  if opened.engine.start_final_checkpoint() is some(last) { opened.writer.complete(last) }
+}
+
+test "nor is one that was copied just after a power cut, whatever that tore" {
+  set_time_limit(120s)
+  var model = Model { note_sizes: [500; 4] }
+  work(edit model, 3, 20)
+  recover_and_finish()
+
+  // The run is short, so a page that it tears is often the only one that's behind.
+  (seed, changes) = (u64(each(0..8)), each(0..=30))
+  has_failed = work_until(edit model, seed, 4, :power_cut(u8(each(1..=4))), changes)
+  if changes == 30 { expect not has_failed }
+  model.page_files = [io.read("store/pages")]
+  recover_and_finish()
+  check_refused_at_once(model)
 }
 
 // A checkpoint as the release before fingerprints saved it.
