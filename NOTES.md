@@ -30,6 +30,8 @@ None.
 15. No transaction commits if a line was mistaken while it was open, or it has an inspection on a
     held date.
 16. No void that follows a mistaken line in its run ever commits.
+17. Within README.md's limits, an older page file, torn or not, is brought up to date or refused, so
+    the right one still fits.
 
 Rules 1 to 9 cover voids as they do inspections, and `audit` and `status` as they do `history`.
 
@@ -80,8 +82,9 @@ Rules 1 to 9 cover voids as they do inspections, and `audit` and `status` as the
 - The space of an aborted inspection is reused only if it's in its cabin's newest page.
 - Damage is found when the part is read, so `history`, `audit` or `status` may print its first lines
   and then fail.
-- An older `pages` is accepted if the log brings it up to date. If not, `run` and `recover` refuse
-  it at once, so that the right file still fits. So does `history` after a crash. After a clean end,
-  `history` still prints a cabin whose pages are up to date. `audit` and `status` do as it does.
+- An older `pages` is accepted if the log brings it up to date. If not, or if it has damage that
+  can't be told from a torn older copy, `run` and `recover` refuse it at once. So does `history`
+  after a crash. After a clean end, `history` still prints a cabin whose pages are up to date.
+  `audit` and `status` do as it does.
 - A log that has lost records which were synced is damage, and the store doesn't open. A damaged or
   missing `watermark` file isn't reported, and is written again with the next change.

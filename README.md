@@ -173,6 +173,13 @@ If just `pages` is swapped for an older copy, a history, an audit or a status is
 reports damage to the page file, with exit code 4. Put the right file back, or restore the whole
 folder.
 
+That includes a copy from just after a power cut, which may have a torn page. Such a file can't be
+told from the right one with damage in a page that was among the last to be written. So **`run` and
+`recover` refuse both,** with exit code 4, and nothing can be recorded for any cabin until a good copy
+is back. After a clean end, the other cabins can still be read by name. Damage to an earlier page
+stops only what needs that page. A power cut alone is never damage, since the log rebuilds what it
+tore.
+
 These limits remain:
 - A commit keeps to one sync. So damage to the log's last writes can go unnoticed after a power cut,
   or if `watermark` is lost too. Committed inspections and voids may then go, or uncommitted ones
@@ -331,7 +338,8 @@ The tests cover all that's marked above, along with the lock and the reports of 
   series of such faults, with and without the latest checkpoint
 - compare the cache with plain lists, and check after each step that no page is ahead of the log
 - damage, cut and remove each file in turn, after a crash and after a clean end
-- put back each page file that a store has had, after a crash and after a clean end
+- put back each page file that a store has had, after a crash and after a clean end, and those
+  that a power cut tore
 - open and change stores from before fingerprints or numbers, with faults in that first run
 - cut the input at every byte
 - compare `--keep-going` with a plain model on random files with typos, and run it on 50,000 typos

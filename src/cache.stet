@@ -74,11 +74,12 @@ pub fn open(
   Cache { file, file_pages: synced_pages, capacity, fingerprints }
 }
 
-// Fails if the file is an older copy that's behind in a page other than these dirty ones. Any other
-// damage is left to be found when its page is read.
+// Fails if the file may be an older copy that's behind in a page other than these dirty ones.
 //
 // This goes back through the pages from the last that was written. A piece shows that the file is
-// from after its transaction began, so the pages that were written before then needn't be read.
+// from after its transaction began, so the pages that were written before then needn't be read, and
+// damage to them is left to be found when they are. A later page that's damaged can't be told from
+// one that was torn when the file was copied.
 pub fn Cache.refuse_older_file(self, dirty: Map<PageNumber, Position>) {
   var clean = @fingerprints.entry_list().filter(entry => not dirty.has(entry.key))
   clean.sort_by_int(entry => entry.value.taken_at)
@@ -89,8 +90,10 @@ pub fn Cache.refuse_older_file(self, dirty: Map<PageNumber, Position>) {
     if expected.taken_at <= reached { return }
     saved = read_bytes(@file, number)
     found = page.decode(number, saved)
-    could_be_older = found is not none or saved == blank_page
-    if could_be_older and not expected.matches(saved) { fail older_page(number) }
+    if not expected.matches(saved) {
+      fail if found is none { bad_page(number) } else { older_page(number) }
+    }
+
     if found is some(current) {
       for piece in current.pieces { reached = max(reached, piece.transaction) }
     }

@@ -198,17 +198,32 @@ test "an older page file is refused even if the page that was written last is as
   expect reader.notes_of("A") fails Damaged { .. }
 }
 
-test "a page that can't be read doesn't stop work on other cabins" {
+test "a page that can't be read doesn't stop work on other cabins, once a later run has written" {
   folder = store_folder()
   var opened = open_store(folder)
-  opened.engine.commit_one("A", "one")
-  opened.finish()
+  for cabin in ["A", "B"] {
+    opened.engine.commit_one(cabin, "one")
+    opened.finish()
+  }
+
   io.open_to_write("store/pages").write_at(100, "damage")
 
   var engine = open_store(folder).engine
   engine.commit_one("B", "two")
-  expect engine.notes_of("B") == ["two"]
+  expect engine.notes_of("B") == ["one", "two"]
   expect engine.notes_of("A") fails Damaged { what: "page 0 can't be read from the page file" }
+}
+
+test "one of the last to be written may be a torn older copy, so the store can only be read" {
+  folder = store_folder()
+  var opened = open_store(folder)
+  for cabin in ["A", "B"] { opened.engine.commit_one(cabin, "one") }
+  opened.finish()
+  io.open_to_write("store/pages").write_at(100, "damage")
+
+  expect open_store(folder) fails Damaged { what: "page 0 can't be read from the page file" }
+  var reader = open_store(folder, Settings { only_reads: true }).engine
+  expect reader.notes_of("B") == ["one"]
 }
 
 test "a folder that has lost its checkpoints isn't taken for a new store" {
