@@ -1406,6 +1406,25 @@ test "going on through a file with typos matches a plain model" (seed: u64) with
   })
 }
 
+test "a failure doesn't go to a cabin that only looks the same" with scenarios {
+  with_tool(() => {
+    expect run_lines([
+      "begin a",
+      "record a Ü-7 2027-01-06 ann passed gap 5\u{a0}mm",
+      "commit a",
+      "history",
+      "begin t",
+      "record t C-12 2027-01-06 ann passed",
+      "record t C-12\u{a0} 2027-01-06 bo failed grip worn",
+      "commit t",
+    ])
+      == with_reports(
+        "committed a\nÜ-7 2027-01-06 ann passed gap 5\u{a0}mm\n1 inspection\naborted t\n",
+        ["line 7: {expected_name}"],
+      )
+  })
+}
+
 fn random_round(edit rng: random.Rng, name: Str) -> Text {
   var round = "begin {name}\n"
   for index in 0..=rng.below(2) {
