@@ -10,7 +10,7 @@ import ./checkpoint { Checkpoint }
 import ./commit_order { Rank }
 import ./files { Damaged, Series }
 import ./fingerprint { Fingerprints }
-import ./inspection { Entry, Inspection, Name, Number, Void }
+import ./inspection { Entry, Inspection, Name, Number, RecordedCabin, Void }
 import ./numbering
 import ./page { Kind, Page, PageNumber, Piece, Transaction }
 import ./record { Change, Position, Record }
@@ -74,7 +74,12 @@ pub fn Engine.begin(edit self) -> Transaction {
 }
 
 // Adds an inspection to the end of a cabin's history. It's hidden until the transaction commits.
-pub fn Engine.record(edit self, transaction: Transaction, cabin: Name, inspected: Inspection) {
+pub fn Engine.record(
+  edit self,
+  transaction: Transaction,
+  cabin: RecordedCabin,
+  inspected: Inspection,
+) {
   // It only adds pieces, and they're this transaction's.
   claim before Cache.apply(_, _, _, change, _) {
     change is :create(_, _) | :image(_)

@@ -7,6 +7,10 @@ const blanks = ascii_set(" \t")
 // The name of a cabin, an inspector or a transaction.
 pub type Name = Text where is_name(it)
 
+// A cabin that an inspection may be recorded for. With a space that can't be seen, it would look
+// like another. An earlier release allowed those, so a cabin that's read or voided is any Name.
+pub type RecordedCabin = Name where not has_space(it)
+
 // Free text that stays on its line when it's printed.
 pub type Notes = Text where is_printable(it)
 
@@ -38,6 +42,10 @@ fn is_printable(text: Str) -> Bool { text.char_list().all(char => not char.is_un
 
 fn is_name(text: Str) -> Bool {
   not text.is_empty() and not text.has(' ') and is_printable(text)
+}
+
+fn has_space(text: Str) -> Bool {
+  text.char_list().any(char => char.is_space() or char is '\u{200b}' | '\u{feff}')
 }
 
 // Returns the first word of a line, and what follows it. Either may be empty.
