@@ -49,7 +49,8 @@ Rules 1 to 9 cover voids as they do inspections, and `audit` and `status` as the
   their commits. Cabins are listed by name. An unknown cabin has an empty history.
 - A transaction doesn't see its own inspections or voids until it commits.
 - A name is one word, and is compared exactly, so `c-12` isn't `C-12`. Notes are the rest of the
-  line, of any length. Neither may have control characters, and that includes a tab.
+  line, of any length. Neither may have control characters, and that includes a tab. Only a
+  `record`'s CABIN is kept from having other spaces, and not an inspector's or a transaction's name.
 - A date is written as 2027-01-31. Any real date is accepted, even a future one.
 - Blank lines, and lines that begin with `#`, are skipped. So is a last comment that's cut off in
   the middle of a character.

@@ -54,6 +54,10 @@ A statement counts only once its line ending (LF, or CR LF) has arrived, so **a 
 needs its last newline**. A last line without one isn't run, and is a mistake unless it's blank or a
 comment.
 
+A `record` whose CABIN has any Unicode space, U+200B or U+FEFF is a mistake, since that would be a
+second cabin that looks the same. One that's already stored under such a name can still be read and
+voided. **Other look-alikes aren't noticed,** such as a Cyrillic `С` for a `C`, or a dash for a hyphen.
+
 The exit code is 1 for a mistake in the input, 2 for a wrong command line, 3 if the store is missing
 or in use or the disk fails, 4 if the store is damaged, 101 if output couldn't be written, and 141
 if its reader went away. NOTES.md has the smaller rules.

@@ -57,6 +57,10 @@ pub fn split_word(line: Str) -> (Str, Str) {
 
 pub fn parse_name(word: Str) -> Name { Name.of(word) else fail Mistake.bad_name }
 
+pub fn parse_recorded_cabin(word: Str) -> RecordedCabin {
+  RecordedCabin.of(word) else fail Mistake.bad_name
+}
+
 pub fn parse_date(word: Str) -> time.Date { time.Date.parse(word) else fail Mistake.bad_date }
 
 pub fn parse_reason(text: Str) -> Notes {

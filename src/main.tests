@@ -1425,6 +1425,26 @@ test "a failure doesn't go to a cabin that only looks the same" with scenarios {
   })
 }
 
+test "a look-alike cabin that an earlier release stored can still be read and voided"
+    with scenarios {
+  (cabin, worn) = ("C-12\u{a0}", "2027-01-06 bo failed grip worn")
+  with_tool(() => {
+    write_old_store("look-alike")
+    expect run_command("store history {cabin}") == CommandResult { stdout: "{cabin} {worn}\n" }
+    expect run_lines([
+      "audit {cabin}",
+      "begin fix",
+      "void fix {cabin} 1 2027-01-07 bo meant C-12",
+      "record fix C-12 {worn}",
+      "commit fix",
+      "status 2027-01-06",
+    ])
+      == CommandResult {
+        stdout: "{cabin} 1 {worn}\n1 inspection\ncommitted fix\nC-12 stopped 2 {worn}\n1 cabin\n",
+      }
+  })
+}
+
 fn random_round(edit rng: random.Rng, name: Str) -> Text {
   var round = "begin {name}\n"
   for index in 0..=rng.below(2) {

@@ -1,11 +1,11 @@
 // The statements that `cabins DIR run` reads, one on each line.
 import time
-import ./inspection { Inspection, Name, Notes, parse_date, parse_name, split_word }
+import ./inspection { Inspection, Name, Notes, RecordedCabin, parse_date, parse_name, split_word }
 import ./status { Days }
 
 pub type Statement =
   | begin(transaction: Name)
-  | record(transaction: Name, cabin: Name, Inspection)
+  | record(transaction: Name, cabin: RecordedCabin, Inspection)
   | void(transaction: Name, cabin: Name, StatedVoid)
   | commit(transaction: Name)
   | abort(transaction: Name)
@@ -62,7 +62,11 @@ fn parse_optional_name(word: Str) -> Name? {
 fn parse_record(operands: Str) -> Statement {
   (transaction, after_transaction) = split_word(operands)
   (cabin, details) = split_word(after_transaction)
-  :record(parse_name(transaction), parse_name(cabin), inspection.parse(details))
+  :record(
+    parse_name(transaction),
+    inspection.parse_recorded_cabin(cabin),
+    inspection.parse(details),
+  )
 }
 
 fn parse_void(operands: Str) -> Statement {
