@@ -45,7 +45,7 @@ fn is_name(text: Str) -> Bool {
 }
 
 fn has_space(text: Str) -> Bool {
-  text.char_list().any(char => char.is_space() or char is '\u{200b}' | '\u{feff}')
+  text.chars.any(char => char.is_space() or char is '\u{200b}' | '\u{feff}')
 }
 
 // Returns the first word of a line, and what follows it. Either may be empty.
