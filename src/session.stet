@@ -128,6 +128,11 @@ fn Session.run_line(edit self, line: [u8], edit store: Engine) {
         })
   }
 
+  // No line mends a spoiled transaction.
+  claim every name, _ in @open {
+    if (old @open).has(name) and @tracker.is_whole(name) { (old @tracker).is_whole(name) }
+  }
+
   // Once a mistake has been noted, that isn't forgotten, and nothing is voided.
   claim before Engine.void(_, _, _, _) { not (old @tracker).has_seen_mistake }
   claim @tracker.has_seen_mistake == (old @tracker).has_seen_mistake
