@@ -62,8 +62,8 @@ Rules 1 to 9 cover voids as they do inspections, and `audit` and `status` as the
   `aborted NAME`, and says why on standard error. That line isn't a mistake, and isn't counted.
 - A spoiled transaction holds the dates of its inspections at once, and of those that it gets later,
   even if it's then aborted. A void's date is neither held nor held back.
-- A transaction that's on a held date is spoiled only at its `commit`. So its other dates aren't held
-  before then, or at all if it's aborted. One that's already spoiled is reported as spoiled.
+- A transaction that's on a held date is spoiled only at its `commit`. So its other dates aren't
+  held before then, or at all if it's aborted. One that's already spoiled is reported as spoiled.
 - After a mistaken line, a `void` that's malformed or isn't in an open transaction keeps its usual
   message. Any other is told that numbers may have moved, even if no inspection has its number.
 - The count is of mistaken lines, so it leaves out `the input ended without a commit` too. Like the

@@ -56,7 +56,8 @@ comment.
 
 A `record` whose CABIN has any Unicode space, U+200B or U+FEFF is a mistake, since that would be a
 second cabin that looks the same. One that's already stored under such a name can still be read and
-voided. **Other look-alikes aren't noticed,** such as a Cyrillic `С` for a `C`, or a dash for a hyphen.
+voided. **Other look-alikes aren't noticed,** such as a Cyrillic `С` for a `C`, or a dash for a
+hyphen.
 
 The exit code is 1 for a mistake in the input, 2 for a wrong command line, 3 if the store is missing
 or in use or the disk fails, 4 if the store is damaged, 101 if output couldn't be written, and 141
@@ -158,10 +159,11 @@ from that afternoon. It isn't counted as a mistake, and standard error names the
 **Mend the rounds that weren't committed, and run just those again, in order, before you trust
 `status`.** Holding dates has two limits, and in both a mended round comes after others of its date:
 - An unreadable date, such as `2027-1-5`, holds nothing.
-- Earlier commits stand, even on a date that's held later.
+- Earlier commits stand, even on a date that's held later. A new run holds no dates, so run the
+  mended rounds before any new ones.
 
-**After a run's first mistaken line, every `void` is a mistaken line too,** since a round that didn't
-commit moves the numbers of those after it:
+**After a run's first mistaken line, every `void` is a mistaken line too,** since a round that
+didn't commit moves the numbers of those after it:
 
     cabins: line 9: numbers may have moved since a mistake, so check this one with audit
 
@@ -179,10 +181,10 @@ folder.
 
 That includes a copy from just after a power cut, which may have a torn page. Such a file can't be
 told from the right one with damage in a page that was among the last to be written. So **`run` and
-`recover` refuse both,** with exit code 4, and nothing can be recorded for any cabin until a good copy
-is back. After a clean end, the other cabins can still be read by name. Damage to an earlier page
-stops only what needs that page. A power cut alone is never damage, since the log rebuilds what it
-tore.
+`recover` refuse both,** with exit code 4, and nothing can be recorded for any cabin until a good
+copy is back. After a clean end, the other cabins can still be read by name. Damage to an earlier
+page stops only what needs that page. A power cut alone is never damage, since the log rebuilds what
+it tore.
 
 These limits remain:
 - A commit keeps to one sync. So damage to the log's last writes can go unnoticed after a power cut,

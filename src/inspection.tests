@@ -10,9 +10,9 @@ expect parse("2027-01-06 ann passed a\u{1b}[2Jb") fails Mistake.bad_notes
 expect parse("2027-01-06 a\u{0}n passed") fails Mistake.bad_name
 
 // Unicode's spaces, from its own list, and the two characters of no width that the rule adds.
-const spaces =
-  "\t\n\u{b}\u{c}\r \u{85}\u{a0}\u{1680}\u{2000}\u{2001}\u{2002}\u{2003}\u{2004}\u{2005}"
-    + "\u{2006}\u{2007}\u{2008}\u{2009}\u{200a}\u{2028}\u{2029}\u{202f}\u{205f}\u{3000}\u{200b}\u{feff}"
+const spaces = "\t\n\u{b}\u{c}\r \u{85}\u{a0}\u{1680}\u{2028}\u{2029}\u{202f}\u{205f}\u{3000}"
+  + "\u{2000}\u{2001}\u{2002}\u{2003}\u{2004}\u{2005}\u{2006}\u{2007}\u{2008}\u{2009}\u{200a}"
+  + "\u{200b}\u{feff}"
 
 test "a cabin that's recorded for has no kind of space anywhere in its name" {
   space = each(spaces.char_list())

@@ -1,6 +1,6 @@
 #!/bin/sh
-# Loads 300 rounds of 1,000 inspections with --keep-going, two rounds to a date. In every third round,
-# half of the dates are mistyped, and if it's the first of its date, the second has to wait.
+# Loads 300 rounds of 1,000 inspections with --keep-going, two rounds to a date. In every third
+# round, half of the dates are mistyped. If it's the first of its date, the second has to wait.
 set -eu
 
 awk 'BEGIN {
