@@ -198,6 +198,32 @@ test "an older page file is refused even if the page that was written last is as
   expect reader.notes_of("A") fails Damaged { .. }
 }
 
+test "an older page file that a recovery has refused is still refused later" {
+  folder = store_folder()
+  var opened = open_store(folder, Settings {})
+  for cabin in ["A", "B", "C"] { opened.engine.commit_one(cabin, "one") }
+  opened.finish()
+  older = io.read("store/pages")
+  opened.engine.commit_one("A", "two")
+  opened.finish()
+
+  // A recovery with one page in memory writes B's, and leaves C's as it was.
+  (unfinished, last) = (opened.engine.begin(), opened.engine.begin())
+  opened.engine.record(last, "B", noting("two"))
+  opened.engine.record(unfinished, "C", noting("lost"))
+  opened.engine.commit(last)
+  right = io.read("store/pages")
+  io.save("store/pages", older)
+  expect open_store(folder, Settings { cache_pages: 1 }) fails Damaged { .. }
+  refused = io.read("store/pages")
+
+  io.save("store/pages", right)
+  var recovered = open_store(folder)
+  recovered.finish()
+  io.save("store/pages", refused)
+  expect open_store(folder) fails Damaged { .. }
+}
+
 test "a page that can't be read doesn't stop work on other cabins, once a later run has written" {
   folder = store_folder()
   var opened = open_store(folder)
