@@ -398,9 +398,13 @@ fn check_histories(edit model: Model, only_reads: Bool) {
 fn check_refused_at_once(worked: Model) {
   right = io.read("store/pages")
   with_each_page_file(worked, (edit model) => {
+    older = io.read("store/pages")
     check_histories(edit model, only_reads: true) catch Damaged(found) {
       expect found.what.contains("page file")
-      expect open(store_folder(), Settings {}) fails Damaged { .. }
+      expect open(store_folder(), Settings { cache_pages: 1 }) fails Damaged { .. }
+
+      // Nothing was written to it, which could make it pass for a newer file another time.
+      expect older.starts_with(io.read("store/pages"))
       io.save("store/pages", right)
     }
 
