@@ -218,7 +218,7 @@ These limits remain:
   the one before it needs.
 - **Fingerprints.** A checkpoint holds a 64-bit hash of each page as it was last written, and a page
   that's read has to match it. So an older `pages` is noticed, though it passes its checksums.
-  A command that may write first checks the pages that were written last.
+  A command that may write first checks the pages that were written last, before it replays any.
 - **Restart.** The engine takes the last complete checkpoint, and replays from the earliest position
   of its dirty pages, which is usually before the checkpoint began. Then it undoes the transactions
   that are still open. A checkpoint lists each one's pages, so undo needs no older log.

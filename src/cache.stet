@@ -80,7 +80,7 @@ pub fn open(
 // from after its transaction began, so the pages that were written before then needn't be read, and
 // damage to them is left to be found when they are. A later page that's damaged can't be told from
 // one that was torn when the file was copied.
-pub fn Cache.refuse_older_file(self, dirty: Map<PageNumber, Position>) {
+pub fn Cache.refuse_older_file(self, dirty: Set<PageNumber>) {
   var clean = @fingerprints.entry_list().filter(entry => not dirty.has(entry.key))
   clean.sort_by_int(entry => entry.value.taken_at)
 

@@ -82,6 +82,11 @@ pub fn open(folder: io.Folder, settings: Settings) -> Opened {
     checkpoint_position: last.tables.position,
   }
 
+  // Once a checkpoint is taken on an older page file, the right one no longer fits the store
+  // either. A run that will take none can leave each page to be checked as it's read.
+  ended_cleanly = start == engine.log.next and engine.tables.open.is_empty()
+  if not (settings.only_reads and ended_cleanly) { engine.refuse_older_pages(folder, start) }
+
   engine.replay(folder, start)
   log_end = engine.log.next
 
@@ -90,12 +95,6 @@ pub fn open(folder: io.Folder, settings: Settings) -> Opened {
     invariant every still_open, _ in engine.tables.open { unfinished[done..].has(still_open) }
 
     engine.abort(transaction)
-  }
-
-  // Once a checkpoint is taken on an older page file, the right one no longer fits the store
-  // either. A run that will take none can leave each page to be checked as it's read.
-  if not (settings.only_reads and engine.has_nothing_to_replay()) {
-    engine.cache.refuse_older_file(engine.tables.dirty)
   }
 
   engine.cache.inherit_pages()
@@ -108,6 +107,21 @@ pub fn open(folder: io.Folder, settings: Settings) -> Opened {
   }
 
   Opened { engine, writer, recovery }
+}
+
+// Fails if the page file may be behind in a page that the log won't rebuild. This has to come
+// before the replay, whose writes could make an older file pass for a newer one another time.
+fn Engine.refuse_older_pages(edit self, folder: io.Folder, from: Position) {
+  var rebuilt = Set.of(@tables.dirty.keys())
+  if @log.next > @tables.position {
+    wal.replay(folder, from, @log.next, (position, logged) => {
+      if position < @tables.position { return }
+      if logged is :change(number, _) { _ = rebuilt.add(number) }
+      if logged is :old_pages(taken) { @cache.add_fingerprints(taken) }
+    })
+  }
+
+  @cache.refuse_older_file(rebuilt)
 }
 
 // Redoes the log from this position to its end.
