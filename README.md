@@ -36,8 +36,10 @@ prints
 | `cabins DIR recover` | Recovers the store, as every command does, and says what that took. |
 
 `--cache-pages N` sets how many 4 KB pages stay in memory (1,024). `run --checkpoint-every N` sets
-after how many log records a checkpoint starts by itself (20,000). With `run --keep-going`, a
-mistake in the input doesn't end the run.
+after how many log records a checkpoint starts by itself (20,000).
+
+The first mistake in the input ends the run, so that no transaction commits with a part missing.
+Open transactions are aborted, and earlier commits stand. With `run --keep-going`, the run goes on.
 
 | Statement | What it does |
 |-|-|
@@ -176,15 +178,15 @@ Copy or restore the whole folder at once, while no run has it. It then opens wit
 history.
 
 If just `pages` is swapped for an older copy, a history, an audit or a status is right, or else
-reports damage to the page file, with exit code 4. Put the right file back, or restore the whole
-folder.
+reports damage to the page file, with exit code 4. The copy is accepted if the log brings it up to
+date. If not, **`run` and `recover` refuse it at once,** and nothing can be recorded for any cabin.
+After a crash, so do the other commands. After a clean end, they can still read a cabin whose pages
+are up to date. Put the right file back, or restore the whole folder.
 
 That includes a copy from just after a power cut, which may have a torn page. Such a file can't be
-told from the right one with damage in a page that was among the last to be written. So **`run` and
-`recover` refuse both,** with exit code 4, and nothing can be recorded for any cabin until a good
-copy is back. After a clean end, the other cabins can still be read by name. Damage to an earlier
-page stops only what needs that page. A power cut alone is never damage, since the log rebuilds what
-it tore.
+told from the right one with damage in a page that was among the last to be written, so **that
+damage is refused in the same way.** Damage to an earlier page stops only what needs that page. A
+power cut alone is never damage, since the log rebuilds what it tore.
 
 These limits remain:
 - A commit keeps to one sync. So damage to the log's last writes can go unnoticed after a power cut,
