@@ -56,6 +56,11 @@ A statement counts only once its line ending (LF, or CR LF) has arrived, so **a 
 needs its last newline**. A last line without one isn't run, and is a mistake unless it's blank or a
 comment.
 
+Two slips in a typed-up file aren't reported as mistakes:
+- A bare CR isn't a line ending. A file that has only those, and begins with a comment, is all one
+  comment. It records nothing, and the exit code is 0.
+- If the line break between two `record` lines is lost, the second becomes the first's notes.
+
 A `record` whose CABIN has any Unicode space, U+200B or U+FEFF is a mistake, since that would be a
 second cabin that looks the same. One that's already stored under such a name can still be read and
 voided. **Other look-alikes aren't noticed,** such as a Cyrillic `С` for a `C`, or a dash for a
@@ -176,6 +181,9 @@ you run that `void` again.
 
 Copy or restore the whole folder at once, while no run has it. It then opens with that copy's
 history.
+- **Restore a backup into an empty folder.** If it's unpacked over a newer store, that can give exit
+  code 4, or keep the newer commits.
+- **Don't tidy the `log-N` files away.** They're needed even after a clean end.
 
 If just `pages` is swapped for an older copy, a history, an audit or a status is right, or else
 reports damage to the page file, with exit code 4. The copy is accepted if the log brings it up to
