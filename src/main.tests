@@ -10,14 +10,22 @@ fn run_input(input: Str) -> CommandResult { run_command("store run", input: inpu
 
 fn run_lines(lines: [Str]) -> CommandResult { run_input(lines.map(line => "{line}\n").join("")) }
 
+// Returns the line of a pass for cabin A, as it's recorded and as a history shows it.
+fn pass_line(notes: Str) -> Text { "A 2027-01-06 ann passed {notes}\n" }
+
+// Returns a transaction named t that records the inspection on this line.
+fn one_commit(line: Str) -> Text { "begin t\nrecord t {line}commit t\n" }
+
+// Returns how a command ends if it reports these messages on standard error.
+fn with_reports(stdout: Text, messages: [Text], exit_code: Int = 1) -> CommandResult {
+  stderr = messages.map(message => "cabins: {message}\n").join("")
+  CommandResult { exit_code, stdout, stderr }
+}
+
 fn history() -> Text {
   listed = run_command("store history")
   expect listed.exit_code == 0
   listed.stdout
-}
-
-fn one_commit(notes: Str) -> Text {
-  "begin t\nrecord t A 2027-01-06 ann passed {notes}\ncommit t\n"
 }
 
 test "inspections are recorded in transactions, and read back in a later run" with scenarios {
@@ -52,11 +60,7 @@ test "a mistake stops the run, so a transaction isn't committed with a part miss
   )
   with_tool(() => {
     expect run_lines(["begin t", "record t A 2027-01-06 ann passed", line, "commit t"])
-      == CommandResult {
-        exit_code: 1,
-        stdout: "aborted t\n",
-        stderr: "cabins: line 3: {message}\n",
-      }
+      == with_reports("aborted t\n", ["line 3: {message}"])
 
     expect history() == ""
   })
@@ -64,11 +68,8 @@ test "a mistake stops the run, so a transaction isn't committed with a part miss
 
 test "a transaction that's open when the input ends is aborted" with scenarios {
   with_tool(() => {
-    expect run_lines(["begin t", "record t A 2027-01-06 ann passed"]) == CommandResult {
-      exit_code: 1,
-      stdout: "aborted t\n",
-      stderr: "cabins: the input ended without a commit of t\n",
-    }
+    expect run_lines(["begin t", "record t A 2027-01-06 ann passed"])
+      == with_reports("aborted t\n", ["the input ended without a commit of t"])
 
     expect history() == ""
   })
@@ -85,10 +86,10 @@ test "a wrong command line or a missing store is refused" with scenarios {
 test "a second run is kept out while the first has the store" with scenarios {
   with_tool(() => {
     first = start_command("store run")
-    first.type_text(one_commit(""))
+    first.type_text(one_commit(pass_line("")))
     scenarios.wait_for(1m, () => first.stdout() == "committed t\n")
     expect run_command("store history")
-      == CommandResult { exit_code: 3, stderr: "cabins: the store is in use by another run\n" }
+      == with_reports("", ["the store is in use by another run"], exit_code: 3)
     first.close_input()
     expect first.wait_for_exit(1m) == 0
   })
@@ -97,7 +98,7 @@ test "a second run is kept out while the first has the store" with scenarios {
 test "a reader keeps another out too, since each may have to recover the store" with scenarios {
   with_tool(() => {
     process = start_command("store run")
-    process.type_text(one_commit("kept"))
+    process.type_text(one_commit(pass_line("kept")))
     scenarios.wait_for(1m, () => process.stdout() == "committed t\n")
     process.signal(:kill)
 
@@ -105,8 +106,8 @@ test "a reader keeps another out too, since each may have to recover the store" 
     first = start_command("store history")
     scenarios.wait(1s)
     expect run_command("store history")
-      == CommandResult { exit_code: 3, stderr: "cabins: the store is in use by another run\n" }
-    expect first.wait_for_exit(5m) == 0 and first.stdout() == "A 2027-01-06 ann passed kept\n"
+      == with_reports("", ["the store is in use by another run"], exit_code: 3)
+    expect first.wait_for_exit(5m) == 0 and first.stdout() == pass_line("kept")
   })
 }
 
@@ -118,8 +119,8 @@ test "two runs at once act as if one came after the other" with scenarios {
       each("store run", "store history"),
       reads: ["store history"],
       busy: ["in use"],
-      first_input: one_commit("first"),
-      second_input: one_commit("second"),
+      first_input: one_commit(pass_line("first")),
+      second_input: one_commit(pass_line("second")),
     )
   })
 }
@@ -127,12 +128,14 @@ test "two runs at once act as if one came after the other" with scenarios {
 test "writes carry on during a checkpoint, and a kill then loses nothing" with scenarios {
   with_tool(() => {
     process = start_command("store run")
-    process.type_text(one_commit("before") + "begin u\nrecord u A 2027-01-06 bo passed lost\n")
+    process.type_text(
+      one_commit(pass_line("before")) + "begin u\nrecord u A 2027-01-06 bo passed lost\n"
+    )
     scenarios.wait_for(1m, () => process.stdout() == "committed t\n")
 
     // The commit needs one sync, and the checkpoint needs three.
     scenarios.set_disk_fault(:slow(10s))
-    process.type_text("checkpoint\n" + one_commit("during") + "wait\n")
+    process.type_text("checkpoint\n" + one_commit(pass_line("during")) + "wait\n")
     scenarios.wait_for(1m, () => process.stdout().count("committed") == 2)
     expect process.stdout().lines() == [
       "committed t",
@@ -143,14 +146,16 @@ test "writes carry on during a checkpoint, and a kill then loses nothing" with s
     process.signal(:kill)
     scenarios.set_disk_fault(:ok)
     expect run_command("store recover").stdout.starts_with("used checkpoint 0,")
-    expect history() == "A 2027-01-06 ann passed before\nA 2027-01-06 ann passed during\n"
+    expect history() == pass_line("before") + pass_line("during")
   })
 }
 
 test "a restart replays from before the checkpoint, and undoes what was open" with scenarios {
   with_tool(() => {
     process = start_command("store run")
-    process.type_text(one_commit("kept") + "begin u\nrecord u A 2027-01-06 bo passed lost\n")
+    process.type_text(
+      one_commit(pass_line("kept")) + "begin u\nrecord u A 2027-01-06 bo passed lost\n"
+    )
     process.type_text("checkpoint\nwait\n")
     scenarios.wait_for(1m, () => process.stdout().ends_with("checkpoints complete\n"))
     scenarios.power_loss()
@@ -160,7 +165,7 @@ test "a restart replays from before the checkpoint, and undoes what was open" wi
       "replayed the log from position 1 to 6",
       "undid 1 transaction",
     ]
-    expect history() == "A 2027-01-06 ann passed kept\n"
+    expect history() == pass_line("kept")
     expect run_command("store recover").stdout.contains("from position 8 to 8")
   })
 }
@@ -168,7 +173,7 @@ test "a restart replays from before the checkpoint, and undoes what was open" wi
 test "a checkpoint starts by itself, and completes while the session is idle" with scenarios {
   with_tool(() => {
     process = start_command("store run --checkpoint-every 4")
-    process.type_text(one_commit(""))
+    process.type_text(one_commit(pass_line("")))
     scenarios.wait(10s)
     scenarios.power_loss()
     expect run_command("store recover").stdout.starts_with("used checkpoint 1,")
@@ -178,17 +183,17 @@ test "a checkpoint starts by itself, and completes while the session is idle" wi
 test "writes carry on during a checkpoint that started by itself" with scenarios {
   with_tool(() => {
     process = start_command("store run --checkpoint-every 6")
-    process.type_text(one_commit("before"))
+    process.type_text(one_commit(pass_line("before")))
     scenarios.wait_for(1m, () => process.stdout() == "committed t\n")
 
     // The checkpoint starts after the record. It needs three syncs, and each flush needs one.
     scenarios.set_disk_fault(:slow(10s))
-    process.type_text(one_commit("during"))
+    process.type_text(one_commit(pass_line("during")))
     scenarios.wait_for(1m, () => process.stdout().count("committed") == 2)
     process.signal(:kill)
     scenarios.set_disk_fault(:ok)
     expect run_command("store recover").stdout.starts_with("used checkpoint 0,")
-    expect history() == "A 2027-01-06 ann passed before\nA 2027-01-06 ann passed during\n"
+    expect history() == pass_line("before") + pass_line("during")
   })
 }
 
@@ -196,7 +201,7 @@ test "wait is for the last checkpoint that was started, even if others were in l
     with scenarios {
   with_tool(() => {
     process = start_command("store run")
-    process.type_text(one_commit("kept"))
+    process.type_text(one_commit(pass_line("kept")))
     scenarios.wait_for(1m, () => process.stdout() == "committed t\n")
     scenarios.set_disk_fault(:slow(1s))
     process.type_text("checkpoint\n".repeat(4) + "wait\n")
@@ -210,10 +215,10 @@ test "wait is for the last checkpoint that was started, even if others were in l
 test "a run leaves nothing to replay however its input ends, and reading adds no checkpoint"
     with scenarios {
   with_tool(() => {
-    _ = run_command("store run", input: one_commit("kept") + each("", "checkpoint\n", "mistake\n"))
+    _ = run_input(one_commit(pass_line("kept")) + each("", "checkpoint\n", "mistake\n"))
     recovered = run_command("store recover")
     expect recovered.stdout.contains("from position 4 to 4")
-    expect history() == "A 2027-01-06 ann passed kept\n"
+    expect history() == pass_line("kept")
     expect run_command("store recover") == recovered
   })
 }
@@ -221,13 +226,13 @@ test "a run leaves nothing to replay however its input ends, and reading adds no
 test "a checkpoint that fails ends the run, and is never called complete" with scenarios {
   with_tool(() => {
     process = start_command("store run")
-    process.type_text(one_commit("kept"))
+    process.type_text(one_commit(pass_line("kept")))
     scenarios.wait_for(1m, () => process.stdout() == "committed t\n")
     scenarios.main_host().edit_disk(disk => disk.failing_syncs = 1)
     process.type_text(each("checkpoint\n", "checkpoint\nwait\n"))
     expect process.wait_for_exit(1m) == 3
     expect process.stderr().contains("store/pages") and not process.stdout().contains("complete")
-    expect history() == "A 2027-01-06 ann passed kept\n"
+    expect history() == pass_line("kept")
   })
 }
 
@@ -292,10 +297,10 @@ test "whatever fails during a recovery, the next one gives the same history" wit
 test "a transaction happens whole or not at all, even if its recovery fails too" with scenarios {
   set_time_limit(120s)
   with_tool(() => {
-    expect run_command("store run", input: one_commit("first")).exit_code == 0
+    expect run_input(one_commit(pass_line("first"))).exit_code == 0
     check_all_or_nothing(
       "store --cache-pages 1 run --checkpoint-every 3",
-      input: one_commit("x".repeat(5000)),
+      input: one_commit(pass_line("x".repeat(5000))),
       reads: ["store history"],
       ignored_files: ["store", "store/watermark"],  // A second try ends at a later position.
     )
@@ -305,7 +310,7 @@ test "a transaction happens whole or not at all, even if its recovery fails too"
 test "a damaged file is reported, unless the history is still right" (file: u8, position: u16)
     with scenarios {
   with_tool(() => {
-    expect run_command("store run", input: busy_script).exit_code == 0
+    expect run_input(busy_script).exit_code == 0
     paths = scenarios.main_host().edit_disk(disk => disk.files.keys())
     path = paths[Int(file) % paths.size]
     var contents = scenarios.read_file_bytes(path) else panic("it was listed")
@@ -326,7 +331,7 @@ test "a folder that isn't a store is left alone" with scenarios {
   with_tool(() => {
     scenarios.write_file("empty/readme", "")
     expect run_command("empty history")
-      == CommandResult { exit_code: 3, stderr: "cabins: there's no store in empty\n" }
+      == with_reports("", ["there's no store in empty"], exit_code: 3)
 
     path = each("book/pages", "book/watermark")
     scenarios.write_file(path, "chapter one")
@@ -337,7 +342,7 @@ test "a folder that isn't a store is left alone" with scenarios {
 
 test "recover names a half-written checkpoint, and uses the one before it" with scenarios {
   with_tool(() => {
-    expect run_command("store run", input: one_commit("kept")).exit_code == 0
+    expect run_input(one_commit(pass_line("kept"))).exit_code == 0
     path = "store/checkpoint-0000000000000001"
     whole = scenarios.read_file_bytes(path) else panic("a run ends with a checkpoint")
     scenarios.write_file(path, whole[..whole.size / 2])
@@ -347,7 +352,7 @@ test "recover names a half-written checkpoint, and uses the one before it" with 
       "replayed the log from position 0 to 4",
       "undid 0 transactions",
     ]
-    expect history() == "A 2027-01-06 ann passed kept\n"
+    expect history() == pass_line("kept")
   })
 }
 
@@ -362,7 +367,7 @@ test "a commit is of the transaction that it names, and a name can be used again
     process.type_text("commit {kept}\nbegin {kept}\nrecord {kept} A 2027-01-06 ann passed again\n")
     process.type_text("abort {other}\nhistory\n")
     scenarios.wait_for(1m, () => process.stdout().contains("inspection"))
-    listed = "A 2027-01-06 ann passed {kept}\n"
+    listed = pass_line(kept)
     expect process.stdout() == "committed {kept}\naborted {other}\n{listed}1 inspection\n"
     scenarios.power_loss()
     expect history() == listed
@@ -373,11 +378,11 @@ test "a log whose end is damaged after a kill isn't taken for one that the kill 
     with scenarios {
   // With one page in memory, the second record sends the first to the log and the page file.
   input = each(
-    one_commit("second"),
+    one_commit(pass_line("second")),
     "begin u\nrecord u A 2027-01-06 bo passed lost\nrecord u B 2027-01-06 bo passed lost\n",
   )
   with_tool(() => {
-    expect run_command("store run", input: one_commit("first")).exit_code == 0
+    expect run_input(one_commit(pass_line("first"))).exit_code == 0
     process = start_command("store --cache-pages 1 run")
     process.type_text(input + "history C\n")
     scenarios.wait_for(1m, () => process.stdout().ends_with("0 inspections\n"))
@@ -392,30 +397,31 @@ test "a log whose end is damaged after a kill isn't taken for one that the kill 
       scenarios.remove_file(path)
     }
 
-    expect run_command("store history") == CommandResult {
+    expect run_command("store history") == with_reports(
+      "",
+      ["the store is damaged: the log has no record at position 4"],
       exit_code: 4,
-      stderr: "cabins: the store is damaged: the log has no record at position 4\n",
-    }
+    )
   })
 }
 
-fn cut_off_at(line_number: Int, stdout: Text) -> CommandResult {
-  stderr = "cabins: line {line_number}: the last line has no line ending\n"
-  CommandResult { exit_code: 1, stdout, stderr }
-}
+const cut_off = "the last line has no line ending"
 
 test "a last line with no ending is a mistake, unless it's blank or a comment" with scenarios {
   worn = "C-12 2027-01-06 ann failed grip worn"
   with_tool(() => {
     both = "begin t1\nbegin t12\nrecord t1 C-12 2027-01-06 bo passed\nrecord t12 {worn}\n"
-    expect run_input(both + "commit t1") == cut_off_at(5, "aborted t1\naborted t12\n")
+    expect run_input(both + "commit t1")
+      == with_reports("aborted t1\naborted t12\n", ["line 5: {cut_off}"])
     expect history() == ""
 
     first = "begin a\r\nrecord a {worn}\r\ncommit a\r\n\r\n"
     expect run_input(first + "begin b\r\nrecord b C-12 2027-01-07 bo passed\r\ncommit b\r")
-      == cut_off_at(7, "committed a\naborted b\n")
-    expect run_input("history C-12\nhistory C-1") == cut_off_at(2, "{worn}\n1 inspection\n")
-    expect run_input("begin c\nrecord c C-13 2027-01") == cut_off_at(2, "aborted c\n")
+      == with_reports("committed a\naborted b\n", ["line 7: {cut_off}"])
+    expect run_input("history C-12\nhistory C-1")
+      == with_reports("{worn}\n1 inspection\n", ["line 2: {cut_off}"])
+    expect run_input("begin c\nrecord c C-13 2027-01")
+      == with_reports("aborted c\n", ["line 2: {cut_off}"])
 
     expect run_input("begin d\nrecord d C-13 2027-01-07 ann passed\ncommit d\n# end of the round")
       == CommandResult { stdout: "committed d\n" }
@@ -448,8 +454,9 @@ test "input that's cut at any byte does just what its whole lines do" with scena
   with_tool(() => {
     expected = run_command("whole run", input: whole)
     expect not expected.stderr.contains("line")
+    refused = with_reports(expected.stdout, ["line {count + 1}: {cut_off}"])
     expect run_command("store run", input: concat([whole, rest]))
-      == if is_skipped { expected } else { cut_off_at(count + 1, expected.stdout) }
+      == if is_skipped { expected } else { refused }
     expect history() == if count > 8 { "A 2027-01-06 ann failed usé\n" } else { "" }
   })
 }
@@ -471,7 +478,7 @@ fn check_older_file_is_refused(older: [u8], right_history: Str, cabin: Str = "C-
   expect blames_page_file(run_command("store status 2027-01-06"))
   expect blames_page_file(run_command("store recover"))
   expect blames_page_file(run_input("checkpoint\nwait\n".repeat(2)))
-  expect blames_page_file(run_input(one_commit("another cabin")))
+  expect blames_page_file(run_input(one_commit(pass_line("another cabin"))))
   expect blames_page_file(run_command("store history {cabin}"))
 
   scenarios.write_file("store/pages", right)
@@ -481,9 +488,9 @@ fn check_older_file_is_refused(older: [u8], right_history: Str, cabin: Str = "C-
 test "an older page file doesn't hide a committed inspection" with scenarios {
   (passed, failed) = ("C-12 2027-01-05 ann passed\n", "C-12 2027-01-06 ann failed grip worn\n")
   with_tool(() => {
-    expect run_input("begin t\nrecord t {passed}commit t\n").exit_code == 0
+    expect run_input(one_commit(passed)).exit_code == 0
     older = page_file()
-    expect run_input("begin t\nrecord t {failed}commit t\n").exit_code == 0
+    expect run_input(one_commit(failed)).exit_code == 0
     check_older_file_is_refused(older, passed + failed)
   })
 }
@@ -502,21 +509,19 @@ test "an older page file doesn't bring back an aborted inspection" with scenario
   })
 }
 
-fn add(inspected: Str) -> CommandResult { run_input("begin t\nrecord t {inspected}commit t\n") }
-
 test "an older page file with a torn page is refused, so the right one still fits" with scenarios {
   (a_passed, b_passed) = ("A 2027-01-04 ann passed\n", "B 2027-01-04 ann passed\n")
   a_failed = "A 2027-01-05 ann failed {"x".repeat(700)}\n"
   with_tool(() => {
-    expect add(a_passed).exit_code == 0 and add(b_passed).exit_code == 0
+    for line in [a_passed, b_passed] { expect run_input(one_commit(line)).exit_code == 0 }
     older = page_file()
-    expect add(a_failed).exit_code == 0
+    expect run_input(one_commit(a_failed)).exit_code == 0
     right = page_file()
 
     // Of the last write of A's page, only the first sector reached the disk.
     scenarios.write_file("store/pages", concat([right[..512], older[512..]]))
     expect blames_page_file(run_command("store recover"))
-    expect blames_page_file(add("B 2027-01-06 bo failed\n"))
+    expect blames_page_file(run_input(one_commit("B 2027-01-06 bo failed\n")))
     scenarios.write_file("store/pages", right)
     expect history() == a_passed + a_failed + b_passed
   })
@@ -534,7 +539,6 @@ const old_history = """
   """
 
 const new_inspection = "B 2027-01-07 bo passed\n"
-const new_commit = "begin t\nrecord t {new_inspection}commit t\n"
 
 fn write_old_store(kind: Str) {
   for (path, contents) in old_files {
@@ -550,7 +554,7 @@ test "an old store has its history, and all of its pages are guarded from its ne
     write_old_store(each("ended", "killed"))
     if each(false, true) { expect history() == old_history }
     process = start_command("store --cache-pages 1 run")
-    process.type_text(new_commit)
+    process.type_text(one_commit(new_inspection))
     scenarios.wait_for(1m, () => process.stdout() == "committed t\n")
     if each(false, true) {
       scenarios.power_loss()
@@ -580,7 +584,9 @@ test "whatever fails in the first run on an old store, nothing is lost or called
   set_time_limit(120s)
   with_tool(() => {
     write_old_store(each("ended", "killed"))
-    ran = simulate(() => run_command("store --cache-pages 1 run", input: new_commit))
+    ran = simulate(
+      () => run_command("store --cache-pages 1 run", input: one_commit(new_inspection))
+    )
     recovered = history()
     expect recovered == old_history + new_inspection
       or (ran.stdout == "" and recovered == old_history)
@@ -606,7 +612,7 @@ test "an old store's damaged page can be mended later, but not by an older one" 
     write_old_store("ended")
     right = page_file()
     scenarios.write_file("store/pages", concat([right[..100], "?", right[101..]]))
-    expect run_input(new_commit) == CommandResult { stdout: "committed t\n" }
+    expect run_input(one_commit(new_inspection)) == CommandResult { stdout: "committed t\n" }
 
     later_pages = copy page_file()[4096..]
     scenarios.write_file("store/pages", concat([older_pages[..4096], later_pages]))
@@ -638,7 +644,9 @@ test "an old store is numbered in history order, and what's added in commit orde
     write_old_store(each(old_stores))
     if each(false, true) { expect audit() == old_audit }
     process = start_command("store run")
-    process.type_text("begin u\nrecord u B 2027-01-07 cy failed\n{new_commit}commit u\n")
+    process.type_text(
+      "begin u\nrecord u B 2027-01-07 cy failed\n{one_commit(new_inspection)}commit u\n"
+    )
     scenarios.wait_for(1m, () => process.stdout().ends_with("committed u\n"))
     if each(false, true) {
       scenarios.power_loss()
@@ -669,15 +677,11 @@ test "a void that's malformed or not allowed is a mistake like any other" with s
   )
   with_tool(() => {
     voided = "begin t\nvoid t A 1 2027-01-07 bo wrong\ncommit t\n"
-    expect run_input(one_commit("kept").repeat(3) + voided).exit_code == 0
+    expect run_input(one_commit(pass_line("kept")).repeat(3) + voided).exit_code == 0
     expect run_lines(["begin t", "void t A 2 2027-01-07 bo wrong", "void {operands}", "commit t"])
-      == CommandResult {
-        exit_code: 1,
-        stdout: "aborted t\n",
-        stderr: "cabins: line 3: {message}\n",
-      }
+      == with_reports("aborted t\n", ["line 3: {message}"])
 
-    expect history() == "A 2027-01-06 ann passed kept\n".repeat(2)
+    expect history() == pass_line("kept").repeat(2)
   })
 }
 
@@ -694,7 +698,7 @@ test "a correction happens whole or not at all, even if its recovery fails too" 
   // A second try is refused if the first committed, so its checkpoints are at other positions.
   checkpoints = List.filled_by(9, number => "store/checkpoint-{number.zero_pad(16)}")
   with_tool(() => {
-    expect run_input(one_commit("")).exit_code == 0
+    expect run_input(one_commit(pass_line(""))).exit_code == 0
     check_all_or_nothing(
       "store --cache-pages 1 run --checkpoint-every 3",
       input: correction,
@@ -706,7 +710,12 @@ test "a correction happens whole or not at all, even if its recovery fails too" 
 
 test "an older page file doesn't bring back a voided inspection" with scenarios {
   with_tool(() => {
-    if each(false, true) { write_old_store("ended") } else { _ = run_input(one_commit("")) }
+    if each(false, true) {
+      write_old_store("ended")
+    } else {
+      _ = run_input(one_commit(pass_line("")))
+    }
+
     (older, before) = (page_file(), history())
     expect run_lines(["begin t", "void t A 1 2027-01-07 bo wrong", "commit t"]).exit_code == 0
     check_older_file_is_refused(older, before.cut('\n').1 else panic("it had a line"), "A")
@@ -793,23 +802,16 @@ test "a few days of numbers, voids and morning lists" with scenarios {
       "void r C-13 1 2027-01-07 cy not done",
       "commit q",
     ])
-      == CommandResult {
-        exit_code: 1,
-        stdout: "aborted p\naborted q\naborted r\n",
-        stderr: "cabins: line 7: inspection 1 of C-13 is being voided by q\n",
-      }
+      == with_reports("aborted p\naborted q\naborted r\n", [
+        "line 7: inspection 1 of C-13 is being voided by q",
+      ])
 
     expect run_lines([
       "begin t",
       "record t C-13 2027-01-07 ann passed",
       "void t C-13 2 2027-01-07 ann too soon",
       "commit t",
-    ])
-      == CommandResult {
-        exit_code: 1,
-        stdout: "aborted t\n",
-        stderr: "cabins: line 3: C-13 has no inspection 2\n",
-      }
+    ]) == with_reports("aborted t\n", ["line 3: C-13 has no inspection 2"])
 
     expect run_lines([
       "begin late",
@@ -826,11 +828,9 @@ test "a few days of numbers, voids and morning lists" with scenarios {
       "void again C-12 1 2027-01-07 ann wrong cabin",
       "commit again",
     ])
-      == CommandResult {
-        exit_code: 1,
-        stdout: "committed late\ncommitted typo\naborted again\n",
-        stderr: "cabins: line 12: inspection 1 of C-12 is already voided\n",
-      }
+      == with_reports("committed late\ncommitted typo\naborted again\n", [
+        "line 12: inspection 1 of C-12 is already voided",
+      ])
 
     expect run_command("store status 2027-01-07") == CommandResult {
       stdout: """
@@ -874,12 +874,10 @@ test "a bad DATE or DAYS is a mistake in a statement, and a wrong command line" 
     (" 2027-01-06 1 2", bad_days),
   )
   with_tool(() => {
-    expect run_input(one_commit("") + "status 2027-01-06 9999\nstatus{operands}\n")
-      == CommandResult {
-        exit_code: 1,
-        stdout: "committed t\nA cleared 1 2027-01-06 ann passed\n1 cabin\n",
-        stderr: "cabins: line 5: expected {expected}\n",
-      }
+    expect run_input(one_commit(pass_line("")) + "status 2027-01-06 9999\nstatus{operands}\n")
+      == with_reports("committed t\nA cleared 1 2027-01-06 ann passed\n1 cabin\n", [
+        "line 5: expected {expected}",
+      ])
 
     refused = run_command("store status{operands}")
     expect refused.exit_code == 2 and refused.stdout == ""
@@ -887,11 +885,6 @@ test "a bad DATE or DAYS is a mistake in a statement, and a wrong command line" 
 }
 
 fn keep_going(input: [u8]) -> CommandResult { run_command("store run --keep-going", input: input) }
-
-fn with_reports(stdout: Text, messages: [Text]) -> CommandResult {
-  stderr = messages.map(message => "cabins: {message}\n").join("")
-  CommandResult { exit_code: 1, stdout, stderr }
-}
 
 fn not_committed(name: Str) -> Text {
   "{name} wasn't committed, since a mistaken line may have been part of it"
@@ -1133,7 +1126,7 @@ test "going on never commits half a correction, and it can be made again" with s
     ("passed", "pased", "line 3: expected the outcome: passed or failed"),
   )
   with_tool(() => {
-    expect run_input(one_commit("")).exit_code == 0
+    expect run_input(one_commit(pass_line(""))).exit_code == 0
     before = audit()
     expect keep_going("{correction.replace(right, wrong)}audit\n")
       == with_reports("aborted fix\n{before}1 inspection\n", [
@@ -1204,7 +1197,7 @@ test "after a mistake, every void is one too, and spoils what's open" with scena
     ("t A 1 2027-01-07 bo", "expected a reason"),
   )
   with_tool(() => {
-    expect run_input(one_commit("kept")).exit_code == 0
+    expect run_input(one_commit(pass_line("kept"))).exit_code == 0
     expect keep_going("status\nbegin t\nbegin v\nvoid {operands}\ncommit t\ncommit v\n")
       == with_reports("aborted t\naborted v\n", [
         "line 1: {expected_date}",
@@ -1214,7 +1207,7 @@ test "after a mistake, every void is one too, and spoils what's open" with scena
         "2 mistakes",
       ])
 
-    expect history() == "A 2027-01-06 ann passed kept\n"
+    expect history() == pass_line("kept")
   })
 }
 
@@ -1222,12 +1215,14 @@ test "a mistake is reported at once, and a later disk error ends the run with no
     with scenarios {
   with_tool(() => {
     process = start_command("store run --keep-going")
-    process.type_text(one_commit("kept") + "status\n")
+    process.type_text(one_commit(pass_line("kept")) + "status\n")
     scenarios.wait_for(1m, () => process.stderr() == "cabins: line 4: {expected_date}\n")
 
     // The sync that fails is a commit's, a checkpoint's or the final checkpoint's.
     scenarios.main_host().edit_disk(disk => disk.failing_syncs = 1)
-    process.type_text(each(one_commit("") + "status\n", "checkpoint\nwait\nstatus\n", "\n"))
+    process.type_text(
+      each(one_commit(pass_line("")) + "status\n", "checkpoint\nwait\nstatus\n", "\n")
+    )
     process.close_input()
     expect process.wait_for_exit(1m) == 3
     expect process.stderr().lines() is [_, last] and last.contains("store/")
@@ -1240,7 +1235,7 @@ test "damage ends a run that keeps going, with no count" with scenarios {
     write_old_store("ended")
     right = page_file()
     scenarios.write_file("store/pages", concat([right[..100], "?", right[101..]]))
-    ran = keep_going("status\nhistory A\nstatus\n{new_commit}")
+    ran = keep_going("status\nhistory A\nstatus\n{one_commit(new_inspection)}")
     expect ran.exit_code == 4 and ran.stdout == ""
     expect ran.stderr.lines() is [first, last]
       and first == "cabins: line 1: {expected_date}"
@@ -1267,7 +1262,13 @@ test "whatever fails while going on, a spoiled transaction never shows" with sce
 }
 
 test "input with no mistake does the same with --keep-going as without" with scenarios {
-  input = each(busy_script, fragile_lines.join(""), one_commit("") + correction, "begin t\n", "")
+  input = each(
+    busy_script,
+    fragile_lines.join(""),
+    one_commit(pass_line("")) + correction,
+    "begin t\n",
+    "",
+  )
   with_tool(() => {
     expect keep_going(input) == run_command("plain run", input: input)
     expect audit() == run_command("plain audit").stdout
