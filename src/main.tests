@@ -1,7 +1,7 @@
 // These tests run the real main on a simulated machine.
 import random
 import server/scenarios {
-  CommandResult, check_all_or_nothing, check_concurrent, run_command, start_command,
+  CommandResult, HostProcess, check_all_or_nothing, check_concurrent, run_command, start_command,
 }
 
 fn with_tool(scene: fn()) { scenarios.run(main, autostart: false, scene) }
@@ -22,10 +22,50 @@ fn with_reports(stdout: Text, messages: [Text], exit_code: Int = 1) -> CommandRe
   CommandResult { exit_code, stdout, stderr }
 }
 
-fn history() -> Text {
-  listed = run_command("store history")
-  expect listed.exit_code == 0
-  listed.stdout
+fn output_of(command: Str) -> Text {
+  ran = run_command(command)
+  expect ran.exit_code == 0
+  ran.stdout
+}
+
+fn history() -> Text { output_of("store history") }
+
+fn audit() -> Text { output_of("store audit") }
+
+// Types into a running command, and waits until what it prints in return ends with this reply.
+fn type_until(process: HostProcess, input: Str, reply: Str) {
+  seen = process.stdout().size
+  process.type_text(input)
+  expect scenarios.becomes_true(1m, () => process.stdout()[seen..].ends_with(reply))
+}
+
+// Starts a run, has it commit the inspection on this line, and leaves it waiting for more.
+fn start_and_commit(command: Str, line: Str) -> HostProcess {
+  process = start_command(command)
+  type_until(process, one_commit(line), "committed t\n")
+  process
+}
+
+fn end_cleanly(process: HostProcess) {
+  process.close_input()
+  expect process.wait_for_exit(1m) == 0
+}
+
+fn fail_next_sync() {
+  scenarios.main_host().edit_disk(disk => disk.failing_syncs = 1)
+}
+
+fn stored_paths() -> List<Text> { scenarios.main_host().edit_disk(disk => disk.files.keys()) }
+
+fn page_file() -> List<u8> {
+  scenarios.read_file_bytes("store/pages") else panic("a run makes the page file")
+}
+
+fn put_page_file(contents: [u8]) { scenarios.write_file("store/pages", contents) }
+
+fn damage_first_page() {
+  right = page_file()
+  put_page_file(concat([right[..100], "?", right[101..]]))
 }
 
 test "inspections are recorded in transactions, and read back in a later run" with scenarios {
@@ -85,21 +125,16 @@ test "a wrong command line or a missing store is refused" with scenarios {
 
 test "a second run is kept out while the first has the store" with scenarios {
   with_tool(() => {
-    first = start_command("store run")
-    first.type_text(one_commit(pass_line("")))
-    scenarios.wait_for(1m, () => first.stdout() == "committed t\n")
+    first = start_and_commit("store run", pass_line(""))
     expect run_command("store history")
       == with_reports("", ["the store is in use by another run"], exit_code: 3)
-    first.close_input()
-    expect first.wait_for_exit(1m) == 0
+    end_cleanly(first)
   })
 }
 
 test "a reader keeps another out too, since each may have to recover the store" with scenarios {
   with_tool(() => {
-    process = start_command("store run")
-    process.type_text(one_commit(pass_line("kept")))
-    scenarios.wait_for(1m, () => process.stdout() == "committed t\n")
+    process = start_and_commit("store run", pass_line("kept"))
     process.signal(:kill)
 
     scenarios.set_disk_fault(:slow(10s))
@@ -125,18 +160,16 @@ test "two runs at once act as if one came after the other" with scenarios {
   })
 }
 
+const left_open = "begin u\nrecord u A 2027-01-06 bo passed lost\n"
+
 test "writes carry on during a checkpoint, and a kill then loses nothing" with scenarios {
   with_tool(() => {
     process = start_command("store run")
-    process.type_text(
-      one_commit(pass_line("before")) + "begin u\nrecord u A 2027-01-06 bo passed lost\n"
-    )
-    scenarios.wait_for(1m, () => process.stdout() == "committed t\n")
+    type_until(process, one_commit(pass_line("before")) + left_open, "committed t\n")
 
     // The commit needs one sync, and the checkpoint needs three.
     scenarios.set_disk_fault(:slow(10s))
-    process.type_text("checkpoint\n" + one_commit(pass_line("during")) + "wait\n")
-    scenarios.wait_for(1m, () => process.stdout().count("committed") == 2)
+    type_until(process, "checkpoint\n{one_commit(pass_line("during"))}wait\n", "committed t\n")
     expect process.stdout().lines() == [
       "committed t",
       "checkpoint 1 began at position 6: 1 open transaction, 1 dirty page",
@@ -153,11 +186,8 @@ test "writes carry on during a checkpoint, and a kill then loses nothing" with s
 test "a restart replays from before the checkpoint, and undoes what was open" with scenarios {
   with_tool(() => {
     process = start_command("store run")
-    process.type_text(
-      one_commit(pass_line("kept")) + "begin u\nrecord u A 2027-01-06 bo passed lost\n"
-    )
-    process.type_text("checkpoint\nwait\n")
-    scenarios.wait_for(1m, () => process.stdout().ends_with("checkpoints complete\n"))
+    process.type_text(one_commit(pass_line("kept")) + left_open)
+    type_until(process, "checkpoint\nwait\n", "checkpoints complete\n")
     scenarios.power_loss()
 
     expect run_command("store recover").stdout.lines() == [
@@ -182,14 +212,11 @@ test "a checkpoint starts by itself, and completes while the session is idle" wi
 
 test "writes carry on during a checkpoint that started by itself" with scenarios {
   with_tool(() => {
-    process = start_command("store run --checkpoint-every 6")
-    process.type_text(one_commit(pass_line("before")))
-    scenarios.wait_for(1m, () => process.stdout() == "committed t\n")
+    process = start_and_commit("store run --checkpoint-every 6", pass_line("before"))
 
     // The checkpoint starts after the record. It needs three syncs, and each flush needs one.
     scenarios.set_disk_fault(:slow(10s))
-    process.type_text(one_commit(pass_line("during")))
-    scenarios.wait_for(1m, () => process.stdout().count("committed") == 2)
+    type_until(process, one_commit(pass_line("during")), "committed t\n")
     process.signal(:kill)
     scenarios.set_disk_fault(:ok)
     expect run_command("store recover").stdout.starts_with("used checkpoint 0,")
@@ -200,12 +227,9 @@ test "writes carry on during a checkpoint that started by itself" with scenarios
 test "wait is for the last checkpoint that was started, even if others were in line"
     with scenarios {
   with_tool(() => {
-    process = start_command("store run")
-    process.type_text(one_commit(pass_line("kept")))
-    scenarios.wait_for(1m, () => process.stdout() == "committed t\n")
+    process = start_and_commit("store run", pass_line("kept"))
     scenarios.set_disk_fault(:slow(1s))
-    process.type_text("checkpoint\n".repeat(4) + "wait\n")
-    scenarios.wait_for(1m, () => process.stdout().ends_with("checkpoints complete\n"))
+    type_until(process, "checkpoint\n".repeat(4) + "wait\n", "checkpoints complete\n")
     scenarios.set_disk_fault(:ok)
     scenarios.power_loss()
     expect run_command("store recover").stdout.starts_with("used checkpoint 4,")
@@ -225,10 +249,8 @@ test "a run leaves nothing to replay however its input ends, and reading adds no
 
 test "a checkpoint that fails ends the run, and is never called complete" with scenarios {
   with_tool(() => {
-    process = start_command("store run")
-    process.type_text(one_commit(pass_line("kept")))
-    scenarios.wait_for(1m, () => process.stdout() == "committed t\n")
-    scenarios.main_host().edit_disk(disk => disk.failing_syncs = 1)
+    process = start_and_commit("store run", pass_line("kept"))
+    fail_next_sync()
     process.type_text(each("checkpoint\n", "checkpoint\nwait\n"))
     expect process.wait_for_exit(1m) == 3
     expect process.stderr().contains("store/pages") and not process.stdout().contains("complete")
@@ -265,18 +287,22 @@ fn history_after(commits: Int) -> Text {
   listed
 }
 
+// Returns true if a run of the script that gave these replies may leave this history. A commit may
+// be durable before its reply is printed.
+fn fits_replies(recovered: Str, replies: Str) -> Bool {
+  acknowledged = replies.count("committed")
+  recovered == history_after(acknowledged)
+    or (acknowledged < 2 and recovered == history_after(acknowledged + 1))
+}
+
 test "whatever fails, what was acknowledged is kept, and nothing unfinished shows" with scenarios {
   set_time_limit(120s)
   with_tool(() => {
     expect run_lines([]).exit_code == 0
     ran = simulate(() => run_command("store --cache-pages 1 run", input: busy_script))
-    acknowledged = ran.stdout.count("committed")
-    if ran.exit_code == 0 { expect acknowledged == 2 }
-
-    // A commit may be durable before its reply is printed.
+    if ran.exit_code == 0 { expect ran.stdout.count("committed") == 2 }
     recovered = history()
-    expect recovered == history_after(acknowledged)
-      or (acknowledged < 2 and recovered == history_after(acknowledged + 1))
+    expect fits_replies(recovered, ran.stdout)
     scenarios.power_loss()
     expect history() == recovered
   })
@@ -286,8 +312,7 @@ test "whatever fails during a recovery, the next one gives the same history" wit
   set_time_limit(120s)
   with_tool(() => {
     process = start_command("store --cache-pages 1 run")
-    process.type_text(busy_script.replace("abort u", ""))
-    scenarios.wait_for(1m, () => process.stdout().contains("committed t2"))
+    type_until(process, busy_script.replace("abort u", ""), "committed t2\n")
     process.signal(:kill)
     _ = simulate(() => run_command("store --cache-pages 1 recover"))
     expect history() == history_after(2)
@@ -311,7 +336,7 @@ test "a damaged file is reported, unless the history is still right" (file: u8, 
     with scenarios {
   with_tool(() => {
     expect run_input(busy_script).exit_code == 0
-    paths = scenarios.main_host().edit_disk(disk => disk.files.keys())
+    paths = stored_paths()
     path = paths[Int(file) % paths.size]
     var contents = scenarios.read_file_bytes(path) else panic("it was listed")
     contents[Int(position) % contents.size] ^= 1
@@ -365,8 +390,7 @@ test "a commit is of the transaction that it names, and a name can be used again
     }
 
     process.type_text("commit {kept}\nbegin {kept}\nrecord {kept} A 2027-01-06 ann passed again\n")
-    process.type_text("abort {other}\nhistory\n")
-    scenarios.wait_for(1m, () => process.stdout().contains("inspection"))
+    type_until(process, "abort {other}\nhistory\n", "1 inspection\n")
     listed = pass_line(kept)
     expect process.stdout() == "committed {kept}\naborted {other}\n{listed}1 inspection\n"
     scenarios.power_loss()
@@ -384,8 +408,7 @@ test "a log whose end is damaged after a kill isn't taken for one that the kill 
   with_tool(() => {
     expect run_input(one_commit(pass_line("first"))).exit_code == 0
     process = start_command("store --cache-pages 1 run")
-    process.type_text(input + "history C\n")
-    scenarios.wait_for(1m, () => process.stdout().ends_with("0 inspections\n"))
+    type_until(process, input + "history C\n", "0 inspections\n")
     process.signal(:kill)
 
     path = "store/log-0000000000000004"
@@ -461,10 +484,6 @@ test "input that's cut at any byte does just what its whole lines do" with scena
   })
 }
 
-fn page_file() -> List<u8> {
-  scenarios.read_file_bytes("store/pages") else panic("a run makes the page file")
-}
-
 fn blames_page_file(ran: CommandResult) -> Bool {
   ran.exit_code == 4 and ran.stdout == "" and ran.stderr.contains("page file")
 }
@@ -472,7 +491,7 @@ fn blames_page_file(ran: CommandResult) -> Bool {
 // Puts an older page file in the store, tries every command on it, and puts the right one back.
 fn check_older_file_is_refused(older: [u8], right_history: Str, cabin: Str = "C-12") {
   right = page_file()
-  scenarios.write_file("store/pages", older)
+  put_page_file(older)
   expect blames_page_file(run_command("store history"))
   expect blames_page_file(run_command("store audit"))
   expect blames_page_file(run_command("store status 2027-01-06"))
@@ -481,7 +500,7 @@ fn check_older_file_is_refused(older: [u8], right_history: Str, cabin: Str = "C-
   expect blames_page_file(run_input(one_commit(pass_line("another cabin"))))
   expect blames_page_file(run_command("store history {cabin}"))
 
-  scenarios.write_file("store/pages", right)
+  put_page_file(right)
   expect history() == right_history
 }
 
@@ -499,12 +518,13 @@ test "an older page file doesn't bring back an aborted inspection" with scenario
   with_tool(() => {
     process = start_command("store run")
     process.type_text("begin t\nrecord t C-12 2027-01-05 bo passed\n")
-    process.type_text("checkpoint\nwait\n".repeat(2))
-    scenarios.wait_for(1m, () => process.stdout().count("checkpoints complete") == 2)
+    for _ in 0..2 {
+      type_until(process, "checkpoint\nwait\n", "checkpoints complete\n")
+    }
+
     older = page_file()
     process.type_text("abort t\n")
-    process.close_input()
-    expect process.wait_for_exit(1m) == 0
+    end_cleanly(process)
     check_older_file_is_refused(older, "")
   })
 }
@@ -519,10 +539,10 @@ test "an older page file with a torn page is refused, so the right one still fit
     right = page_file()
 
     // Of the last write of A's page, only the first sector reached the disk.
-    scenarios.write_file("store/pages", concat([right[..512], older[512..]]))
+    put_page_file(concat([right[..512], older[512..]]))
     expect blames_page_file(run_command("store recover"))
     expect blames_page_file(run_input(one_commit("B 2027-01-06 bo failed\n")))
-    scenarios.write_file("store/pages", right)
+    put_page_file(right)
     expect history() == a_passed + a_failed + b_passed
   })
 }
@@ -553,30 +573,26 @@ test "an old store has its history, and all of its pages are guarded from its ne
   with_tool(() => {
     write_old_store(each("ended", "killed"))
     if each(false, true) { expect history() == old_history }
-    process = start_command("store --cache-pages 1 run")
-    process.type_text(one_commit(new_inspection))
-    scenarios.wait_for(1m, () => process.stdout() == "committed t\n")
-    if each(false, true) {
-      scenarios.power_loss()
-    } else {
-      process.close_input()
-      expect process.wait_for_exit(1m) == 0
-      if each(false, true) { spoil_last_checkpoint() }
-    }
+    process = start_and_commit("store --cache-pages 1 run", new_inspection)
+    end_in_each_way(process)
 
     right = page_file()
-    scenarios.write_file("store/pages", older_pages)
+    put_page_file(older_pages)
     expect blames_page_file(run_command("store recover"))
     expect blames_page_file(run_command("store history A"))
-    scenarios.write_file("store/pages", right)
+    put_page_file(right)
     expect history() == old_history + new_inspection
   })
 }
 
-fn spoil_last_checkpoint() {
-  paths = scenarios.main_host().edit_disk(disk => disk.files.keys())
-  last = paths.filter(path => path.contains("checkpoint")).max() else panic("a store has one")
-  scenarios.write_file(last, "half")
+// Ends a run in a power cut, or cleanly, or cleanly but with its last checkpoint half-written.
+fn end_in_each_way(process: HostProcess) {
+  if each(false, true) { return scenarios.power_loss() }
+  end_cleanly(process)
+  if each(false, true) {
+    checkpoints = stored_paths().filter(path => path.contains("checkpoint"))
+    scenarios.write_file(checkpoints.max() else panic("a store has one"), "half")
+  }
 }
 
 test "whatever fails in the first run on an old store, nothing is lost or called damage"
@@ -599,10 +615,10 @@ test "reading an old store with the wrong page file doesn't shut the right one o
   with_tool(() => {
     write_old_store("ended")
     right = page_file()
-    scenarios.write_file("store/pages", older_pages)
+    put_page_file(older_pages)
     _ = run_command("store history")
     _ = run_lines(["history"])
-    scenarios.write_file("store/pages", right)
+    put_page_file(right)
     expect history() == old_history
   })
 }
@@ -611,13 +627,13 @@ test "an old store's damaged page can be mended later, but not by an older one" 
   with_tool(() => {
     write_old_store("ended")
     right = page_file()
-    scenarios.write_file("store/pages", concat([right[..100], "?", right[101..]]))
+    damage_first_page()
     expect run_input(one_commit(new_inspection)) == CommandResult { stdout: "committed t\n" }
 
     later_pages = copy page_file()[4096..]
-    scenarios.write_file("store/pages", concat([older_pages[..4096], later_pages]))
+    put_page_file(concat([older_pages[..4096], later_pages]))
     expect blames_page_file(run_command("store history"))
-    scenarios.write_file("store/pages", concat([right[..4096], later_pages]))
+    put_page_file(concat([right[..4096], later_pages]))
     expect history() == old_history + new_inspection
   })
 }
@@ -633,28 +649,14 @@ const old_audit = """
   B 2 2027-01-06 ann passed two\n
   """
 
-fn audit() -> Text {
-  listed = run_command("store audit")
-  expect listed.exit_code == 0
-  listed.stdout
-}
-
 test "an old store is numbered in history order, and what's added in commit order" with scenarios {
   with_tool(() => {
     write_old_store(each(old_stores))
     if each(false, true) { expect audit() == old_audit }
     process = start_command("store run")
-    process.type_text(
-      "begin u\nrecord u B 2027-01-07 cy failed\n{one_commit(new_inspection)}commit u\n"
-    )
-    scenarios.wait_for(1m, () => process.stdout().ends_with("committed u\n"))
-    if each(false, true) {
-      scenarios.power_loss()
-    } else {
-      process.close_input()
-      expect process.wait_for_exit(1m) == 0
-      if each(false, true) { spoil_last_checkpoint() }
-    }
+    process.type_text("begin u\nrecord u B 2027-01-07 cy failed\n")
+    type_until(process, one_commit(new_inspection) + "commit u\n", "committed u\n")
+    end_in_each_way(process)
 
     expect audit() == "{old_audit}B 3 2027-01-07 bo passed\nB 4 2027-01-07 cy failed\n"
   })
@@ -1219,7 +1221,7 @@ test "a mistake is reported at once, and a later disk error ends the run with no
     scenarios.wait_for(1m, () => process.stderr() == "cabins: line 4: {expected_date}\n")
 
     // The sync that fails is a commit's, a checkpoint's or the final checkpoint's.
-    scenarios.main_host().edit_disk(disk => disk.failing_syncs = 1)
+    fail_next_sync()
     process.type_text(
       each(one_commit(pass_line("")) + "status\n", "checkpoint\nwait\nstatus\n", "\n")
     )
@@ -1233,8 +1235,7 @@ test "a mistake is reported at once, and a later disk error ends the run with no
 test "damage ends a run that keeps going, with no count" with scenarios {
   with_tool(() => {
     write_old_store("ended")
-    right = page_file()
-    scenarios.write_file("store/pages", concat([right[..100], "?", right[101..]]))
+    damage_first_page()
     ran = keep_going("status\nhistory A\nstatus\n{one_commit(new_inspection)}")
     expect ran.exit_code == 4 and ran.stdout == ""
     expect ran.stderr.lines() is [first, last]
@@ -1252,12 +1253,8 @@ test "whatever fails while going on, a spoiled transaction never shows" with sce
   with_tool(() => {
     expect run_lines([]).exit_code == 0
     ran = simulate(() => run_command("store --cache-pages 1 run --keep-going", input: input))
-    acknowledged = ran.stdout.count("committed")
-    if ran.exit_code == 1 { expect acknowledged == 2 }
-
-    recovered = history()
-    expect recovered == history_after(acknowledged)
-      or (acknowledged < 2 and recovered == history_after(acknowledged + 1))
+    if ran.exit_code == 1 { expect ran.stdout.count("committed") == 2 }
+    expect fits_replies(history(), ran.stdout)
   })
 }
 
