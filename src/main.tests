@@ -1,119 +1,17 @@
-// These tests run the real main on a simulated machine.
+// These tests run the real main on a simulated machine. The ones here are about starting it: the
+// command line, the folder and its lock. Each other subject has a file in end_to_end/.
 import random
 import server/scenarios {
   CommandResult, HostProcess, check_all_or_nothing, check_concurrent, run_command, start_command,
 }
-
-fn with_tool(scene: fn()) { scenarios.run(main, autostart: false, scene) }
-
-fn run_input(input: Str) -> CommandResult { run_command("store run", input: input) }
-
-fn run_lines(lines: [Str]) -> CommandResult { run_input(lines.map(line => "{line}\n").join("")) }
-
-// Returns the line of a pass for cabin A, as it's recorded and as a history shows it.
-fn pass_line(notes: Str) -> Text { "A 2027-01-06 ann passed {notes}\n" }
-
-// Returns a transaction named t that records the inspection on this line.
-fn one_commit(line: Str) -> Text { "begin t\nrecord t {line}commit t\n" }
-
-// Returns how a command ends if it reports these messages on standard error.
-fn with_reports(stdout: Text, messages: [Text], exit_code: Int = 1) -> CommandResult {
-  stderr = messages.map(message => "cabins: {message}\n").join("")
-  CommandResult { exit_code, stdout, stderr }
+import ./end_to_end/helpers {
+  audit, blames_page_file, damage_first_page, end_cleanly, expected_date, expected_name,
+  expected_verb, fail_next_sync, history, keep_going, one_commit, page_file, pass_line,
+  put_page_file, run_input, run_lines, start_and_commit, stored_paths, type_until, with_reports,
 }
+import ./end_to_end/input { fragile_lines }
 
-fn output_of(command: Str) -> Text {
-  ran = run_command(command)
-  expect ran.exit_code == 0
-  ran.stdout
-}
-
-fn history() -> Text { output_of("store history") }
-
-fn audit() -> Text { output_of("store audit") }
-
-// Types into a running command, and waits until what it prints in return ends with this reply.
-fn type_until(process: HostProcess, input: Str, reply: Str) {
-  seen = process.stdout().size
-  process.type_text(input)
-  expect scenarios.becomes_true(1m, () => process.stdout()[seen..].ends_with(reply))
-}
-
-// Starts a run, has it commit the inspection on this line, and leaves it waiting for more.
-fn start_and_commit(command: Str, line: Str) -> HostProcess {
-  process = start_command(command)
-  type_until(process, one_commit(line), "committed t\n")
-  process
-}
-
-fn end_cleanly(process: HostProcess) {
-  process.close_input()
-  expect process.wait_for_exit(1m) == 0
-}
-
-fn fail_next_sync() {
-  scenarios.main_host().edit_disk(disk => disk.failing_syncs = 1)
-}
-
-fn stored_paths() -> List<Text> { scenarios.main_host().edit_disk(disk => disk.files.keys()) }
-
-fn page_file() -> List<u8> {
-  scenarios.read_file_bytes("store/pages") else panic("a run makes the page file")
-}
-
-fn put_page_file(contents: [u8]) { scenarios.write_file("store/pages", contents) }
-
-fn damage_first_page() {
-  right = page_file()
-  put_page_file(concat([right[..100], "?", right[101..]]))
-}
-
-test "inspections are recorded in transactions, and read back in a later run" with scenarios {
-  with_tool(() => {
-    expect run_lines([
-      "begin am",
-      "begin pm",
-      "record am B 2027-01-05 ann passed",
-      "record pm A 2027-01-06 bo passed wrong cabin",
-      "record am A 2027-01-05 ann failed door seal torn",
-      "history",
-      "commit am",
-      "abort pm",
-      "history B",
-    ])
-      == CommandResult {
-        stdout: "0 inspections\ncommitted am\naborted pm\nB 2027-01-05 ann passed\n1 inspection\n",
-      }
-
-    expect history() == "A 2027-01-05 ann failed door seal torn\nB 2027-01-05 ann passed\n"
-    expect run_command("store history B") == CommandResult { stdout: "B 2027-01-05 ann passed\n" }
-    expect run_command("store history C") == CommandResult {}
-  })
-}
-
-test "a mistake stops the run, so a transaction isn't committed with a part missing"
-    with scenarios {
-  (line, message) = each(
-    ("record t A 2027-02-30 ann passed", "expected a date, such as 2027-01-31"),
-    ("record u A 2027-01-06 ann passed", "transaction u isn't open"),
-    ("begin t", "transaction t is already open"),
-  )
-  with_tool(() => {
-    expect run_lines(["begin t", "record t A 2027-01-06 ann passed", line, "commit t"])
-      == with_reports("aborted t\n", ["line 3: {message}"])
-
-    expect history() == ""
-  })
-}
-
-test "a transaction that's open when the input ends is aborted" with scenarios {
-  with_tool(() => {
-    expect run_lines(["begin t", "record t A 2027-01-06 ann passed"])
-      == with_reports("aborted t\n", ["the input ended without a commit of t"])
-
-    expect history() == ""
-  })
-}
+pub fn with_tool(scene: fn()) { scenarios.run(main, autostart: false, scene) }
 
 test "a wrong command line or a missing store is refused" with scenarios {
   with_tool(() => {
@@ -381,23 +279,6 @@ test "recover names a half-written checkpoint, and uses the one before it" with 
   })
 }
 
-test "a commit is of the transaction that it names, and a name can be used again" with scenarios {
-  (kept, other) = each(("a", "b"), ("b", "a"))
-  with_tool(() => {
-    process = start_command("store run")
-    for name in ["a", "b"] {
-      process.type_text("begin {name}\nrecord {name} A 2027-01-06 ann passed {name}\n")
-    }
-
-    process.type_text("commit {kept}\nbegin {kept}\nrecord {kept} A 2027-01-06 ann passed again\n")
-    type_until(process, "abort {other}\nhistory\n", "1 inspection\n")
-    listed = pass_line(kept)
-    expect process.stdout() == "committed {kept}\naborted {other}\n{listed}1 inspection\n"
-    scenarios.power_loss()
-    expect history() == listed
-  })
-}
-
 test "a log whose end is damaged after a kill isn't taken for one that the kill cut off"
     with scenarios {
   // With one page in memory, the second record sends the first to the log and the page file.
@@ -426,66 +307,6 @@ test "a log whose end is damaged after a kill isn't taken for one that the kill 
       exit_code: 4,
     )
   })
-}
-
-const cut_off = "the last line has no line ending"
-
-test "a last line with no ending is a mistake, unless it's blank or a comment" with scenarios {
-  worn = "C-12 2027-01-06 ann failed grip worn"
-  with_tool(() => {
-    both = "begin t1\nbegin t12\nrecord t1 C-12 2027-01-06 bo passed\nrecord t12 {worn}\n"
-    expect run_input(both + "commit t1")
-      == with_reports("aborted t1\naborted t12\n", ["line 5: {cut_off}"])
-    expect history() == ""
-
-    first = "begin a\r\nrecord a {worn}\r\ncommit a\r\n\r\n"
-    expect run_input(first + "begin b\r\nrecord b C-12 2027-01-07 bo passed\r\ncommit b\r")
-      == with_reports("committed a\naborted b\n", ["line 7: {cut_off}"])
-    expect run_input("history C-12\nhistory C-1")
-      == with_reports("{worn}\n1 inspection\n", ["line 2: {cut_off}"])
-    expect run_input("begin c\nrecord c C-13 2027-01")
-      == with_reports("aborted c\n", ["line 2: {cut_off}"])
-
-    expect run_input("begin d\nrecord d C-13 2027-01-07 ann passed\ncommit d\n# end of the round")
-      == CommandResult { stdout: "committed d\n" }
-    expect run_input("history\n  ")
-      == CommandResult { stdout: "{worn}\nC-13 2027-01-07 ann passed\n2 inspections\n" }
-  })
-}
-
-// Many of these lines are another statement if they're cut short. The first has a byte-order mark.
-const fragile_lines: List<Text> = [
-  "\u{feff}# é\n",
-  "begin t1\n",
-  "begin t12\r\n",
-  "record t1 A 2027-01-06 bo passed\n",
-  "record t12 A 2027-01-06 ann failed usé\n",
-  " \t\r\n",
-  "checkpoint\n",
-  "wait\n",
-  "commit t12\r\n",
-  "history AB\n",
-  "abort t1\n",
-]
-
-test "input that's cut at any byte does just what its whole lines do" with scenarios {
-  set_time_limit(120s)
-  count = each(0..fragile_lines.size)
-  whole = fragile_lines[..count].join("")
-  rest = fragile_lines[count].bytes[..each(0..fragile_lines[count].size)]
-  is_skipped = rest.trim().is_empty() or rest.starts_with("\u{feff}")
-  with_tool(() => {
-    expected = run_command("whole run", input: whole)
-    expect not expected.stderr.contains("line")
-    refused = with_reports(expected.stdout, ["line {count + 1}: {cut_off}"])
-    expect run_command("store run", input: concat([whole, rest]))
-      == if is_skipped { expected } else { refused }
-    expect history() == if count > 8 { "A 2027-01-06 ann failed usé\n" } else { "" }
-  })
-}
-
-fn blames_page_file(ran: CommandResult) -> Bool {
-  ran.exit_code == 4 and ran.stdout == "" and ran.stderr.contains("page file")
 }
 
 // Puts an older page file in the store, tries every command on it, and puts the right one back.
@@ -673,7 +494,7 @@ test "a void that's malformed or not allowed is a mistake like any other" with s
     ("u A 3 2027-01-07 bo wrong", "transaction u isn't open"),
     ("t A +3 2027-01-07 bo wrong", "expected an inspection's number"),
     ("t A", "expected an inspection's number"),
-    ("t A 3 2027-02-29 bo wrong", "expected a date, such as 2027-01-31"),
+    ("t A 3 2027-02-29 bo wrong", expected_date),
     ("t A 3 2027-01-07 bo  ", "expected a reason"),
     ("t A 3 2027-01-07 bo wrong\tcabin", "the reason has a control character"),
   )
@@ -886,8 +707,6 @@ test "a bad DATE or DAYS is a mistake in a statement, and a wrong command line" 
   })
 }
 
-fn keep_going(input: [u8]) -> CommandResult { run_command("store run --keep-going", input: input) }
-
 fn not_committed(name: Str) -> Text {
   "{name} wasn't committed, since a mistaken line may have been part of it"
 }
@@ -896,14 +715,7 @@ fn held_back(name: Str, date: Str) -> Text {
   "{name} wasn't committed, since {date} has a round to mend first"
 }
 
-const expected_date = "expected a date, such as 2027-01-31"
-
 const numbers_moved = "numbers may have moved since a mistake, so check this one with audit"
-
-const expected_verb =
-  "expected begin, record, void, commit, abort, history, audit, status, checkpoint or wait"
-
-const expected_name = "expected a name: one word, with no control characters"
 
 test "a week of rounds, going on after each mistake" with scenarios {
   extra_words = "expected nothing more on this line"
@@ -1401,25 +1213,6 @@ test "going on through a file with typos matches a plain model" (seed: u64) with
   with_tool(() => {
     expect keep_going(input) == with_reports(load.replies, load.reports)
     expect history() == kept.join("")
-  })
-}
-
-test "a failure doesn't go to a cabin that only looks the same" with scenarios {
-  with_tool(() => {
-    expect run_lines([
-      "begin a",
-      "record a Ü-7 2027-01-06 ann passed gap 5\u{a0}mm",
-      "commit a",
-      "history",
-      "begin t",
-      "record t C-12 2027-01-06 ann passed",
-      "record t C-12\u{a0} 2027-01-06 bo failed grip worn",
-      "commit t",
-    ])
-      == with_reports(
-        "committed a\nÜ-7 2027-01-06 ann passed gap 5\u{a0}mm\n1 inspection\naborted t\n",
-        ["line 7: {expected_name}"],
-      )
   })
 }
 
