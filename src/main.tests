@@ -4,6 +4,7 @@ import random
 import server/scenarios {
   CommandResult, HostProcess, check_all_or_nothing, check_concurrent, run_command, start_command,
 }
+import ./end_to_end/crashes { busy_script, fits_replies }
 import ./end_to_end/helpers {
   audit, blames_page_file, damage_first_page, end_cleanly, expected_date, expected_name,
   expected_verb, fail_next_sync, history, keep_going, one_commit, page_file, pass_line,
@@ -58,198 +59,6 @@ test "two runs at once act as if one came after the other" with scenarios {
   })
 }
 
-const left_open = "begin u\nrecord u A 2027-01-06 bo passed lost\n"
-
-test "writes carry on during a checkpoint, and a kill then loses nothing" with scenarios {
-  with_tool(() => {
-    process = start_command("store run")
-    type_until(process, one_commit(pass_line("before")) + left_open, "committed t\n")
-
-    // The commit needs one sync, and the checkpoint needs three.
-    scenarios.set_disk_fault(:slow(10s))
-    type_until(process, "checkpoint\n{one_commit(pass_line("during"))}wait\n", "committed t\n")
-    expect process.stdout().lines() == [
-      "committed t",
-      "checkpoint 1 began at position 6: 1 open transaction, 1 dirty page",
-      "committed t",
-    ]
-
-    process.signal(:kill)
-    scenarios.set_disk_fault(:ok)
-    expect run_command("store recover").stdout.starts_with("used checkpoint 0,")
-    expect history() == pass_line("before") + pass_line("during")
-  })
-}
-
-test "a restart replays from before the checkpoint, and undoes what was open" with scenarios {
-  with_tool(() => {
-    process = start_command("store run")
-    process.type_text(one_commit(pass_line("kept")) + left_open)
-    type_until(process, "checkpoint\nwait\n", "checkpoints complete\n")
-    scenarios.power_loss()
-
-    expect run_command("store recover").stdout.lines() == [
-      "used checkpoint 1, which began at position 6",
-      "replayed the log from position 1 to 6",
-      "undid 1 transaction",
-    ]
-    expect history() == pass_line("kept")
-    expect run_command("store recover").stdout.contains("from position 8 to 8")
-  })
-}
-
-test "a checkpoint starts by itself, and completes while the session is idle" with scenarios {
-  with_tool(() => {
-    process = start_command("store run --checkpoint-every 4")
-    process.type_text(one_commit(pass_line("")))
-    scenarios.wait(10s)
-    scenarios.power_loss()
-    expect run_command("store recover").stdout.starts_with("used checkpoint 1,")
-  })
-}
-
-test "writes carry on during a checkpoint that started by itself" with scenarios {
-  with_tool(() => {
-    process = start_and_commit("store run --checkpoint-every 6", pass_line("before"))
-
-    // The checkpoint starts after the record. It needs three syncs, and each flush needs one.
-    scenarios.set_disk_fault(:slow(10s))
-    type_until(process, one_commit(pass_line("during")), "committed t\n")
-    process.signal(:kill)
-    scenarios.set_disk_fault(:ok)
-    expect run_command("store recover").stdout.starts_with("used checkpoint 0,")
-    expect history() == pass_line("before") + pass_line("during")
-  })
-}
-
-test "wait is for the last checkpoint that was started, even if others were in line"
-    with scenarios {
-  with_tool(() => {
-    process = start_and_commit("store run", pass_line("kept"))
-    scenarios.set_disk_fault(:slow(1s))
-    type_until(process, "checkpoint\n".repeat(4) + "wait\n", "checkpoints complete\n")
-    scenarios.set_disk_fault(:ok)
-    scenarios.power_loss()
-    expect run_command("store recover").stdout.starts_with("used checkpoint 4,")
-  })
-}
-
-test "a run leaves nothing to replay however its input ends, and reading adds no checkpoint"
-    with scenarios {
-  with_tool(() => {
-    _ = run_input(one_commit(pass_line("kept")) + each("", "checkpoint\n", "mistake\n"))
-    recovered = run_command("store recover")
-    expect recovered.stdout.contains("from position 4 to 4")
-    expect history() == pass_line("kept")
-    expect run_command("store recover") == recovered
-  })
-}
-
-test "a checkpoint that fails ends the run, and is never called complete" with scenarios {
-  with_tool(() => {
-    process = start_and_commit("store run", pass_line("kept"))
-    fail_next_sync()
-    process.type_text(each("checkpoint\n", "checkpoint\nwait\n"))
-    expect process.wait_for_exit(1m) == 3
-    expect process.stderr().contains("store/pages") and not process.stdout().contains("complete")
-    expect history() == pass_line("kept")
-  })
-}
-
-// Transaction u is open through both checkpoints and never commits. With one page in memory, its
-// pieces reach the page file.
-const busy_script = """
-  begin u
-  record u A 2027-01-06 bo failed lost
-  begin t1
-  record t1 A 2027-01-06 ann passed t1
-  checkpoint
-  record t1 B 2027-01-06 ann passed t1
-  commit t1
-  record u B 2027-01-06 bo failed lost
-  begin t2
-  record t2 B 2027-01-06 ann passed t2
-  checkpoint
-  record t2 A 2027-01-06 ann passed t2
-  commit t2
-  abort u\n
-  """
-
-// The history once this many of the script's transactions have committed.
-fn history_after(commits: Int) -> Text {
-  var listed = ""
-  for cabin in ["A", "B"] {
-    for number in 1..=commits { listed.add("{cabin} 2027-01-06 ann passed t{number}\n") }
-  }
-
-  listed
-}
-
-// Returns true if a run of the script that gave these replies may leave this history. A commit may
-// be durable before its reply is printed.
-fn fits_replies(recovered: Str, replies: Str) -> Bool {
-  acknowledged = replies.count("committed")
-  recovered == history_after(acknowledged)
-    or (acknowledged < 2 and recovered == history_after(acknowledged + 1))
-}
-
-test "whatever fails, what was acknowledged is kept, and nothing unfinished shows" with scenarios {
-  set_time_limit(120s)
-  with_tool(() => {
-    expect run_lines([]).exit_code == 0
-    ran = simulate(() => run_command("store --cache-pages 1 run", input: busy_script))
-    if ran.exit_code == 0 { expect ran.stdout.count("committed") == 2 }
-    recovered = history()
-    expect fits_replies(recovered, ran.stdout)
-    scenarios.power_loss()
-    expect history() == recovered
-  })
-}
-
-test "whatever fails during a recovery, the next one gives the same history" with scenarios {
-  set_time_limit(120s)
-  with_tool(() => {
-    process = start_command("store --cache-pages 1 run")
-    type_until(process, busy_script.replace("abort u", ""), "committed t2\n")
-    process.signal(:kill)
-    _ = simulate(() => run_command("store --cache-pages 1 recover"))
-    expect history() == history_after(2)
-  })
-}
-
-test "a transaction happens whole or not at all, even if its recovery fails too" with scenarios {
-  set_time_limit(120s)
-  with_tool(() => {
-    expect run_input(one_commit(pass_line("first"))).exit_code == 0
-    check_all_or_nothing(
-      "store --cache-pages 1 run --checkpoint-every 3",
-      input: one_commit(pass_line("x".repeat(5000))),
-      reads: ["store history"],
-      ignored_files: ["store", "store/watermark"],  // A second try ends at a later position.
-    )
-  })
-}
-
-test "a damaged file is reported, unless the history is still right" (file: u8, position: u16)
-    with scenarios {
-  with_tool(() => {
-    expect run_input(busy_script).exit_code == 0
-    paths = stored_paths()
-    path = paths[Int(file) % paths.size]
-    var contents = scenarios.read_file_bytes(path) else panic("it was listed")
-    contents[Int(position) % contents.size] ^= 1
-    scenarios.write_file(path, contents)
-
-    listed = run_command("store history")
-    if listed.exit_code == 0 {
-      expect listed.stdout == history_after(2)
-    } else {
-      expect listed.exit_code == 4 and listed.stderr.starts_with("cabins: the store is damaged")
-      expect history_after(2).starts_with(listed.stdout)
-    }
-  })
-}
-
 test "a folder that isn't a store is left alone" with scenarios {
   with_tool(() => {
     scenarios.write_file("empty/readme", "")
@@ -260,52 +69,6 @@ test "a folder that isn't a store is left alone" with scenarios {
     scenarios.write_file(path, "chapter one")
     expect run_command("book run").exit_code == 4
     expect scenarios.read_file(path) == "chapter one"
-  })
-}
-
-test "recover names a half-written checkpoint, and uses the one before it" with scenarios {
-  with_tool(() => {
-    expect run_input(one_commit(pass_line("kept"))).exit_code == 0
-    path = "store/checkpoint-0000000000000001"
-    whole = scenarios.read_file_bytes(path) else panic("a run ends with a checkpoint")
-    scenarios.write_file(path, whole[..whole.size / 2])
-    expect run_command("store recover").stdout.lines() == [
-      "ignored checkpoint 1, which isn't complete",
-      "used checkpoint 0, which began at position 0",
-      "replayed the log from position 0 to 4",
-      "undid 0 transactions",
-    ]
-    expect history() == pass_line("kept")
-  })
-}
-
-test "a log whose end is damaged after a kill isn't taken for one that the kill cut off"
-    with scenarios {
-  // With one page in memory, the second record sends the first to the log and the page file.
-  input = each(
-    one_commit(pass_line("second")),
-    "begin u\nrecord u A 2027-01-06 bo passed lost\nrecord u B 2027-01-06 bo passed lost\n",
-  )
-  with_tool(() => {
-    expect run_input(one_commit(pass_line("first"))).exit_code == 0
-    process = start_command("store --cache-pages 1 run")
-    type_until(process, input + "history C\n", "0 inspections\n")
-    process.signal(:kill)
-
-    path = "store/log-0000000000000004"
-    var contents = scenarios.read_file_bytes(path) else panic("each run starts a log file")
-    contents[contents.size - 1] ^= 1
-    if each(false, true) {
-      scenarios.write_file(path, contents)
-    } else {
-      scenarios.remove_file(path)
-    }
-
-    expect run_command("store history") == with_reports(
-      "",
-      ["the store is damaged: the log has no record at position 4"],
-      exit_code: 4,
-    )
   })
 }
 
