@@ -2,15 +2,16 @@
 // command line, the folder and its lock. Each other subject has a file in end_to_end/.
 import random
 import server/scenarios {
-  CommandResult, HostProcess, check_all_or_nothing, check_concurrent, run_command, start_command,
+  CommandResult, check_all_or_nothing, check_concurrent, run_command, start_command,
 }
 import ./end_to_end/crashes { busy_script, fits_replies }
 import ./end_to_end/helpers {
-  audit, blames_page_file, damage_first_page, end_cleanly, expected_date, expected_name,
-  expected_verb, fail_next_sync, history, keep_going, one_commit, page_file, pass_line,
-  put_page_file, run_input, run_lines, start_and_commit, stored_paths, type_until, with_reports,
+  audit, damage_first_page, end_cleanly, expected_date, expected_name, expected_verb,
+  fail_next_sync, history, keep_going, one_commit, pass_line, run_input, run_lines,
+  start_and_commit, with_reports,
 }
 import ./end_to_end/input { fragile_lines }
+import ./end_to_end/old_stores { new_inspection, write_old_store }
 
 pub fn with_tool(scene: fn()) { scenarios.run(main, autostart: false, scene) }
 
@@ -72,180 +73,6 @@ test "a folder that isn't a store is left alone" with scenarios {
   })
 }
 
-// Puts an older page file in the store, tries every command on it, and puts the right one back.
-fn check_older_file_is_refused(older: [u8], right_history: Str, cabin: Str = "C-12") {
-  right = page_file()
-  put_page_file(older)
-  expect blames_page_file(run_command("store history"))
-  expect blames_page_file(run_command("store audit"))
-  expect blames_page_file(run_command("store status 2027-01-06"))
-  expect blames_page_file(run_command("store recover"))
-  expect blames_page_file(run_input("checkpoint\nwait\n".repeat(2)))
-  expect blames_page_file(run_input(one_commit(pass_line("another cabin"))))
-  expect blames_page_file(run_command("store history {cabin}"))
-
-  put_page_file(right)
-  expect history() == right_history
-}
-
-test "an older page file doesn't hide a committed inspection" with scenarios {
-  (passed, failed) = ("C-12 2027-01-05 ann passed\n", "C-12 2027-01-06 ann failed grip worn\n")
-  with_tool(() => {
-    expect run_input(one_commit(passed)).exit_code == 0
-    older = page_file()
-    expect run_input(one_commit(failed)).exit_code == 0
-    check_older_file_is_refused(older, passed + failed)
-  })
-}
-
-test "an older page file doesn't bring back an aborted inspection" with scenarios {
-  with_tool(() => {
-    process = start_command("store run")
-    process.type_text("begin t\nrecord t C-12 2027-01-05 bo passed\n")
-    for _ in 0..2 {
-      type_until(process, "checkpoint\nwait\n", "checkpoints complete\n")
-    }
-
-    older = page_file()
-    process.type_text("abort t\n")
-    end_cleanly(process)
-    check_older_file_is_refused(older, "")
-  })
-}
-
-test "an older page file with a torn page is refused, so the right one still fits" with scenarios {
-  (a_passed, b_passed) = ("A 2027-01-04 ann passed\n", "B 2027-01-04 ann passed\n")
-  a_failed = "A 2027-01-05 ann failed {"x".repeat(700)}\n"
-  with_tool(() => {
-    for line in [a_passed, b_passed] { expect run_input(one_commit(line)).exit_code == 0 }
-    older = page_file()
-    expect run_input(one_commit(a_failed)).exit_code == 0
-    right = page_file()
-
-    // Of the last write of A's page, only the first sector reached the disk.
-    put_page_file(concat([right[..512], older[512..]]))
-    expect blames_page_file(run_command("store recover"))
-    expect blames_page_file(run_input(one_commit("B 2027-01-06 bo failed\n")))
-    put_page_file(right)
-    expect history() == a_passed + a_failed + b_passed
-  })
-}
-
-// The release before fingerprints wrote these two stores. The last run of one was killed, with an
-// uncommitted inspection in its page file. `older-pages` is from after the first commit of both.
-const old_files: [(Str, [u8])] = embed "../test/old-stores/"
-
-const old_history = """
-  A 2027-01-06 ann passed one
-  A 2027-01-06 ann passed two
-  B 2027-01-06 ann passed one
-  B 2027-01-06 ann passed two\n
-  """
-
-const new_inspection = "B 2027-01-07 bo passed\n"
-
-fn write_old_store(kind: Str) {
-  for (path, contents) in old_files {
-    if path.strip_prefix("{kind}/") is some(name) { scenarios.write_file("store/{name}", contents) }
-  }
-}
-
-const older_pages: [u8] = embed "../test/old-stores/older-pages"
-
-test "an old store has its history, and all of its pages are guarded from its next change"
-    with scenarios {
-  with_tool(() => {
-    write_old_store(each("ended", "killed"))
-    if each(false, true) { expect history() == old_history }
-    process = start_and_commit("store --cache-pages 1 run", new_inspection)
-    end_in_each_way(process)
-
-    right = page_file()
-    put_page_file(older_pages)
-    expect blames_page_file(run_command("store recover"))
-    expect blames_page_file(run_command("store history A"))
-    put_page_file(right)
-    expect history() == old_history + new_inspection
-  })
-}
-
-// Ends a run in a power cut, or cleanly, or cleanly but with its last checkpoint half-written.
-fn end_in_each_way(process: HostProcess) {
-  if each(false, true) { return scenarios.power_loss() }
-  end_cleanly(process)
-  if each(false, true) {
-    checkpoints = stored_paths().filter(path => path.contains("checkpoint"))
-    scenarios.write_file(checkpoints.max() else panic("a store has one"), "half")
-  }
-}
-
-test "whatever fails in the first run on an old store, nothing is lost or called damage"
-    with scenarios {
-  set_time_limit(120s)
-  with_tool(() => {
-    write_old_store(each("ended", "killed"))
-    ran = simulate(
-      () => run_command("store --cache-pages 1 run", input: one_commit(new_inspection))
-    )
-    recovered = history()
-    expect recovered == old_history + new_inspection
-      or (ran.stdout == "" and recovered == old_history)
-    scenarios.power_loss()
-    expect history() == recovered
-  })
-}
-
-test "reading an old store with the wrong page file doesn't shut the right one out" with scenarios {
-  with_tool(() => {
-    write_old_store("ended")
-    right = page_file()
-    put_page_file(older_pages)
-    _ = run_command("store history")
-    _ = run_lines(["history"])
-    put_page_file(right)
-    expect history() == old_history
-  })
-}
-
-test "an old store's damaged page can be mended later, but not by an older one" with scenarios {
-  with_tool(() => {
-    write_old_store("ended")
-    right = page_file()
-    damage_first_page()
-    expect run_input(one_commit(new_inspection)) == CommandResult { stdout: "committed t\n" }
-
-    later_pages = copy page_file()[4096..]
-    put_page_file(concat([older_pages[..4096], later_pages]))
-    expect blames_page_file(run_command("store history"))
-    put_page_file(concat([right[..4096], later_pages]))
-    expect history() == old_history + new_inspection
-  })
-}
-
-// The release before numbers wrote the `unnumbered` stores. There each cabin's second inspection
-// is by the transaction that began and committed first.
-const old_stores: List<Text> = ["ended", "killed", "unnumbered-ended", "unnumbered-killed"]
-
-const old_audit = """
-  A 1 2027-01-06 ann passed one
-  A 2 2027-01-06 ann passed two
-  B 1 2027-01-06 ann passed one
-  B 2 2027-01-06 ann passed two\n
-  """
-
-test "an old store is numbered in history order, and what's added in commit order" with scenarios {
-  with_tool(() => {
-    write_old_store(each(old_stores))
-    if each(false, true) { expect audit() == old_audit }
-    process = start_command("store run")
-    process.type_text("begin u\nrecord u B 2027-01-07 cy failed\n")
-    type_until(process, one_commit(new_inspection) + "commit u\n", "committed u\n")
-    end_in_each_way(process)
-
-    expect audit() == "{old_audit}B 3 2027-01-07 bo passed\nB 4 2027-01-07 cy failed\n"
-  })
-}
-
 test "a void that's malformed or not allowed is a mistake like any other" with scenarios {
   (operands, message) = each(
     ("t A 1 2027-01-07 bo again", "inspection 1 of A is already voided"),
@@ -291,20 +118,6 @@ test "a correction happens whole or not at all, even if its recovery fails too" 
       reads: ["store audit"],
       ignored_files: checkpoints + ["store", "store/watermark"],
     )
-  })
-}
-
-test "an older page file doesn't bring back a voided inspection" with scenarios {
-  with_tool(() => {
-    if each(false, true) {
-      write_old_store("ended")
-    } else {
-      _ = run_input(one_commit(pass_line("")))
-    }
-
-    (older, before) = (page_file(), history())
-    expect run_lines(["begin t", "void t A 1 2027-01-07 bo wrong", "commit t"]).exit_code == 0
-    check_older_file_is_refused(older, before.cut('\n').1 else panic("it had a line"), "A")
   })
 }
 
@@ -976,26 +789,6 @@ test "going on through a file with typos matches a plain model" (seed: u64) with
   with_tool(() => {
     expect keep_going(input) == with_reports(load.replies, load.reports)
     expect history() == kept.join("")
-  })
-}
-
-test "a look-alike cabin that an earlier release stored can still be read and voided"
-    with scenarios {
-  (cabin, worn) = ("C-12\u{a0}", "2027-01-06 bo failed grip worn")
-  with_tool(() => {
-    write_old_store("look-alike")
-    expect run_command("store history {cabin}") == CommandResult { stdout: "{cabin} {worn}\n" }
-    expect run_lines([
-      "audit {cabin}",
-      "begin fix",
-      "void fix {cabin} 1 2027-01-07 bo meant C-12",
-      "record fix C-12 {worn}",
-      "commit fix",
-      "status 2027-01-06",
-    ])
-      == CommandResult {
-        stdout: "{cabin} 1 {worn}\n1 inspection\ncommitted fix\nC-12 stopped 2 {worn}\n1 cabin\n",
-      }
   })
 }
 
