@@ -9,7 +9,9 @@ pub fn with_tool(scene: fn()) { scenarios.run(main, autostart: false, scene) }
 
 test "a wrong command line or a missing store is refused" with scenarios {
   with_tool(() => {
-    expect run_command("store --cache-pages 0 run").exit_code == 2
+    refused = run_command("store --cache-pages 0 {each("run", "history")}")
+    expect refused.exit_code == 2 and refused.stdout == ""
+    expect refused.stderr.contains("--cache-pages")
     expect run_command("store history").exit_code == 3
     expect run_command("--help").stdout.contains("usage")
   })
@@ -55,12 +57,13 @@ test "two runs at once act as if one came after the other" with scenarios {
 test "a folder that isn't a store is left alone" with scenarios {
   with_tool(() => {
     scenarios.write_file("empty/readme", "")
-    expect run_command("empty history")
+    expect run_command(each("empty history", "empty status 2027-01-06"))
       == with_reports("", ["there's no store in empty"], exit_code: 3)
 
     path = each("book/pages", "book/watermark")
     scenarios.write_file(path, "chapter one")
-    expect run_command("book run").exit_code == 4
+    expect run_command("book run", input: each("", one_commit(pass_line(""))))
+      == with_reports("", ["the store is damaged: there's no complete checkpoint"], exit_code: 4)
     expect scenarios.read_file(path) == "chapter one"
   })
 }

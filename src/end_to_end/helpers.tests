@@ -11,8 +11,8 @@ pub fn keep_going(input: [u8]) -> CommandResult {
   run_command("store run --keep-going", input: input)
 }
 
-fn output_of(command: Str) -> Text {
-  ran = run_command(command)
+pub fn output_of(command: Str, input: Str = "") -> Text {
+  ran = run_command(command, input: input)
   expect ran.exit_code == 0
   ran.stdout
 }

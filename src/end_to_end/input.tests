@@ -1,7 +1,7 @@
 // Input that is cut off, or that holds characters which can't be seen.
 import server/scenarios { CommandResult, run_command }
 import ../main { with_tool }
-import ./helpers { expected_name, history, run_input, run_lines, with_reports }
+import ./helpers { expected_name, history, one_commit, run_input, run_lines, with_reports }
 
 const cut_off = "the last line has no line ending"
 
@@ -56,6 +56,17 @@ test "input that's cut at any byte does just what its whole lines do" with scena
     expect run_command("store run", input: concat([whole, rest]))
       == if is_skipped { expected } else { refused }
     expect history() == if count > 8 { "A 2027-01-06 ann failed usé\n" } else { "" }
+  })
+}
+
+test "a bare CR ends no line, and a record that has lost its line break is the notes of another"
+    with scenarios {
+  comment = "# monday\rbegin m\rrecord m A 2027-01-04 ann failed\rcommit m\r"
+  joined = "2027-01-05 ann passed record t B 2027-01-05 ann failed\n"
+  with_tool(() => {
+    expect run_input(comment) == CommandResult {}
+    expect run_input("{comment}\n{one_commit("A {joined}")}audit\n")
+      == CommandResult { stdout: "committed t\nA 1 {joined}1 inspection\n" }
   })
 }
 

@@ -180,6 +180,36 @@ test "a round that never began holds its date, and one that waits for it holds i
   })
 }
 
+test "an aborted round holds its dates if it was spoiled, and not if it was only on a held date"
+    with scenarios {
+  input = """
+    begin a
+    record a A 2027-01-04 ann pased
+    record a A 2027-01-05 ann passed
+    abort a
+    begin b
+    record b B 2027-01-04 bo passed
+    record b B 2027-01-06 bo passed
+    abort b
+    begin c
+    record c C 2027-01-06 cy passed
+    commit c
+    begin d
+    record d D 2027-01-07 ann passed
+    record d D 2027-01-05 ann failed
+    commit d
+    history\n
+    """
+  replies = "aborted a\naborted b\ncommitted c\naborted d\nC 2027-01-06 cy passed\n1 inspection\n"
+  with_tool(() => {
+    expect keep_going(input) == with_reports(replies, [
+      "line 2: expected the outcome: passed or failed",
+      held_back("d", "2027-01-05"),
+      "1 mistake",
+    ])
+  })
+}
+
 test "going on never commits half a correction, and it can be made again" with scenarios {
   (right, wrong, message) = each(
     ("A 1", "A 2", "line 2: A has no inspection 2"),

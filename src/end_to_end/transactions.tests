@@ -1,7 +1,9 @@
 // Recording inspections in transactions, and reading them back.
 import server/scenarios { CommandResult, run_command, start_command }
 import ../main { with_tool }
-import ./helpers { expected_date, history, pass_line, run_lines, type_until, with_reports }
+import ./helpers {
+  expected_date, history, output_of, pass_line, run_lines, type_until, with_reports,
+}
 
 test "inspections are recorded in transactions, and read back in a later run" with scenarios {
   with_tool(() => {
@@ -64,5 +66,58 @@ test "a mistake stops the run, so a transaction isn't committed with a part miss
       == with_reports("aborted t\n", ["line 3: {message}"])
 
     expect history() == ""
+  })
+}
+
+test "a round outlasts a checkpoint, and a loosely typed correction voids it" with scenarios {
+  rounds = """
+    begin a
+    begin b
+    record a C-12 2027-01-06 ann failed grip worn
+    record b C-12 2027-01-06 bo passed
+    checkpoint
+    wait
+    commit a
+    abort b
+    history\n
+    """
+
+  // This has a byte-order mark, a tab, spare spaces, leading zeros and a void that's dated early.
+  fix = """
+    \u{feff}begin fix
+    void\tfix  C-12 001 2026-12-31 bo meant C-9
+    record fix C-9 2027-01-06 ann failed grip  worn\u{20}
+    record fix C-10 2028-02-28 bo passed
+    commit fix
+    status 2028-03-01 0002
+    status 2028-03-01 1
+    audit C-12\n
+    """
+  with_tool(() => {
+    expect output_of("store run", rounds).lines() == [
+      "checkpoint 1 began at position 5: 2 open transactions, 1 dirty page",
+      "checkpoints complete",
+      "committed a",
+      "aborted b",
+      "C-12 2027-01-06 ann failed grip worn",
+      "1 inspection",
+    ]
+    expect output_of("store recover").lines() == [
+      "used checkpoint 2, which began at position 8",
+      "replayed the log from position 8 to 8",
+      "undid 0 transactions",
+    ]
+    expect output_of("store --cache-pages 1 run", fix).lines() == [
+      "committed fix",
+      "C-10 cleared 1 2028-02-28 bo passed",
+      "C-9 stopped 1 2027-01-06 ann failed grip  worn",
+      "2 cabins",
+      "C-10 overdue 1 2028-02-28 bo passed",
+      "C-9 stopped 1 2027-01-06 ann failed grip  worn",
+      "2 cabins",
+      "C-12 1 2027-01-06 ann failed grip worn",
+      "C-12 1 voided 2026-12-31 bo meant C-9",
+      "1 inspection",
+    ]
   })
 }
