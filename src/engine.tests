@@ -1,3 +1,5 @@
+// Tests the engine on a fake disk. The tests of its parts, such as recovery.tests, share the
+// helpers that are here.
 import io
 import system { FakeDisk }
 import ./helpers { path_of, store_folder }
@@ -11,11 +13,16 @@ fn open_store(folder: io.Folder, settings: Settings = small) -> Opened {
   open(folder, settings)
 }
 
-fn noting(notes: Str) -> Inspection { inspection.parse("2027-01-06 ann passed {notes}") }
+// Ends a run cleanly, after which the log no longer rebuilds any page.
+fn Opened.finish(edit self) {
+  if @engine.start_final_checkpoint() is some(last) { @writer.complete(last) }
+}
+
+fn passed_with(notes: Str) -> Inspection { inspection.parse("2027-01-06 ann passed {notes}") }
 
 fn Engine.commit_one(edit self, cabin: Name, notes: Str) {
   transaction = @begin()
-  @record(transaction, cabin, noting(notes))
+  @record(transaction, cabin, passed_with(notes))
   @commit(transaction)
 }
 
@@ -25,11 +32,21 @@ fn Engine.notes_of(edit self, cabin: Name) -> List<Text> {
   notes
 }
 
+fn Engine.audit_of(edit self, cabin: Name) -> List<Entry> {
+  var entries = List<Entry>()
+  @audit(cabin, entry => entries.push(entry))
+  entries
+}
+
+fn void_of(number: Number, reason: inspection.Notes = "wrong cabin") -> Void {
+  Void { number, date: passed_with("").date, inspector: "bo", reason }
+}
+
 test "an inspection shows once it's committed, in the order it was recorded" {
   folder = store_folder()
   var engine = open_store(folder).engine
   slow = engine.begin()
-  engine.record(slow, "A", noting("first"))
+  engine.record(slow, "A", passed_with("first"))
   engine.commit_one("A", "second")
   expect engine.notes_of("A") == ["second"]
   engine.commit(slow)
@@ -50,7 +67,7 @@ test "an abort removes pieces that have reached the page file" {
   folder = store_folder()
   var engine = open_store(folder).engine
   doomed = engine.begin()
-  engine.record(doomed, "A", noting("x".repeat(20_000)))
+  engine.record(doomed, "A", passed_with("x".repeat(20_000)))
   engine.commit_one("A", "kept")
   expect io.read("store/pages").contains("xxx")
   engine.abort(doomed)
@@ -61,7 +78,7 @@ test "a restart redoes what was committed, and undoes the rest" {
   folder = store_folder()
   var engine = open_store(folder).engine
   unfinished = engine.begin()
-  engine.record(unfinished, "A", noting("x".repeat(20_000)))
+  engine.record(unfinished, "A", passed_with("x".repeat(20_000)))
   engine.commit_one("A", "kept")
   Disk.restart(each(0..4))
 
@@ -93,8 +110,8 @@ test "a transaction that's open across checkpoints can still commit or be undone
   folder = store_folder()
   var opened = open_store(folder)
   (kept, lost) = (opened.engine.begin(), opened.engine.begin())
-  opened.engine.record(lost, "A", noting("lost"))
-  opened.engine.record(kept, "A", noting("kept"))
+  opened.engine.record(lost, "A", passed_with("lost"))
+  opened.engine.record(kept, "A", passed_with("kept"))
   for _ in 0..2 { opened.writer.complete(opened.engine.start_checkpoint()) }
   expect io.read("store/pages").contains("lost")
   opened.engine.commit(kept)
@@ -174,10 +191,6 @@ test "an older page file is noticed even if it's put back during a run" {
   expect engine.notes_of("A") fails Damaged { .. }
 }
 
-fn Opened.finish(edit self) {
-  if @engine.start_final_checkpoint() is some(last) { @writer.complete(last) }
-}
-
 test "an older page file is refused even if the page that was written last is as it was" {
   folder = store_folder()
   var opened = open_store(folder)
@@ -187,7 +200,7 @@ test "an older page file is refused even if the page that was written last is as
   opened.engine.commit_one("A", "two")
   opened.finish()
   aborted = opened.engine.begin()
-  opened.engine.record(aborted, "B", noting("lost"))
+  opened.engine.record(aborted, "B", passed_with("lost"))
   opened.engine.abort(aborted)
   opened.finish()
 
@@ -209,8 +222,8 @@ test "an older page file that a recovery has refused is still refused later" {
 
   // A recovery with one page in memory writes B's, and leaves C's as it was.
   (unfinished, last) = (opened.engine.begin(), opened.engine.begin())
-  opened.engine.record(last, "B", noting("two"))
-  opened.engine.record(unfinished, "C", noting("lost"))
+  opened.engine.record(last, "B", passed_with("two"))
+  opened.engine.record(unfinished, "C", passed_with("lost"))
   opened.engine.commit(last)
   right = io.read("store/pages")
   io.save("store/pages", older)
@@ -303,7 +316,7 @@ test "pieces that don't make a whole inspection are damage" {
 test "old files are discarded, even while a page is always in use and a transaction stays open" {
   folder = store_folder()
   var opened = open_store(folder, Settings { segment_bytes: 1 })
-  opened.engine.record(opened.engine.begin(), "A", noting("lost"))
+  opened.engine.record(opened.engine.begin(), "A", passed_with("lost"))
   for _ in 0..20 {
     opened.engine.commit_one("A", "kept")
     opened.writer.complete(opened.engine.start_checkpoint())
@@ -337,30 +350,20 @@ test "an engine keeps to its own store, even if another takes the folder's name"
   }
 }
 
-fn Engine.audit_of(edit self, cabin: Name) -> List<Entry> {
-  var entries = List<Entry>()
-  @audit(cabin, entry => entries.push(entry))
-  entries
-}
-
 test "inspections are numbered as they commit, and an abort leaves no gap" {
   folder = store_folder()
   var engine = open_store(folder).engine
   (slow, doomed) = (engine.begin(), engine.begin())
-  engine.record(slow, "A", noting("2"))
-  engine.record(doomed, "A", noting("lost"))
+  engine.record(slow, "A", passed_with("2"))
+  engine.record(doomed, "A", passed_with("lost"))
   engine.commit_one("A", "1")
-  engine.record(slow, "A", noting("3"))
-  expect engine.audit_of("A") == [Entry { number: 1, inspected: noting("1") }]
+  engine.record(slow, "A", passed_with("3"))
+  expect engine.audit_of("A") == [Entry { number: 1, inspected: passed_with("1") }]
   engine.abort(doomed)
   engine.commit(slow)
   engine.commit_one("A", "4")
   expect engine.audit_of("A")
-    == [1, 2, 3, 4].map(number => Entry { number, inspected: noting("{number}") })
-}
-
-fn void_of(number: Number, reason: inspection.Notes = "wrong cabin") -> Void {
-  Void { number, date: noting("").date, inspector: "bo", reason }
+    == [1, 2, 3, 4].map(number => Entry { number, inspected: passed_with("{number}") })
 }
 
 test "a void takes effect when it commits, and erases nothing" {
@@ -369,14 +372,14 @@ test "a void takes effect when it commits, and erases nothing" {
   for notes in ["wrong", "kept"] { engine.commit_one("A", notes) }
   (fix, void) = (engine.begin(), void_of(1, "x".repeat(each(1, 9000))))
   engine.void(fix, "A", void)
-  engine.record(fix, "A", noting("right"))
+  engine.record(fix, "A", passed_with("right"))
   expect engine.notes_of("A") == ["wrong", "kept"]
   engine.commit(fix)
   expect engine.notes_of("A") == ["kept", "right"]
   expect engine.audit_of("A") == [
-    Entry { number: 1, inspected: noting("wrong"), void },
-    Entry { number: 2, inspected: noting("kept") },
-    Entry { number: 3, inspected: noting("right") },
+    Entry { number: 1, inspected: passed_with("wrong"), void },
+    Entry { number: 2, inspected: passed_with("kept") },
+    Entry { number: 3, inspected: passed_with("right") },
   ]
 }
 
@@ -384,7 +387,7 @@ test "an inspection can be voided once it's committed, by one transaction at a t
   folder = store_folder()
   var engine = open_store(folder).engine
   (recorder, first, second) = (engine.begin(), engine.begin(), engine.begin())
-  engine.record(recorder, "A", noting("wrong"))
+  engine.record(recorder, "A", passed_with("wrong"))
   expect engine.void(first, "A", void_of(1)) fails voiding.Refusal.no_inspection
   engine.commit(recorder)
   expect engine.void(first, "A", void_of(each(0, 2))) fails voiding.Refusal.no_inspection
@@ -402,7 +405,7 @@ test "a commit takes one sync, even if it has voids and has been overtaken" {
   var engine = open_store(folder, Settings { cache_pages: 1 }).engine
   slow = engine.begin()
   for cabin in ["A", "B", "C"] {
-    engine.record(slow, cabin, noting("right"))
+    engine.record(slow, cabin, passed_with("right"))
     engine.commit_one(cabin, "wrong")
     engine.void(slow, cabin, void_of(1))
   }

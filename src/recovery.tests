@@ -34,8 +34,6 @@ fn Model.copy_page_file(edit self) {
   }
 }
 
-fn passed_with(notes: Str) -> Inspection { inspection.parse("2027-01-06 ann passed {notes}") }
-
 // Returns the notes and any void of each committed inspection, by number.
 fn Model.audit(self, cabin: Name) -> List<(Text, Void?)> {
   commits = @committed.keys()
@@ -73,9 +71,7 @@ fn Model.history(self, cabin: Name) -> List<Text> {
 fn Model.check(edit self, edit engine: Engine) {
   var found = List<List<Text>>(), audits = List<List<(Text, Void?)>>()
   for cabin in cabin_names {
-    var notes = List<Text>()
-    engine.history(cabin, inspected => notes.push(inspected.notes))
-    found.push(notes)
+    found.push(engine.notes_of(cabin))
 
     var audited = List<(Text, Void?)>()
     engine.audit(cabin, entry => {
@@ -133,8 +129,7 @@ fn Model.try_void(
 fn work(edit model: Model, seed: u64, step_count: Int) {
   var rng = random.new(seed), void_rng = random.new(~seed)
   folder = store_folder()
-  create_if_missing(folder)
-  var opened = open(folder, Settings { cache_pages: 1 + rng.below(5), segment_bytes: 6000 })
+  var opened = open_store(folder, Settings { cache_pages: 1 + rng.below(5), segment_bytes: 6000 })
   edit engine = opened.engine
   model.check(edit engine)
 
@@ -178,14 +173,19 @@ fn work(edit model: Model, seed: u64, step_count: Int) {
     model.copy_page_file()
   }
 
-  if rng.below(2) == 0 and engine.start_final_checkpoint() is some(last) {
-    opened.writer.complete(last)
-  }
+  if rng.below(2) == 0 { opened.finish() }
 }
 
 type Fault =
   | power_cut(seed: u8)  // Writes that weren't synced are lost, kept or torn.
   | disk_error           // A write or a sync fails. The process ends, and the machine stays up.
+
+// Draws a fault, which is a power cut one time in this many.
+fn random_fault(edit rng: random.Rng, power_cut_one_in: Int) -> Fault {
+  if rng.below(power_cut_one_in) == 0 { :power_cut(u8(rng.below(256))) } else { :disk_error }
+}
+
+fn random_seed(edit rng: random.Rng) -> u64 { u64(rng.below(1 << 32)) }
 
 // Works until the fault comes, after that many changes to the disk. Returns true if it came.
 fn work_until(edit model: Model, seed: u64, steps: Int, fault: Fault, changes: Int) -> Bool {
@@ -242,9 +242,9 @@ test "nor does a long series of runs that each end in a fault" (seed: u64) {
   set_time_limit(120s)
   var model = Model {}, rng = random.new(seed)
   for _ in 0..8 {
-    fault: Fault = if rng.below(2) == 0 { :power_cut(u8(rng.below(256))) } else { :disk_error }
+    fault = random_fault(edit rng, power_cut_one_in: 2)
     changes = rng.below([20, 120][rng.below(2)])
-    _ = work_until(edit model, u64(rng.below(1 << 32)), 40, fault, changes)
+    _ = work_until(edit model, random_seed(edit rng), 40, fault, changes)
   }
 
   check_survivor(edit model)
@@ -267,6 +267,13 @@ fn damage(path: Path, kind: Damage) {
   io.save(path, contents)
 }
 
+// Checks the store twice, since a run that reports damage mustn't hide it from the next.
+fn check_damaged_survivor(edit model: Model) {
+  for _ in 0..2 {
+    check_survivor(edit model) catch Damaged(_) {}
+  }
+}
+
 test "damage to any file is reported or repaired, after a crash too" {
   set_time_limit(120s)
   var model = Model {}
@@ -274,7 +281,7 @@ test "damage to any file is reported or repaired, after a crash too" {
   folder = store_folder()
   var opened = open(folder, Settings {})
   if each(false, true) {
-    if opened.engine.start_final_checkpoint() is some(last) { opened.writer.complete(last) }
+    opened.finish()
   } else {
     // After a power cut, damage to the log's last write may look like the cut. So make that a write
     // that nothing needs.
@@ -285,11 +292,7 @@ test "damage to any file is reported or repaired, after a crash too" {
   Disk.restart(0)
   names = io.list_names("store")
   damage("store/{names[each(0..names.size)]}", each(Damage.all))
-
-  // A run that reports damage mustn't hide it from the next.
-  for _ in 0..2 {
-    check_survivor(edit model) catch Damaged(_) {}
-  }
+  check_damaged_survivor(edit model)
 }
 
 fn damage_log_after_kill(seed: u64, kind: Damage, makes_voids: Bool = true) {
@@ -297,14 +300,12 @@ fn damage_log_after_kill(seed: u64, kind: Damage, makes_voids: Bool = true) {
 
   // Each run stops at some change to the disk, or when its steps are done. The last only recovers.
   for steps in [30, 30, 0][..1 + rng.below(3)] {
-    _ = work_until(edit model, u64(rng.below(1 << 32)), steps, :disk_error, 10 + rng.below(120))
+    _ = work_until(edit model, random_seed(edit rng), steps, :disk_error, 10 + rng.below(120))
   }
 
   last = Series.log_segment.numbers(store_folder()).last() else return
   damage(path_of(:log_segment, last), kind)
-  for _ in 0..2 {
-    check_survivor(edit model) catch Damaged(_) {}
-  }
+  check_damaged_survivor(edit model)
 }
 
 test "after a kill, so is damage to the log's very last write" (seed: u64, kind: Damage) {
@@ -320,8 +321,8 @@ test "a restart can always do without the latest checkpoint" (seed: u64) {
   set_time_limit(120s)
   var model = Model {}, rng = random.new(seed)
   for _ in 0..5 {
-    fault = Fault.power_cut(u8(rng.below(256)))
-    _ = work_until(edit model, u64(rng.below(1 << 32)), 40, fault, 10 + rng.below(120))
+    fault = random_fault(edit rng, power_cut_one_in: 1)
+    _ = work_until(edit model, random_seed(edit rng), 40, fault, 10 + rng.below(120))
     if Series.checkpoint.numbers(store_folder()).last() is some(latest) and latest > 0 {
       damage(path_of(:checkpoint, latest), :cut_in_half)
     }
@@ -338,8 +339,8 @@ fn work_and_copy_page_files(seed: u64, start: Model = Model {}) -> Model {
   // With short notes the file seldom grows, so its size doesn't give an older copy away.
   if each(true, false) { model.note_sizes = [0, 0, 0, 500] }
   for _ in 0..3 {
-    fault: Fault = if rng.below(3) == 0 { :power_cut(u8(rng.below(256))) } else { :disk_error }
-    _ = work_until(edit model, u64(rng.below(1 << 32)), rng.below(25), fault, rng.below(120))
+    fault = random_fault(edit rng, power_cut_one_in: 3)
+    _ = work_until(edit model, random_seed(edit rng), rng.below(25), fault, rng.below(120))
     model.copy_page_file()
   }
 
@@ -417,11 +418,10 @@ test "a page file that's behind isn't opened to write, so the right one still fi
   check_refused_at_once(work_and_copy_page_files(seed))
 }
 
-// After this, the log no longer rebuilds any page.
 fn recover_and_finish() {
   folder = store_folder()
   var opened = open(folder, Settings {})
-  if opened.engine.start_final_checkpoint() is some(last) { opened.writer.complete(last) }
+  opened.finish()
 }
 
 test "nor is one that was copied just after a power cut, whatever that tore" {
@@ -476,8 +476,8 @@ test "any old store outlasts faults, and once it's changed no older page file mi
   model.first_numbered = model.transaction_count
   old_count = model.recorded.size
   while not model.recorded[old_count..].any(entry => model.committed.has(entry.transaction)) {
-    fault: Fault = if rng.below(2) == 0 { :power_cut(u8(rng.below(256))) } else { :disk_error }
-    _ = work_until(edit model, u64(rng.below(1 << 32)), 8, fault, rng.below(60))
+    fault = random_fault(edit rng, power_cut_one_in: 2)
+    _ = work_until(edit model, random_seed(edit rng), 8, fault, rng.below(60))
   }
 
   with_each_page_file(model, check_right_or_reported)
