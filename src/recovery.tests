@@ -5,6 +5,7 @@ import random
 import system { FakeDisk }
 import ./frame
 import ./helpers { path_of, store_folder }
+import ./watermark { has_torn_slot }
 
 with Fs, Disk, FileInfo, FileControl = FakeDisk.new()
 
@@ -15,13 +16,20 @@ data Recorded { cabin: Name, notes: Text, transaction: Int }
 
 data Voided { cabin: Name, void: Void, transaction: Int }
 
+// How the store's inspections are numbered.
+type Numbering =
+  // The engine plays the release before numbers, which kept no order of commits.
+  | not_kept
+  // In commit order from this transaction on. Those before it are that release's.
+  | kept_from(Int)
+
 type Model {
   recorded: List<Recorded> = [],
   voided: List<Voided> = [],
   committed: Set<Int> = Set(),  // in the order of their commits
   in_doubt: Int? = none,        // a transaction whose commit was cut short
   transaction_count: Int = 0,
-  first_numbered: Int? = 0,  // The transactions before this one are an earlier release's.
+  numbering: Numbering = :kept_from(0),
   makes_voids: Bool = true,
   note_sizes: [Int; 4] = [0, 0, 1500, 5000],
   keeps_page_files: Bool = false,
@@ -38,7 +46,7 @@ fn Model.copy_page_file(edit self) {
 fn Model.audit(self, cabin: Name) -> List<(Text, Void?)> {
   commits = @committed.keys()
   var numbered = @recorded.filter(entry => entry.cabin == cabin and commits.has(entry.transaction))
-  if @first_numbered is some(first) {
+  if @numbering is :kept_from(first) {
     numbered.sort_by_int(entry => {
       if entry.transaction < first {
         -1
@@ -136,7 +144,8 @@ fn work(edit model: Model, seed: u64, step_count: Int) {
   var active = List<(Transaction, Int)>(), started: Checkpoint? = none
   for _ in 0..step_count {
     if active.size < 3 {
-      begun = if model.first_numbered is none { engine.append(:begin) } else { engine.begin() }
+      // The release before numbers logged a plain `begin` where this one logs `first_begin`.
+      begun = if model.numbering is :not_kept { engine.append(:begin) } else { engine.begin() }
       active.push((begun, model.transaction_count))
       model.transaction_count += 1
     }
@@ -295,14 +304,17 @@ test "damage to any file is reported or repaired, after a crash too" {
   check_damaged_survivor(edit model)
 }
 
-fn damage_log_after_kill(seed: u64, kind: Damage, makes_voids: Bool = true) {
-  var model = Model { makes_voids }, rng = random.new(seed)
-
-  // Each run stops at some change to the disk, or when its steps are done. The last only recovers.
+// Each run stops at some change to the disk, or when its steps are done. A third only recovers.
+fn work_and_kill(seed: u64, start: Model = Model {}) -> Model {
+  var model = start, rng = random.new(seed)
   for steps in [30, 30, 0][..1 + rng.below(3)] {
     _ = work_until(edit model, random_seed(edit rng), steps, :disk_error, 10 + rng.below(120))
   }
 
+  model
+}
+
+fn check_damaged_last_log(edit model: Model, kind: Damage) {
   last = Series.log_segment.numbers(store_folder()).last() else return
   damage(path_of(:log_segment, last), kind)
   check_damaged_survivor(edit model)
@@ -310,11 +322,16 @@ fn damage_log_after_kill(seed: u64, kind: Damage, makes_voids: Bool = true) {
 
 test "after a kill, so is damage to the log's very last write" (seed: u64, kind: Damage) {
   set_time_limit(120s)
-  damage_log_after_kill(seed, kind)
+  var model = work_and_kill(seed)
+  check_damaged_last_log(edit model, kind)
 }
 
 test "even if the run ended as it was writing the watermark" {
-  damage_log_after_kill(54, :removed, makes_voids: false)
+  // Few seeds put the last fault on a write of the watermark, and 54 is one that a long search
+  // found. Voids would add changes to the disk, and so move the fault off that write.
+  var model = work_and_kill(54, Model { makes_voids: false })
+  expect has_torn_slot(io.read("store/watermark"))
+  check_damaged_last_log(edit model, :removed)
 }
 
 test "a restart can always do without the latest checkpoint" (seed: u64) {
@@ -383,11 +400,20 @@ test "with any older page file a history is right or reports it, whatever runs n
   with_each_page_file(work_and_copy_page_files(seed), check_right_or_reported)
 }
 
-test "even with one that holds inspections which were never committed" {
-  with_each_page_file(
-    work_and_copy_page_files(7, Model { makes_voids: false }),
-    check_right_or_reported,
+// Returns true if this page file has a whole inspection that never committed.
+fn Model.has_uncommitted_in(self, page_file: [u8]) -> Bool {
+  lost = @recorded.filter(
+    entry => not @committed.has(entry.transaction) and entry.transaction != @in_doubt
   )
+  lost.any(entry => page_file.contains(bytes.encode(passed_with(entry.notes))))
+}
+
+test "even with one that holds inspections which were never committed" {
+  // Seed 7 leaves such a file, and showed those inspections before there were fingerprints. Voids
+  // would add changes to the disk, and so move its faults and what each page file holds.
+  model = work_and_copy_page_files(7, Model { makes_voids: false })
+  expect model.page_files.any(page_file => model.has_uncommitted_in(page_file))
+  with_each_page_file(model, check_right_or_reported)
 }
 
 fn check_histories(edit model: Model, only_reads: Bool) {
@@ -470,10 +496,12 @@ test "any old store outlasts faults, and once it's changed no older page file mi
   seed: u64,
 ) {
   set_time_limit(120s)
-  old_release = Model { first_numbered: none, makes_voids: false }
+
+  // The release before fingerprints had no numbers or voids either.
+  old_release = Model { numbering: :not_kept, makes_voids: false }
   var model = work_and_copy_page_files(seed, old_release), rng = random.new(seed)
   turn_into_old_store()
-  model.first_numbered = model.transaction_count
+  model.numbering = :kept_from(model.transaction_count)
   old_count = model.recorded.size
   while not model.recorded[old_count..].any(entry => model.committed.has(entry.transaction)) {
     fault = random_fault(edit rng, power_cut_one_in: 2)

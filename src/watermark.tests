@@ -3,6 +3,12 @@ import ./helpers { store_folder }
 
 with Fs, Disk, FileInfo, FileControl = FakeDisk.new()
 
+// Returns true if both slots have been written, and one of them doesn't read back.
+pub fn has_torn_slot(contents: [u8]) -> Bool {
+  contents.size > slot_size
+    and (position_in(contents, 0) is none or position_in(contents, 1) is none)
+}
+
 test "a raise that fails partway never lowers the watermark" (failures: List<Bool>) {
   folder = store_folder()
   var mark = Watermark.open(folder), reached = 0
