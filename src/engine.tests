@@ -253,7 +253,7 @@ test "a page that can't be read doesn't stop work on other cabins, once a later 
   expect engine.notes_of("A") fails Damaged { what: "page 0 can't be read from the page file" }
 }
 
-test "one of the last to be written may be a torn older copy, so the store can only be read" {
+test "a store can only be read if one of the pages that were written last is damaged" {
   folder = store_folder()
   var opened = open_store(folder)
   for cabin in ["A", "B"] { opened.engine.commit_one(cabin, "one") }
@@ -273,7 +273,7 @@ test "a folder that has lost its checkpoints isn't taken for a new store" {
   expect open_store(folder) fails Damaged { .. }
 }
 
-test "nor is one that has only its log left" {
+test "a folder that has only its log left isn't taken for a new store" {
   folder = store_folder()
   var engine = open_store(folder).engine
   engine.commit_one("A", "one")

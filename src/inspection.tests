@@ -20,7 +20,7 @@ test "a cabin that's recorded for has no kind of space anywhere in its name" {
   expect parse_recorded_cabin(name) fails Mistake.bad_name
 }
 
-test "any other name is still a cabin's" {
+test "a cabin may be recorded for under any printable name that has no kind of space" {
   refused = spaces.char_list()
   for code in u32(0)..0x10000 {
     char = Char.of(code) else continue

@@ -236,7 +236,7 @@ test "a fault at each change to the disk loses nothing and exposes nothing" {
   check_survivor(edit model)
 }
 
-test "nor does a second fault at each change that the recovery makes" {
+test "a second fault at each change that a recovery makes loses nothing and exposes nothing" {
   set_time_limit(120s)
   var model = Model {}
   expect work_until(edit model, 3, 60, :power_cut(5), 70)
@@ -247,7 +247,9 @@ test "nor does a second fault at each change that the recovery makes" {
   check_survivor(edit model)
 }
 
-test "nor does a long series of runs that each end in a fault" (seed: u64) {
+test "a long series of runs that each end in a fault loses nothing and exposes nothing" (
+  seed: u64,
+) {
   set_time_limit(120s)
   var model = Model {}, rng = random.new(seed)
   for _ in 0..8 {
@@ -320,13 +322,16 @@ fn check_damaged_last_log(edit model: Model, kind: Damage) {
   check_damaged_survivor(edit model)
 }
 
-test "after a kill, so is damage to the log's very last write" (seed: u64, kind: Damage) {
+test "after a kill, damage to the log's very last write is reported or repaired" (
+  seed: u64,
+  kind: Damage,
+) {
   set_time_limit(120s)
   var model = work_and_kill(seed)
   check_damaged_last_log(edit model, kind)
 }
 
-test "even if the run ended as it was writing the watermark" {
+test "a lost log file gives no wrong history, even if the last run tore the watermark" {
   // Few seeds put the last fault on a write of the watermark, and 54 is one that a long search
   // found. Voids would add changes to the disk, and so move the fault off that write.
   var model = work_and_kill(54, Model { makes_voids: false })
@@ -408,7 +413,7 @@ fn Model.has_uncommitted_in(self, page_file: [u8]) -> Bool {
   lost.any(entry => page_file.contains(bytes.encode(passed_with(entry.notes))))
 }
 
-test "even with one that holds inspections which were never committed" {
+test "an older page file doesn't show the uncommitted inspections that it holds" {
   // Seed 7 leaves such a file, and showed those inspections before there were fingerprints. Voids
   // would add changes to the disk, and so move its faults and what each page file holds.
   model = work_and_copy_page_files(7, Model { makes_voids: false })
@@ -450,7 +455,7 @@ fn recover_and_finish() {
   opened.finish()
 }
 
-test "nor is one that was copied just after a power cut, whatever that tore" {
+test "an older page file that a power cut tore isn't opened to write, so the right one still fits" {
   set_time_limit(120s)
   var model = Model { note_sizes: [500; 4] }
   work(edit model, 3, 20)

@@ -35,7 +35,7 @@ test "a spoiled transaction's dates stay held, whether they came before the mist
   expect tracker.objection("b") == if 4 <= day <= 6 { :held(january(day)) } else { none }
 }
 
-test "the earliest held date is named, and the others are held only once it's spoiled" {
+test "a transaction is told its earliest held date, and holds its others only once it's spoiled" {
   var tracker = Tracker.new()
   for day in [6, 5] { tracker.note_mistake(january(day)) }
   tracker.begin_on("a", [6, 4, 5])

@@ -23,7 +23,7 @@ test "a pass is good for just so many days, and a failure stands however old it 
   expect status_on("9999-12-31", "", ["0001-01-01 bo failed"]) == "stopped 1 0001-01-01 bo failed"
 }
 
-test "the latest date that has come decides, and then the last in the history" {
+test "a verdict goes by the latest date that has come, and then by the last in the history" {
   lines = [
     "2027-01-06 ann passed",
     "2027-01-06 bo failed",

@@ -60,13 +60,13 @@ test "a bad frame with a good one after it is damage, and the file is left alone
   expect io.read(first_segment) == contents
 }
 
-test "a missing segment is damage" {
+test "a missing log segment is damage" {
   write_log(3, segment_bytes: 1)
   io.remove(path_of(:log_segment, each(0, 1, 2)))
   expect open(store_folder(), 0, 3, 1) fails Damaged { .. }
 }
 
-test "so is having no log at all, even where the checkpoint needs no replay" {
+test "having no log at all is damage, even where the checkpoint needs no replay" {
   write_log(3)
   io.remove(first_segment)
   expect open(store_folder(), 2, 2, 1000) fails Damaged { .. }
@@ -155,7 +155,7 @@ test "a long run of records is flushed without being asked" {
   expect log.durable == 3
 }
 
-test "discarding keeps the segment that holds the position, and the last one" {
+test "discarding the log before a position keeps the segment that holds it, and the last one" {
   write_log(3, segment_bytes: 1)
   position = each(0..=3)
   folder = store_folder()

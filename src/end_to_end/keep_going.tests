@@ -44,7 +44,7 @@ test "an unfinished transaction is reported, but isn't counted as a mistaken lin
   })
 }
 
-test "a week of rounds, going on after each mistake" with scenarios {
+test "--keep-going reports each mistake in a week of rounds, and commits the rest" with scenarios {
   extra_words = "expected nothing more on this line"
   with_tool(() => {
     expect keep_going("begin mon\nrecord mon C-12 2027-01-04 ann passed\ncommit mon\nhistory\n")

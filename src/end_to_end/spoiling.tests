@@ -19,7 +19,7 @@ pub fn held_back(name: Str, date: Str) -> Text {
 
 const numbers_moved = "numbers may have moved since a mistake, so check this one with audit"
 
-test "going on never commits a round without its mistyped failure" with scenarios {
+test "--keep-going never commits a round without its mistyped failure" with scenarios {
   (line, message) = each(
     (concat(["record t A 2027-01-6 ann failed"]), expected_date),
     (concat(["recrod t A 2027-01-06 ann failed"]), expected_verb),
@@ -98,7 +98,7 @@ test "a mistaken line spoils every round that's open, and none that begins later
   })
 }
 
-test "whatever fails while going on, a spoiled transaction never shows" with scenarios {
+test "whatever fails with --keep-going, a spoiled transaction never shows" with scenarios {
   set_time_limit(120s)
   input = busy_script
     .replace("2027-01-06 bo", "2027-01-05 bo")  // Otherwise u would hold t2's date.
@@ -210,7 +210,7 @@ test "an aborted round holds its dates if it was spoiled, and not if it was only
   })
 }
 
-test "going on never commits half a correction, and it can be made again" with scenarios {
+test "--keep-going never commits half a correction, and it can be made again" with scenarios {
   (right, wrong, message) = each(
     ("A 1", "A 2", "line 2: A has no inspection 2"),
     ("passed", "pased", "line 3: expected the outcome: passed or failed"),
@@ -278,7 +278,7 @@ test "a void doesn't hit another inspection because a spoiled round moved the nu
   })
 }
 
-test "after a mistake, every void is one too, and spoils what's open" with scenarios {
+test "after a mistake, every void is a mistaken line too, and spoils what's open" with scenarios {
   (operands, message) = each(
     ("t A 1 2027-01-07 bo wrong", numbers_moved),
     ("t A 2 2027-01-07 bo wrong", numbers_moved),

@@ -53,7 +53,8 @@ test "a correction happens whole or not at all, even if its recovery fails too" 
   })
 }
 
-test "a few days of numbers, voids and morning lists" with scenarios {
+test "numbers, voids and verdicts agree through a few days of rounds and corrections"
+    with scenarios {
   with_tool(() => {
     expect run_lines([
       "begin a",
