@@ -10,7 +10,7 @@ import ./record { Position }
 pub type Rank = Size
 
 pub type CommitOrder {
-  // An earlier release didn't keep the order. Its transactions are before this, and all rank as 0.
+  // The releases before numbers kept no order. Their transactions are before this, and rank as 0.
   pub readonly start: Position? = none,
   pub readonly next_rank: Rank = 0,  // Every rank so far is below this.
   late_commits: Map<Transaction, Position> = Map(),

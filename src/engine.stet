@@ -135,8 +135,9 @@ fn Engine.add_pieces(edit self, transaction: Transaction, cabin: Name, kind: Kin
   }
 }
 
-// Logs the fingerprints that an earlier release didn't keep, so that they're durable as soon as the
-// next change is. They can only be taken on trust, so a run that just reads doesn't take them.
+// Logs a fingerprint of each page that the release before fingerprints wrote, so that they're
+// durable as soon as the next change is. They can only be taken on trust, so a run that just reads
+// doesn't take them.
 fn Engine.fingerprint_old_pages(edit self) {
   claim if succeeds and (old self).is_sound() { @is_sound() }
 

@@ -8,7 +8,8 @@ const blanks = ascii_set(" \t")
 pub type Name = Text where is_name(it)
 
 // A cabin that an inspection may be recorded for. With a space that can't be seen, it would look
-// like another. An earlier release allowed those, so a cabin that's read or voided is any Name.
+// like another. A store from before this check for spaces may have such a cabin, so one that's read
+// or voided is any Name.
 pub type RecordedCabin = Name where not has_space(it)
 
 // Free text that stays on its line when it's printed.

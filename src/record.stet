@@ -12,7 +12,7 @@ pub type Record =
   | change(PageNumber, Change)
   | commit(Transaction)
   | abort(Transaction)       // Everything that it added has been undone.
-  | old_pages(Fingerprints)  // An earlier release wrote these pages, and kept no fingerprints.
+  | old_pages(Fingerprints)  // The release before fingerprints wrote these pages.
   | first_begin              // A `begin`, from which on the order of commits is kept.
 
 pub Record is Bytes { is_saved = true }

@@ -70,7 +70,7 @@ test "transactions rank in the order of their commits, however they overlap" (st
   for at in 1..ranks.size { expect ranks[at - 1] < ranks[at] }
 }
 
-test "an earlier release's transactions rank alike, and below all others" {
+test "transactions from a release before numbers rank alike, and below all others" {
   tables = after([:begin, :begin, :commit(1), :commit(0), :first_begin, :commit(4)])
   expect [0, 1, 4].map(transaction => tables.commit_order.rank(transaction)) == [0, 0, 4]
   expect not tables.allows(:first_begin)

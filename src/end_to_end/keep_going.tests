@@ -115,7 +115,7 @@ test "a mistake is reported at once, and a later disk error ends the run with no
 
 test "damage ends a run that keeps going, with no count" with scenarios {
   with_tool(() => {
-    write_old_store("ended")
+    write_old_store("before-fingerprints-ended")
     damage_first_page()
     ran = keep_going("status\nhistory A\nstatus\n{one_commit(new_inspection)}")
     expect ran.exit_code == 4 and ran.stdout == ""

@@ -1,4 +1,10 @@
-// Stores that earlier releases wrote, which are kept in test/old-stores.
+// Stores that earlier releases wrote. They're kept in test/old-stores, each named for what its
+// release came before. Oldest first:
+// - `before-fingerprints-ended` and `-killed`. The last run of the second was killed, with an
+//   uncommitted inspection in its page file. `-older-pages` is from after the first commit of both.
+// - `before-numbers-ended` and `-killed`. There each cabin's second inspection is by the
+//   transaction that began and committed first.
+// - `before-space-check`, which has a cabin whose name ends in a no-break space.
 import server/scenarios { CommandResult, HostProcess, run_command, start_command }
 import ../main { with_tool }
 import ./helpers {
@@ -6,15 +12,8 @@ import ./helpers {
   put_page_file, run_input, run_lines, start_and_commit, stored_paths, type_until,
 }
 
-// The release before fingerprints wrote these two stores. The last run of one was killed, with an
-// uncommitted inspection in its page file. `older-pages` is from after the first commit of both.
 const old_files: [(Str, [u8])] = embed "../../test/old-stores/"
-
-// The release before numbers wrote the `unnumbered` stores. There each cabin's second inspection
-// is by the transaction that began and committed first.
-const old_stores: List<Text> = ["ended", "killed", "unnumbered-ended", "unnumbered-killed"]
-
-const older_pages: [u8] = embed "../../test/old-stores/older-pages"
+const older_pages: [u8] = embed "../../test/old-stores/before-fingerprints-older-pages"
 
 const old_history = """
   A 2027-01-06 ann passed one
@@ -32,9 +31,11 @@ const old_audit = """
 
 pub const new_inspection = "B 2027-01-07 bo passed\n"
 
-pub fn write_old_store(kind: Str) {
+pub fn write_old_store(folder: Str) {
   for (path, contents) in old_files {
-    if path.strip_prefix("{kind}/") is some(name) { scenarios.write_file("store/{name}", contents) }
+    if path.strip_prefix("{folder}/") is some(name) {
+      scenarios.write_file("store/{name}", contents)
+    }
   }
 }
 
@@ -51,7 +52,7 @@ fn end_in_each_way(process: HostProcess) {
 test "an old store has its history, and all of its pages are guarded from its next change"
     with scenarios {
   with_tool(() => {
-    write_old_store(each("ended", "killed"))
+    write_old_store("before-fingerprints-{each("ended", "killed")}")
     if each(false, true) { expect history() == old_history }
     process = start_and_commit("store --cache-pages 1 run", new_inspection)
     end_in_each_way(process)
@@ -69,7 +70,7 @@ test "whatever fails in the first run on an old store, nothing is lost or called
     with scenarios {
   set_time_limit(120s)
   with_tool(() => {
-    write_old_store(each("ended", "killed"))
+    write_old_store("before-fingerprints-{each("ended", "killed")}")
     ran = simulate(
       () => run_command("store --cache-pages 1 run", input: one_commit(new_inspection))
     )
@@ -83,7 +84,7 @@ test "whatever fails in the first run on an old store, nothing is lost or called
 
 test "reading an old store with the wrong page file doesn't shut the right one out" with scenarios {
   with_tool(() => {
-    write_old_store("ended")
+    write_old_store("before-fingerprints-ended")
     right = page_file()
     put_page_file(older_pages)
     _ = run_command("store history")
@@ -95,7 +96,7 @@ test "reading an old store with the wrong page file doesn't shut the right one o
 
 test "an old store's damaged page can be mended later, but not by an older one" with scenarios {
   with_tool(() => {
-    write_old_store("ended")
+    write_old_store("before-fingerprints-ended")
     right = page_file()
     damage_first_page()
     expect run_input(one_commit(new_inspection)) == CommandResult { stdout: "committed t\n" }
@@ -110,7 +111,7 @@ test "an old store's damaged page can be mended later, but not by an older one" 
 
 test "an old store is numbered in history order, and what's added in commit order" with scenarios {
   with_tool(() => {
-    write_old_store(each(old_stores))
+    write_old_store("before-{each("fingerprints", "numbers")}-{each("ended", "killed")}")
     if each(false, true) { expect audit() == old_audit }
     process = start_command("store run")
     process.type_text("begin u\nrecord u B 2027-01-07 cy failed\n")
@@ -121,11 +122,11 @@ test "an old store is numbered in history order, and what's added in commit orde
   })
 }
 
-test "a look-alike cabin that an earlier release stored can still be read and voided"
+test "a look-alike cabin that was stored before spaces were refused can still be read and voided"
     with scenarios {
   (cabin, worn) = ("C-12\u{a0}", "2027-01-06 bo failed grip worn")
   with_tool(() => {
-    write_old_store("look-alike")
+    write_old_store("before-space-check")
     expect run_command("store history {cabin}") == CommandResult { stdout: "{cabin} {worn}\n" }
     expect run_lines([
       "audit {cabin}",

@@ -51,7 +51,7 @@ test "an older page file doesn't bring back an aborted inspection" with scenario
 test "an older page file doesn't bring back a voided inspection" with scenarios {
   with_tool(() => {
     if each(false, true) {
-      write_old_store("ended")
+      write_old_store("before-fingerprints-ended")
     } else {
       _ = run_input(one_commit(pass_line("")))
     }
