@@ -3,9 +3,9 @@ import bytes { Bytes }
 import io
 import random
 import system { FakeDisk }
-import ./frame
-import ./helpers { path_of, store_folder }
-import ./watermark { has_torn_slot }
+import ../frame
+import ../helpers { path_of, store_folder }
+import ../watermark { has_torn_slot }
 
 with Fs, Disk, FileInfo, FileControl = FakeDisk.new()
 
