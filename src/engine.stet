@@ -1,7 +1,8 @@
-// The storage engine: transactions that record inspections, and the histories that they make.
+// The storage engine. This file has its state, and the transactions that change it. Its parts in
+// engine/ start checkpoints, read histories, recover a store and upgrade an old one.
 //
 // After any failure, drop the engine and open the store again.
-part engine/reading, engine/recovery
+part engine/checkpoints, engine/reading, engine/recovery, engine/upgrade
 
 import bytes { Bytes }
 import io
@@ -70,6 +71,7 @@ pub fn Engine.begin(edit self) -> Transaction {
   // A transaction is known by a position that no earlier record has.
   claim if succeeds { result == old @log.next and @log.next == result + 1 }
 
+  // A new store, or one from before numbers, keeps the order of commits from here on.
   @append(if @tables.commit_order.start is none { :first_begin } else { :begin })
 }
 
@@ -135,27 +137,6 @@ fn Engine.add_pieces(edit self, transaction: Transaction, cabin: Name, kind: Kin
   }
 }
 
-// Logs a fingerprint of each page that the release before fingerprints wrote, so that they're
-// durable as soon as the next change is. They can only be taken on trust, so a run that just reads
-// doesn't take them.
-fn Engine.fingerprint_old_pages(edit self) {
-  claim if succeeds and (old self).is_sound() { @is_sound() }
-
-  var taken: Fingerprints = Map()
-  for number in 0..@tables.page_count {
-    if not @tables.fingerprints.has(number) and not @tables.dirty.has(number) {
-      taken[number] = @cache.read_fingerprint(number, @log.next)
-    }
-  }
-
-  if not taken.is_empty() {
-    _ = @append(:old_pages(taken))
-    @cache.add_fingerprints(taken)
-  }
-
-  @has_all_fingerprints = true
-}
-
 // When this returns, the transaction's inspections and voids are permanent.
 pub fn Engine.commit(edit self, transaction: Transaction) {
   claim if succeeds { @log.next == old @log.next + 1 and @log.durable == @log.next }
@@ -199,58 +180,6 @@ pub fn Engine.abort(edit self, transaction: Transaction) {
 
   _ = @append(:abort(transaction))
   @register.release(transaction)
-}
-
-pub fn Engine.records_since_checkpoint(self) -> Int { @tables.position - @checkpoint_position }
-
-// Notes the open transactions and the dirty pages, and returns them for a `checkpoint.Writer` to
-// complete. Transactions stay open, and may go on writing while it does.
-pub fn Engine.start_checkpoint(edit self) -> Checkpoint {
-  // Dirty pages are normally left in memory. But one that's in constant use would hold back the
-  // log forever, so no page stays dirty through two checkpoints.
-  @start_checkpoint_writing_before(@checkpoint_position)
-}
-
-// Starts a checkpoint that leaves the next run nothing to replay, unless the last one does that.
-pub fn Engine.start_final_checkpoint(edit self) -> Checkpoint? {
-  if @has_nothing_to_replay() { return none }
-  @start_checkpoint_writing_before(@tables.position)
-}
-
-fn Engine.has_nothing_to_replay(self) -> Bool {
-  @tables.replay_start() == @checkpoint_position == @tables.position
-}
-
-// Starts a checkpoint, after writing the pages that became dirty before the given position.
-fn Engine.start_checkpoint_writing_before(edit self, cutoff: Position) -> Checkpoint {
-  // A checkpoint never speaks of records that a crash could still lose.
-  claim if succeeds { Wal.flush returned _ }
-  claim if succeeds { @log.durable == @log.next == old @log.next }
-
-  // It leaves transactions as they are, and lists them.
-  claim identical(@tables.open, old @tables.open) and @tables.position == old @tables.position
-  claim if succeeds { identical(result.tables, @tables) }
-
-  // A dirty page stays listed, with the position where it first became so, unless it's written.
-  claim every number, first in old @tables.dirty {
-    @tables.dirty.get(number) == first or not @cache.is_unwritten(number)
-  }
-
-  // Its number is new, so a restart can tell that it's the last.
-  claim if succeeds { result.number == @checkpoint_number > old @checkpoint_number }
-
-  @log.flush()
-  for number in @tables.dirty.keys() {
-    if @tables.dirty[number] < cutoff { @cache.write(number, edit @log) }
-
-    // A written page isn't safe until the Writer's sync. If that never comes, a restart uses an
-    // earlier checkpoint, by which the page is still dirty.
-    if not @cache.is_unwritten(number) { @tables.mark_clean(number, @cache.fingerprints[number]) }
-  }
-
-  @checkpoint_number += 1
-  @checkpoint_position = @tables.position
-  Checkpoint { number: @checkpoint_number, tables: copy @tables }
 }
 
 // Returns the cabin's newest page and the room in it, after adding a page if there's no room.
