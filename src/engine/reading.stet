@@ -91,7 +91,11 @@ fn Engine.read_pages<T: Bytes<bytes.Anywhere> + Owned + Equal, E>(
 }
 
 // An aborted transaction has no pieces left, so a piece is committed unless its transaction is
-// open.
+// open. The claims say what's committed in their own way, by `Engine.is_committed`.
+fn counts_as_committed(piece: Piece, known: Tables) -> Bool {
+  not known.open.has(piece.transaction)
+}
+
 fn Engine.committed_pieces(edit self, number: PageNumber) -> List<Piece> {
   proved require @is_sound()
   claim if succeeds { @is_sound() and @are_committed(result) }
@@ -107,7 +111,7 @@ fn Engine.committed_pieces(edit self, number: PageNumber) -> List<Piece> {
   }
 
   @cache.with_page(number, edit @log, found => {
-    found.pieces.filter(piece => not @tables.open.has(piece.transaction))
+    found.pieces.filter(piece => counts_as_committed(piece, @tables))
   })
 }
 
@@ -143,7 +147,7 @@ fn Engine.survey(edit self, cabin: Name) -> Survey {
     surveyed.pages.push(number)
     next = @cache.with_page(number, edit @log, found => {
       for piece in reverse found.pieces {
-        if @tables.open.has(piece.transaction) { continue }
+        if not counts_as_committed(piece, @tables) { continue }
         if piece.kind is :void {
           if surveyed.void_pages.last() != number { surveyed.void_pages.push(number) }
         } else if piece.is_last {
