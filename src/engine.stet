@@ -268,6 +268,8 @@ fn Engine.append(edit self, logged: Record) -> Position {
     @tables.position == old @tables.position + 1 and @log.next == old @log.next + 1
   }
 
+  // allow(slow-guard): the check loops only for `old_pages`, over the pages that the record lists.
+  // A store logs that once, just after reading each of those pages, which costs far more.
   @tables.note(logged)
   @log.append(logged)
 }
