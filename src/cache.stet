@@ -23,7 +23,10 @@ pub type Cache {
   capacity: Capacity,
   slots: Map<PageNumber, Slot> = Map(),
   eviction_order: Deque<PageNumber> = Deque(),
-  pub readonly fingerprints: Fingerprints,  // of each page as it was last written
+
+  // Of each page as it was last written. These run ahead of the ones in `Tables`, since a page can
+  // be evicted and read back between two checkpoints.
+  pub readonly fingerprints: Fingerprints,
 
   // The rest is for proofs. Each page that this run has read or changed, as it stands now:
   pub readonly pages: ProofOnly<SpecMap<PageNumber, Page>> = proof_only(SpecMap()),
@@ -74,18 +77,18 @@ pub fn open(
   Cache { file, file_pages: synced_pages, capacity, fingerprints }
 }
 
-// Fails if the file may be an older copy that's behind in a page other than these dirty ones.
+// Fails if the file may be an older copy that's behind in a page which the log won't rebuild.
 //
 // This goes back through the pages from the last that was written. A piece shows that the file is
 // from after its transaction began, so the pages that were written before then needn't be read, and
 // damage to them is left to be found when they are. A later page that's damaged can't be told from
 // one that was torn when the file was copied.
-pub fn Cache.refuse_older_file(self, dirty: Set<PageNumber>) {
-  var clean = @fingerprints.entry_list().filter(entry => not dirty.has(entry.key))
-  clean.sort_by_int(entry => entry.value.taken_at)
+pub fn Cache.refuse_older_file(self, rebuilt: Set<PageNumber>) {
+  var relied_on = @fingerprints.entry_list().filter(entry => not rebuilt.has(entry.key))
+  relied_on.sort_by_int(entry => entry.value.taken_at)
 
-  var reached: Position = 0
-  for entry in reverse clean {
+  var reached: Position = 0  // The file is known to be from after this.
+  for entry in reverse relied_on {
     (number, expected) = (entry.key, entry.value)
     if expected.taken_at <= reached { return }
     saved = read_bytes(@file, number)

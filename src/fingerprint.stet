@@ -1,5 +1,10 @@
 // An older version of a page passes its own checksum. So a fingerprint of each page is kept outside
 // the page file, in the checkpoints.
+//
+// A run has two sets of them. Those in `Tables` are what a checkpoint saves, and describe the page
+// file as of that checkpoint. Those in `Cache` start as a copy, follow every write of a page, and
+// are what a read is checked against. A page is checked as it's read, and `Cache.refuse_older_file`
+// checks the last to be written as the store is opened.
 import xxh
 import ./page { PageNumber }
 import ./record { Position }

@@ -21,8 +21,9 @@ pub type Tables {
   // Each page whose changes may not be safe in the page file, and where it first became dirty.
   pub readonly dirty: Map<PageNumber, Position> = Map(),
 
-  // What the page file holds of each page that isn't dirty. The release before fingerprints
-  // kept none.
+  // What the page file holds of each page that isn't dirty. These are saved for the next run, so
+  // one is taken from the cache only as a checkpoint marks its page clean. The release before
+  // fingerprints kept none.
   pub readonly fingerprints: Fingerprints = Map(),
 
   pub readonly commit_order: CommitOrder = CommitOrder.new(),

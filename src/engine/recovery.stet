@@ -82,10 +82,15 @@ pub fn open(folder: io.Folder, settings: Settings) -> Opened {
     checkpoint_position: last.tables.position,
   }
 
+  // The page file is checked before the replay, whose writes could make an older file pass for a
+  // newer one another time. So the cache gets the log's fingerprints now, and not from `redo`.
+  preview = preview_replay(folder, engine.tables, start, engine.log.next)
+  engine.cache.add_fingerprints(preview.fingerprints)
+
   // Once a checkpoint is taken on an older page file, the right one no longer fits the store
   // either. A run that will take none can leave each page to be checked as it's read.
   ended_cleanly = start == engine.log.next and engine.tables.open.is_empty()
-  if not (settings.only_reads and ended_cleanly) { engine.refuse_older_pages(folder, start) }
+  if not (settings.only_reads and ended_cleanly) { engine.cache.refuse_older_file(preview.rebuilt) }
 
   engine.replay(folder, start)
   log_end = engine.log.next
@@ -109,19 +114,24 @@ pub fn open(folder: io.Folder, settings: Settings) -> Opened {
   Opened { engine, writer, recovery }
 }
 
-// Fails if the page file may be behind in a page that the log won't rebuild. This has to come
-// before the replay, whose writes could make an older file pass for a newer one another time.
-fn Engine.refuse_older_pages(edit self, folder: io.Folder, from: Position) {
-  var rebuilt = Set.of(@tables.dirty.keys())
-  if @log.next > @tables.position {
-    wal.replay(folder, from, @log.next, (position, logged) => {
-      if position < @tables.position { return }
-      if logged is :change(number, _) { _ = rebuilt.add(number) }
-      if logged is :old_pages(taken) { @cache.add_fingerprints(taken) }
+// What a replay will bring, as far as the check for an older page file needs to know.
+data Preview {
+  rebuilt: Set<PageNumber>,            // the pages that it won't need from the page file
+  fingerprints: Fingerprints = Map(),  // those that an old store has logged since the checkpoint
+}
+
+// Reads the log that a replay from the checkpoint's tables will redo, and changes nothing.
+fn preview_replay(folder: io.Folder, saved: Tables, from: Position, end: Position) -> Preview {
+  var preview = Preview { rebuilt: Set.of(saved.dirty.keys()) }
+  if end > saved.position {
+    wal.replay(folder, from, end, (position, logged) => {
+      if position < saved.position { return }
+      if logged is :change(number, _) { _ = preview.rebuilt.add(number) }
+      if logged is :old_pages(taken) { fingerprint.add_missing(edit preview.fingerprints, taken) }
     })
   }
 
-  @cache.refuse_older_file(rebuilt)
+  preview
 }
 
 // Redoes the log from this position to its end.
@@ -165,7 +175,6 @@ fn Engine.redo(edit self, position: Position, logged: Record) {
     }
 
     @tables.note(logged)
-    if logged is :old_pages(taken) { @cache.add_fingerprints(taken) }
   }
 
   if logged is :change(number, change) and @tables.needs_redo(number, position) {
