@@ -9,6 +9,7 @@ import ./checkpointer { Checkpoints, Interrupted }
 import ./engine { Engine, NoStore, Recovery, Settings }
 import ./files { Damaged }
 import ./inspection { Name }
+import ./listings
 import ./session { BadInput, Summary }
 import ./status { Days }
 
@@ -116,9 +117,9 @@ fn use_store(path: Path, options: Options) -> Summary {
   var summary = Summary {}
   match options.command {
     :run(run) => summary = run_session(edit opened.engine, opened.writer, run)
-    :history(cabin) => _ = session.print_history(edit opened.engine, cabin)
-    :audit(cabin) => _ = session.print_audit(edit opened.engine, cabin)
-    :status(date, days) => _ = session.print_statuses(edit opened.engine, date, days)
+    :history(cabin) => _ = listings.print_history(edit opened.engine, cabin)
+    :audit(cabin) => _ = listings.print_audit(edit opened.engine, cabin)
+    :status(date, days) => _ = listings.print_statuses(edit opened.engine, date, days)
     :recover => print_recovery(opened.recovery)
   }
 
