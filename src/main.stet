@@ -10,6 +10,7 @@ import ./engine { Engine, NoStore, Recovery, Settings }
 import ./files { Damaged }
 import ./inspection { Name }
 import ./listings
+import ./messages { report }
 import ./session { BadInput, Summary }
 import ./status { Days }
 
@@ -82,23 +83,25 @@ claim never uses io.Folder.remove except [checkpoint.Writer.complete, files.remo
 fn main() -> u8 {
   options = cli.read<Options>("cabins") catch e { return cli.report(e) }
   summary = use_store(options.folder.path(), options) catch e {
-    return match e {
-      BadInput(bad) => report(1, bad.message)
-      io.Error(error) => report(3, "{error}")
-      NoStore(_) => report(3, "there's no store in {options.folder}")
-      InUse(_) => report(3, "the store is in use by another run")
-      Interrupted(_) => report(3, "a checkpoint was interrupted")
-      Damaged(damage) => report(4, "the store is damaged: {damage.what}")
+    (exit_code, message): (u8, Text) = match e {
+      BadInput(bad) => (1, bad.message)
+      io.Error(error) => (3, "{error}")
+      NoStore(_) => (3, "there's no store in {options.folder}")
+      InUse(_) => (3, "the store is in use by another run")
+      Interrupted(_) => (3, "a checkpoint was interrupted")
+      Damaged(damage) => (4, "the store is damaged: {damage.what}")
     }
+
+    report(message)
+    return exit_code
   }
 
-  var exit_code: u8 = 0
-  if summary.problem is some(bad) { exit_code = report(1, bad.message) }
+  if summary.problem is some(bad) { report(bad.message) }
   if summary.reported_lines > 0 {
-    exit_code = report(1, summary.reported_lines.with_noun("mistake", "mistakes"))
+    report(summary.reported_lines.with_noun("mistake", "mistakes"))
   }
 
-  exit_code
+  if summary.problem is none and summary.reported_lines == 0 { 0 } else { 1 }
 }
 
 fn use_store(path: Path, options: Options) -> Summary {
@@ -154,9 +157,4 @@ fn print_recovery(recovery: Recovery) {
   Console.print("used checkpoint {used.number}, which began at position {used.tables.position}")
   Console.print("replayed the log from position {used.tables.replay_start()} to {recovery.log_end}")
   Console.print("undid {recovery.undone_transactions.with_noun("transaction", "transactions")}")
-}
-
-fn report(exit_code: u8, message: Str) -> u8 {
-  session.report(message)
-  exit_code
 }

@@ -9,6 +9,7 @@ import ./checkpointer { Checkpoints }
 import ./engine { Engine }
 import ./inspection { Name, Void }
 import ./listings
+import ./messages { report }
 import ./page { Transaction }
 import ./spoiling { Tracker }
 import ./statement { StatedVoid, Statement }
@@ -342,9 +343,6 @@ fn Session.name_of(self, transaction: Transaction) -> Name {
 fn Session.transaction(self, name: Name) -> Transaction {
   @open.get(name) else fail BadInput { message: "transaction {name} isn't open" }
 }
-
-// Prints a line on standard error.
-pub fn report(message: Str) { Log.line("cabins: {system.unquoted_line(message)}") }
 
 fn print_committed(name: Name) {
   claim io.printed() == "committed {name}\n"
