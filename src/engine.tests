@@ -3,6 +3,7 @@
 import io
 import system { FakeDisk }
 import ./helpers { path_of, store_folder }
+import ./statement { parse_inspection }
 
 with Fs, Disk, FileInfo, FileControl = FakeDisk.new()
 
@@ -18,7 +19,7 @@ fn Opened.finish(edit self) {
   if @engine.start_final_checkpoint() is some(last) { @writer.complete(last) }
 }
 
-fn passed_with(notes: Str) -> Inspection { inspection.parse("2027-01-06 ann passed {notes}") }
+fn passed_with(notes: Str) -> Inspection { parse_inspection("2027-01-06 ann passed {notes}") }
 
 fn Engine.commit_one(edit self, cabin: Name, notes: Str) {
   transaction = @begin()

@@ -2,8 +2,6 @@
 import bytes { Bytes }
 import time
 
-const blanks = ascii_set(" \t")
-
 // The name of a cabin, an inspector or a transaction.
 pub type Name = Text where is_name(it)
 
@@ -30,15 +28,6 @@ pub Void is Bytes { is_saved = true }
 // A committed inspection, with its void if that's committed too.
 pub data Entry { number: Number, inspected: Inspection, void: Void? = none }
 
-pub table Mistake | message: Str {
-  bad_name        | "expected a name: one word, with no control characters"
-  bad_date        | "expected a date, such as 2027-01-31"
-  bad_outcome     | "expected the outcome: passed or failed"
-  bad_notes       | "the notes have a control character"
-  no_reason       | "expected a reason"
-  bad_reason      | "the reason has a control character"
-}
-
 fn is_printable(text: Str) -> Bool { text.char_list().all(char => not char.is_unsafe_to_print()) }
 
 fn is_name(text: Str) -> Bool {
@@ -49,40 +38,7 @@ fn has_space(text: Str) -> Bool {
   text.chars.any(char => char.is_space() or char is '\u{200b}' | '\u{feff}')
 }
 
-// Returns the first word of a line, and what follows it. Either may be empty.
-pub fn split_word(line: Str) -> (Str, Str) {
-  trimmed = line.trim()
-  end = trimmed.find_in(blanks) else trimmed.size
-  (trimmed[..end], trimmed[end..].trim())
-}
-
-pub fn parse_name(word: Str) -> Name { Name.of(word) else fail Mistake.bad_name }
-
-pub fn parse_recorded_cabin(word: Str) -> RecordedCabin {
-  RecordedCabin.of(word) else fail Mistake.bad_name
-}
-
-pub fn parse_date(word: Str) -> time.Date { time.Date.parse(word) else fail Mistake.bad_date }
-
-pub fn parse_reason(text: Str) -> Notes {
-  if text.is_empty() { fail Mistake.no_reason }
-  Notes.of(text) else fail Mistake.bad_reason
-}
-
-// Reads "DATE INSPECTOR OUTCOME [NOTES]".
-pub fn parse(line: Str) -> Inspection {
-  (date, after_date) = split_word(line)
-  (inspector, after_inspector) = split_word(after_date)
-  (outcome, notes) = split_word(after_inspector)
-  Inspection {
-    date: parse_date(date),
-    inspector: parse_name(inspector),
-    outcome: Outcome.from_name(outcome) else fail Mistake.bad_outcome,
-    notes: Notes.of(notes) else fail Mistake.bad_notes,
-  }
-}
-
-// Returns the inspection in the form that `parse` reads.
+// Returns the inspection in the form that a `record` statement has it.
 pub fn Inspection.line(self) -> Text {
   fields = "{@date} {@inspector} {@outcome.name}"
   if @notes.is_empty() { fields } else { "{fields} {@notes}" }

@@ -138,7 +138,8 @@ fn Session.run_line(edit self, line: [u8], edit store: Engine) {
   claim before Engine.void(_, _, _, _) { not (old @tracker).has_seen_mistake }
   claim @tracker.has_seen_mistake == (old @tracker).has_seen_mistake
 
-  parsed = parse(line) else return
+  stated = statement.parse(line) catch mistake { fail BadInput { message: mistake.message } }
+  parsed = stated else return
   if parsed is :commit(name) and @open.has(name) and @tracker.objection(name) is some(objection) {
     @tracker.spoil(name)
     @execute(:abort(name), edit store)
@@ -152,11 +153,11 @@ fn Session.note_mistake(edit self, line: [u8]) {
   // Whatever the line says, no transaction that's open at it may commit.
   claim every name, _ in @open { not @tracker.is_whole(name) }
   claim @tracker.has_seen_mistake
-  claim any statement.guess_date(read_line) returned guessed {
+  claim any statement.date_to_hold(read_line) returned guessed {
     read_line == line and if guessed is some(date) { @tracker.is_held(date) }
   }
 
-  @tracker.note_mistake(statement.guess_date(line))
+  @tracker.note_mistake(statement.date_to_hold(line))
 }
 
 // Returns the line that was just read, with its line ending if it has one.
@@ -168,17 +169,6 @@ fn current_line(lines: streams.LineReader) -> [u8] {
 fn next_line(edit lines: streams.LineReader) -> Bool {
   lines.next(() => io.read_stdin_chunk()) catch streams.LineTooLong(_) {
     panic("a line may have any length")
-  }
-}
-
-fn parse(line: [u8]) -> Statement? {
-  statement.parse(line) catch e {
-    fail BadInput {
-      message: match e {
-        statement.Mistake(mistake) => mistake.message
-        inspection.Mistake(mistake) => mistake.message
-      },
-    }
   }
 }
 

@@ -1,10 +1,11 @@
-import ./inspection { Void, parse_date }
+import ./inspection { Void }
+import ./statement { parse_date, parse_inspection }
 
 // Returns the status line for these inspections. One is voided if its notes say so.
 fn status_on(date: Str, days: Str, lines: [Str]) -> Text {
   var status = Status.new(parse_date(date), parse_days(days))
   for at, line in lines {
-    (number, inspected) = (at + 1, inspection.parse(line))
+    (number, inspected) = (at + 1, parse_inspection(line))
     void = Void { number, date: parse_date("9999-12-31"), inspector: "bo", reason: "wrong" }
     status.add(Entry { number, inspected, void: if line.ends_with("void") { void } else { none } })
   }

@@ -5,6 +5,7 @@ import random
 import system { FakeDisk }
 import ../frame
 import ../helpers { path_of, store_folder }
+import ../statement { parse_inspection }
 import ../watermark { has_torn_slot }
 
 with Fs, Disk, FileInfo, FileControl = FakeDisk.new()
@@ -389,7 +390,7 @@ fn write_without_reading() {
   var opened = open(folder, Settings { cache_pages: 1, segment_bytes: 1 })
   for cabin in cabin_names {
     for _ in 0..2 { opened.writer.complete(opened.engine.start_checkpoint()) }
-    opened.engine.record(opened.engine.begin(), cabin, inspection.parse("2027-01-06 bo passed"))
+    opened.engine.record(opened.engine.begin(), cabin, parse_inspection("2027-01-06 bo passed"))
   }
 }
 
