@@ -10,8 +10,8 @@ import ./engine { Engine }
 import ./inspection { Name, Void }
 import ./listings
 import ./messages { report }
+import ./open_transactions { OpenTransactions }
 import ./page { Transaction }
-import ./spoiling { Tracker }
 import ./statement { StatedVoid, Statement }
 import ./voiding { Refusal }
 
@@ -23,13 +23,13 @@ pub data Summary { problem: BadInput? = none, reported_lines: Int = 0 }
 
 const byte_order_mark = "\u{feff}"
 
-type Session { open: Map<Name, Transaction> = Map(), tracker: Tracker = Tracker.new() }
+type Session { open: OpenTransactions = OpenTransactions.new(), has_seen_mistake: Bool = false }
   // No date of an inspection is forgotten while its transaction is open, and a held one never is.
   claim every method {
     every date: time.Date {
-      (not (old @tracker).is_held(date) or @tracker.is_held(date)) and every name, _ in @open {
-        if (old @open).has(name) and (old @tracker).accounts_for(name, date) {
-          @tracker.accounts_for(name, date)
+      (not (old @open).is_held(date) or @open.is_held(date)) and every name: Name {
+        if @open.has(name) and (old @open).has(name) and (old @open).accounts_for(name, date) {
+          @open.accounts_for(name, date)
         }
       }
     }
@@ -69,7 +69,7 @@ pub fn run(edit store: Engine, checkpoint_every: Int, keep_going: Bool) -> Summa
   var lines = streams.LineReader.new(system.no_limit)
   while next_line(edit lines) {
     invariant store.is_sound()
-    invariant session.tracker.has_seen_mistake == (Session.note_mistake.calls.size > 0)
+    invariant session.has_seen_mistake == (Session.note_mistake.calls.size > 0)
 
     line = current_line(lines)
     session.run_line(line, edit store) catch BadInput(bad) {
@@ -92,7 +92,7 @@ pub fn run(edit store: Engine, checkpoint_every: Int, keep_going: Bool) -> Summa
     if not Checkpoints.is_idle() { _ = tasks.yield_now() }
   }
 
-  unfinished = session.open.keys().sorted()
+  unfinished = session.open.names()
   for name in unfinished {
     invariant store.is_sound()
 
@@ -113,8 +113,8 @@ fn Session.run_line(edit self, line: [u8], edit store: Engine) {
   // A transaction never commits if it's spoiled, or has an inspection on a held date.
   claim before Session.execute(_, executed, _) {
     if executed is :commit(name) and (old @open).has(name) {
-      (old @tracker).is_whole(name) and every date: time.Date {
-        not ((old @tracker).accounts_for(name, date) and (old @tracker).is_held(date))
+      not (old @open).is_spoiled(name) and every date: time.Date {
+        not ((old @open).accounts_for(name, date) and (old @open).is_held(date))
       }
     }
   }
@@ -123,25 +123,25 @@ fn Session.run_line(edit self, line: [u8], edit store: Engine) {
   claim before Session.execute(session, executed, _) {
     (last statement.parse returned some(found) and found == executed)
       or (executed is :abort(name)
-        and (old @tracker).objection(name) is not none
+        and (old @open).objection(name) is not none
         and every date: time.Date {
-          if (old @tracker).accounts_for(name, date) { session.tracker.is_held(date) }
+          if (old @open).accounts_for(name, date) { session.open.is_held(date) }
         })
   }
 
   // No line mends a spoiled transaction.
-  claim every name, _ in @open {
-    if (old @open).has(name) and @tracker.is_whole(name) { (old @tracker).is_whole(name) }
+  claim every name: Name {
+    if @open.has(name) and (old @open).is_spoiled(name) { @open.is_spoiled(name) }
   }
 
   // Once a mistake has been noted, that isn't forgotten, and nothing is voided.
-  claim before Engine.void(_, _, _, _) { not (old @tracker).has_seen_mistake }
-  claim @tracker.has_seen_mistake == (old @tracker).has_seen_mistake
+  claim before Engine.void(_, _, _, _) { not old @has_seen_mistake }
+  claim @has_seen_mistake == old @has_seen_mistake
 
   stated = statement.parse(line) catch mistake { fail BadInput { message: mistake.message } }
   parsed = stated else return
-  if parsed is :commit(name) and @open.has(name) and @tracker.objection(name) is some(objection) {
-    @tracker.spoil(name)
+  if parsed is :commit(name) and @open.objection(name) is some(objection) {
+    @open.spoil(name)
     @execute(:abort(name), edit store)
     report("{name} wasn't committed, since {objection.reason()}")
   } else {
@@ -151,13 +151,17 @@ fn Session.run_line(edit self, line: [u8], edit store: Engine) {
 
 fn Session.note_mistake(edit self, line: [u8]) {
   // Whatever the line says, no transaction that's open at it may commit.
-  claim every name, _ in @open { not @tracker.is_whole(name) }
-  claim @tracker.has_seen_mistake
-  claim any statement.date_to_hold(read_line) returned guessed {
-    read_line == line and if guessed is some(date) { @tracker.is_held(date) }
+  claim every name: Name {
+    if @open.has(name) { @open.is_spoiled(name) }
   }
 
-  @tracker.note_mistake(statement.date_to_hold(line))
+  claim @has_seen_mistake
+  claim any statement.date_to_hold(read_line) returned guessed {
+    read_line == line and if guessed is some(date) { @open.is_held(date) }
+  }
+
+  @has_seen_mistake = true
+  @open.spoil_all(statement.date_to_hold(line))
 }
 
 // Returns the line that was just read, with its line ending if it has one.
@@ -204,7 +208,7 @@ fn Session.execute(edit self, parsed: Statement, edit store: Engine) {
 
   claim before Engine.void(_, transaction, cabin, void) {
     parsed is :void(name, stated_cabin, stated)
-      and not (old @tracker).has_seen_mistake
+      and not old @has_seen_mistake
       and (old @open).get(name) == transaction
       and cabin == stated_cabin
       and stated.digits.parse_digits(10) == void.number
@@ -215,7 +219,7 @@ fn Session.execute(edit self, parsed: Statement, edit store: Engine) {
   claim if succeeds and parsed is :abort(_) { Engine.abort returned _ }
 
   claim if succeeds and parsed is :record(name, _, inspected) {
-    @tracker.accounts_for(name, inspected.date)
+    @open.accounts_for(name, inspected.date)
   }
 
   // A name stands for the transaction that its `begin` started, until its commit or abort.
@@ -231,12 +235,12 @@ fn Session.execute(edit self, parsed: Statement, edit store: Engine) {
     }
   }
 
-  // A transaction begins whole, and no statement spoils one or makes it whole again.
-  claim every name, _ in @open {
-    @tracker.is_whole(name) == (not (old @open).has(name) or (old @tracker).is_whole(name))
+  // A transaction begins unspoiled, and no statement spoils one or mends it.
+  claim every name: Name {
+    if @open.has(name) { @open.is_spoiled(name) == (old @open).is_spoiled(name) }
   }
 
-  claim @tracker.has_seen_mistake == (old @tracker).has_seen_mistake
+  claim @has_seen_mistake == old @has_seen_mistake
 
   match parsed {
     :begin(name) => {
@@ -244,24 +248,21 @@ fn Session.execute(edit self, parsed: Statement, edit store: Engine) {
         fail BadInput { message: "transaction {name} is already open" }
       }
 
-      @open[name] = store.begin()
-      @tracker.begin(name)
+      @open.begin(name, store.begin())
     }
     :record(name, cabin, inspected) => {
       store.record(@transaction(name), cabin, inspected)
-      @tracker.record(name, inspected.date)
+      @open.record(name, inspected.date)
     }
     :void(name, cabin, stated) => @void(@transaction(name), cabin, stated, edit store)
     :commit(name) => {
       store.commit(@transaction(name))
-      _ = @open.swap_remove(name)
-      @tracker.end(name)
+      @open.end(name)
       print_committed(name)
     }
     :abort(name) => {
       store.abort(@transaction(name))
-      _ = @open.swap_remove(name)
-      @tracker.end(name)
+      @open.end(name)
       Console.print("aborted {name}")
     }
     :history(cabin) => {
@@ -298,7 +299,7 @@ fn Session.void(
   proved require store.is_sound()
 
   // The number may count on a round that didn't commit, and a void can't be taken back.
-  if @tracker.has_seen_mistake {
+  if @has_seen_mistake {
     fail BadInput {
       message: "numbers may have moved since a mistake, so check this one with audit",
     }
@@ -316,18 +317,12 @@ fn Session.explain(self, refusal: Refusal, cabin: Name, number: Str) -> BadInput
     message: match refusal {
       :no_inspection => "{cabin} has no inspection {number}"
       :already_voided => "inspection {number} of {cabin} is already voided"
-      :being_voided(holder) =>
-        "inspection {number} of {cabin} is being voided by {@name_of(holder)}"
+      :being_voided(holder) => {
+        name = @open.name_of(holder) else panic("every open transaction was begun by this session")
+        "inspection {number} of {cabin} is being voided by {name}"
+      }
     },
   }
-}
-
-fn Session.name_of(self, transaction: Transaction) -> Name {
-  for name, named in @open {
-    if named == transaction { return name }
-  }
-
-  panic("every open transaction was begun by this session")
 }
 
 fn Session.transaction(self, name: Name) -> Transaction {
