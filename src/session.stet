@@ -83,8 +83,8 @@ fn Session.note_mistake(edit self, line: [u8]) {
   }
 
   claim @has_seen_mistake
-  claim any statement.date_to_hold(read_line) returned guessed {
-    read_line == line and if guessed is some(date) { @open.is_held(date) }
+  claim any statement.date_to_hold(read_line) returned found {
+    read_line == line and if found is some(date) { @open.is_held(date) }
   }
 
   @has_seen_mistake = true
