@@ -1,31 +1,97 @@
 # cabins
 
-A crash-safe storage engine for the inspection history of cable car cabins, and a command that
-drives it. Checkpoints are taken while writes carry on. Kill the process at any moment, and the next
-run has every committed inspection and no other.
+`cabins` keeps the inspection history of a cable car's cabins, and says which of them may run. You
+record each round of inspections as a transaction, which is saved in full or not at all. If the
+process is killed or the power fails, the next run has every committed inspection and no other.
 
-Build it with `stet build`, which writes tmp/main. The examples call that program `cabins`.
+The history is kept in a folder, called the *store*, by the program's own storage engine. Many of
+its rules are proved, but that promise as a whole is only tested, as
+[the last section](#whats-proved-and-whats-tested) explains.
 
-## Using it
+## Record a round, and see which cabins may run
 
-    cabins depot run <<END
-    begin morning
-    begin trainee
-    record morning C-12 2027-01-06 ann failed door seal torn
-    record trainee C-12 2027-01-06 bo passed
-    checkpoint
-    record morning C-13 2027-01-06 ann passed
-    commit morning
-    abort trainee
-    END
-    cabins depot history C-12
+From the top of the project, build the program, and move to an empty folder to try it:
 
-prints
+```sh
+stet build -o tmp/cabins
+export PATH="$PWD/tmp:$PATH"
+cd "$(mktemp -d)"
+```
 
-    checkpoint 1 began at position 5: 2 open transactions, 1 dirty page
-    committed morning
-    aborted trainee
-    C-12 2027-01-06 ann failed door seal torn
+Now record a round in a new store named `lift`, and ask which cabins may run on 7 January, if a pass
+is good for one more day:
+
+```sh
+cabins lift run <<END
+begin round
+record round C-12 2027-01-06 ann failed grip worn
+record round C-13 2027-01-06 ann passed
+record round C-14 2027-01-04 bo passed
+commit round
+END
+cabins lift status 2027-01-07 1
+```
+
+That prints:
+
+```text
+committed round
+C-12 stopped 1 2027-01-06 ann failed grip worn
+C-13 cleared 1 2027-01-06 ann passed
+C-14 overdue 1 2027-01-04 bo passed
+```
+
+Only C-13 may run, since it's the only one that's `cleared`.
+
+Each cabin whose history isn't empty gets a verdict, followed by the deciding inspection and its
+number. That's the one with the latest date that isn't after DATE, and of several on that date, the
+last in the history.
+
+| Verdict | The deciding inspection |
+|-|-|
+| `stopped` | failed, however long ago |
+| `cleared` | passed at most DAYS days before DATE. DAYS is from 0 to 9999, and 0 if left out. |
+| `overdue` | passed earlier than that |
+| `uninspected` | doesn't exist |
+
+## Correct an inspection
+
+A committed inspection is never erased, but it can be *voided*, by its number. Suppose that ann's
+pass for C-13 was meant for C-31. One transaction puts that right:
+
+```sh
+cabins lift run <<END
+begin fix
+void fix C-13 1 2027-01-07 ann meant C-31
+record fix C-31 2027-01-06 ann passed
+commit fix
+status 2027-01-07 1
+audit C-13
+END
+```
+
+That prints:
+
+```text
+committed fix
+C-12 stopped 1 2027-01-06 ann failed grip worn
+C-14 overdue 1 2027-01-04 bo passed
+C-31 cleared 1 2027-01-06 ann passed
+3 cabins
+C-13 1 2027-01-06 ann passed
+C-13 1 voided 2027-01-07 ann meant C-31
+1 inspection
+```
+
+C-13 now has an empty history, so it gets no verdict, and only `audit` shows what it had.
+
+An inspection gets its number when it commits, and keeps it for good. Those from a release without
+numbers are numbered in history order. That release can't be used on a store once this one has
+written to it. A committed void counts whatever its own date, and can't be taken back.
+
+## Commands and statements
+
+DIR is the store's folder, and a DATE is written as 2027-01-31.
 
 | Command | What it does |
 |-|-|
@@ -70,87 +136,35 @@ The exit code is 1 for a mistake in the input, 2 for a wrong command line, 3 if 
 or in use or the disk fails, 4 if the store is damaged, 101 if output couldn't be written, and 141
 if its reader went away. NOTES.md has the smaller rules.
 
-## A morning's list, and a correction
-
-    cabins lift run <<END
-    begin round
-    record round C-12 2027-01-06 ann failed grip worn
-    record round C-12 2027-01-06 bo passed
-    record round C-13 2027-01-04 bo passed
-    record round C-30 2027-01-08 ann passed
-    commit round
-    END
-    cabins lift status 2027-01-07 1
-
-prints
-
-    committed round
-    C-12 cleared 2 2027-01-06 bo passed
-    C-13 overdue 1 2027-01-04 bo passed
-    C-30 uninspected
-
-Each cabin whose history isn't empty gets a verdict, followed by the deciding inspection and its
-number. That's the one with the latest date that isn't after DATE, and of several on that date, the
-last in the history.
-
-| Verdict | The deciding inspection |
-|-|-|
-| `stopped` | failed, however long ago |
-| `cleared` | passed at most DAYS days before DATE. DAYS is from 0 to 9999, and 0 if left out. |
-| `overdue` | passed earlier than that |
-| `uninspected` | doesn't exist |
-
-But bo's pass was meant for C-21, and it hides a failure. One transaction puts that right:
-
-    cabins lift run <<END
-    begin fix
-    void fix C-12 2 2027-01-07 bo meant C-21
-    record fix C-21 2027-01-06 bo passed
-    commit fix
-    status 2027-01-07 1
-    audit C-12
-    END
-
-prints
-
-    committed fix
-    C-12 stopped 1 2027-01-06 ann failed grip worn
-    C-13 overdue 1 2027-01-04 bo passed
-    C-21 cleared 1 2027-01-06 bo passed
-    C-30 uninspected
-    4 cabins
-    C-12 1 2027-01-06 ann failed grip worn
-    C-12 2 2027-01-06 bo passed
-    C-12 2 voided 2027-01-07 bo meant C-21
-    2 inspections
-
-An inspection gets its number when it commits, and keeps it for good. Those from a release without
-numbers are numbered in history order. That release can't be used on a store once this one has
-written to it. A committed void counts whatever its own date, and can't be taken back.
-
 ## Loading a file with typos
 
-    cabins yard run --keep-going <<END
-    begin mon
-    record mon C-12 2027-01-04 ann passed
-    commit mon
-    begin tue
-    record tue C-12 2027-01-05 bo passed
-    record tue C-13 2027-1-5 bo failed grip worn
-    commit tue
-    begin wed
-    record wed C-12 2027-01-06 ann passed
-    commit wed
-    END
+With `--keep-going`, one run reports every mistaken line, and commits the rounds that are safe:
 
-exits with 1, and prints this. The lines that begin with `cabins:` go to standard error.
+```sh
+cabins yard run --keep-going <<END
+begin mon
+record mon C-12 2027-01-04 ann passed
+commit mon
+begin tue
+record tue C-12 2027-01-05 bo passed
+record tue C-13 2027-1-5 bo failed grip worn
+commit tue
+begin wed
+record wed C-12 2027-01-06 ann passed
+commit wed
+END
+```
 
-    committed mon
-    cabins: line 6: expected a date, such as 2027-01-31
-    aborted tue
-    cabins: tue wasn't committed, since a mistaken line may have been part of it
-    committed wed
-    cabins: 1 mistake
+That exits with 1, and prints this. The lines that begin with `cabins:` go to standard error.
+
+```text
+committed mon
+cabins: line 6: expected a date, such as 2027-01-31
+aborted tue
+cabins: tue wasn't committed, since a mistaken line may have been part of it
+committed wed
+cabins: 1 mistake
+```
 
 **A mistaken line keeps every open transaction from committing,** whatever it says or names. They're
 *spoiled*, and a spoiled transaction's `commit` aborts it.
@@ -209,6 +223,33 @@ These limits remain:
 
 ## How it works
 
+Every change goes into a log first, and reaches its page later. A page that has changed in memory
+and isn't yet saved is *dirty*. A checkpoint notes where a restart has to begin in the log, and
+writes carry on while it's taken. Here one starts while two transactions are open:
+
+```sh
+cabins depot run <<END
+begin morning
+begin trainee
+record morning C-12 2027-01-06 ann failed door seal torn
+record trainee C-12 2027-01-06 bo passed
+checkpoint
+record morning C-13 2027-01-06 ann passed
+commit morning
+abort trainee
+END
+cabins depot history C-12
+```
+
+That prints:
+
+```text
+checkpoint 1 began at position 5: 2 open transactions, 1 dirty page
+committed morning
+aborted trainee
+C-12 2027-01-06 ann failed door seal torn
+```
+
 - **Pages** (`pages`). Each cabin has a chain of 4 KB pages. A cached page may be written before its
   transactions commit, but never before its log records are on the disk.
 - **Voids** are added to their cabin's pages just as inspections are, so they commit, abort and
@@ -233,9 +274,28 @@ These limits remain:
   of its dirty pages, which is usually before the checkpoint began. Then it undoes the transactions
   that are still open. A checkpoint lists each one's pages, so undo needs no older log.
 
-To read the code, start at src/engine.stet, src/tables.stet and src/recovery.stet.
+## Finding your way in the code
+
+| To see | Start at |
+|-|-|
+| the command line and the exit codes | src/main.stet |
+| how a line of input is read and run | src/session/input_loop.stet, src/statement.stet and src/session.stet |
+| spoiled transactions and held dates | src/open_transactions.stet |
+| the listings and the verdicts | src/listings.stet and src/status.stet |
+| how transactions are written | src/engine.stet and src/tables.stet |
+| reading, checkpoints and recovery | the engine's parts, in src/engine/ |
+| the files of a store | src/cache.stet, src/wal.stet and src/checkpoint.stet |
+
+A module's tests are beside it. Those in src/main.tests and src/end_to_end/ run the whole command on
+a simulated machine, and the scripts in test/ run the built program. Run `stet prove --thorough` for
+the proofs, and `stet test --thorough --scripts` for all of the tests.
 
 ## What's proved, and what's tested
+
+A proof covers every input, and a test only those that it tries. In short, it's proved that a commit
+is synced to the disk before it's acknowledged, that a spoiled transaction never commits, and that a
+verdict follows the table above for the inspections that it's given. Finding all of those
+inspections is only tested.
 
 Each proof is about one run. That they add up to **no committed inspection lost and no uncommitted
 one shown after a crash** is tested, and not proved. Nor is it proved that a command succeeds when
@@ -254,8 +314,8 @@ records with a checksum.
   synced. The watermark is raised after that sync, and before the commit returns.
 - A frame reads back as it was written, and one that was cut off anywhere doesn't.
 
-*Only tested:* splitting the input into lines, reading a statement from its line, reading records
-out of a file's frames, and that the watermark reads back.
+It's *only tested* that the input is split into the right lines, that a statement is read rightly
+from its line, that records are read out of a file's frames, and that the watermark reads back.
 
 **Going on after a mistake**
 - A transaction begins unspoiled. Each mistaken line that the run goes on from spoils all that are
@@ -266,10 +326,10 @@ out of a file's frames, and that the watermark reads back.
   mistaken line. They stay held for the rest of the run.
 - Nothing is voided after a mistaken line in the same run.
 
-*Only tested:* which lines are mistaken, that the date read from one is its fourth word, that no
-other date is held, and that running the mended rounds again gives the right verdicts. So are the
-messages, that each mistaken line is reported once, in order and with its number, and that the
-option changes nothing for input with no mistake.
+It's *only tested* that the right lines are taken as mistaken, that the date read from one is its
+fourth word, that no other date is held, and that running the mended rounds again gives the right
+verdicts. It's also only tested that each mistaken line is reported once, in order, with its number
+and the right message, and that the option changes nothing for input with no mistake.
 
 **Pages**
 - A changed page is written only once the log of its changes is on the disk, and it doesn't leave
@@ -279,8 +339,8 @@ option changes nothing for input with no mistake.
 - A page that's read from the file is used only if it matches any fingerprint that the run has for
   it.
 
-*Only tested:* that each page has a fingerprint of what was last written, that other contents don't
-match it, and therefore that an older page file is noticed.
+It's *only tested* that each page has a fingerprint of what was last written, that other contents
+don't match it, and therefore that an older page file is noticed.
 
 **Nothing uncommitted is shown**
 - Each inspection that a history prints is read from pieces whose commit has returned in this run,
@@ -290,19 +350,19 @@ match it, and therefore that an older page file is noticed.
   copy is never read again in this run.
 - When a history reads a page, it picks every piece there that this run has committed.
 
-The claims about what pages hold assume that the page file gives back what was written to it.
-*Only tested:* the page format, that a `record` or a `void` is stored in full under its own cabin,
-that recovery leaves just committed pieces, and that a history finds all of a cabin's pages and
-prints each inspection whole, once and in order.
+The claims about what pages hold assume that the page file gives back what was written to it. It's
+*only tested* that a page reads back from its bytes, that a `record` or a `void` is stored in full
+under its own cabin, that recovery leaves just committed pieces, and that a history finds all of a
+cabin's pages and prints each inspection whole, once and in order.
 
 **Numbers**
 - Once a store keeps the order of commits, each new commit comes last in it, and moves no other.
 - A cabin's numbers are worked out in that order, and within a commit in recording order. So a later
   inspection gets the next number, and changes no other.
 
-*Only tested:* that each inspection is matched with its own commit and shown with its own number,
-that numbers are the same after a restart, and that `audit` prints every committed inspection and
-void, in order, and no other.
+It's *only tested* that each inspection is matched with its own commit and shown with its own
+number, that numbers are the same after a restart, and that `audit` prints every committed
+inspection and void, in order, and no other.
 
 **Voids and verdicts**
 - A void only adds pieces of its own transaction, so it erases nothing.
@@ -313,11 +373,12 @@ void, in order, and no other.
 - Among the rest, the deciding inspection and the verdict are as given above. If one of them failed
   by DATE, the cabin is cleared only by a pass that comes after that failure, and not after DATE.
 
-*Only tested:* that a verdict is given all of its cabin's committed inspections and voids and no
-others, and therefore that **no failure is missed, and no voided pass clears a cabin**. So are:
-- that the run's lists are right, and therefore that only a committed inspection is voided, and once
-- that `history` leaves out just the voided inspections
-- that the printed line has the verdict for the DATE and DAYS that were asked for
+It's *only tested* that a verdict is given all of its cabin's committed inspections and voids and no
+others, and therefore that **no failure is missed, and no voided pass clears a cabin**. These are
+only tested too:
+- The run's lists are right, and so only a committed inspection is voided, and only once.
+- `history` leaves out just the voided inspections.
+- The printed line has the verdict for the DATE and DAYS that were asked for.
 
 **Checkpoints**
 - Starting one leaves the open transactions as they are, and lists them. It lists each dirty page
@@ -328,7 +389,7 @@ others, and therefore that **no failure is missed, and no voided pass clears a c
   saved. It's kept, along with an earlier complete one as a spare, and each log file that either
   needs.
 
-*Only tested:* that writes really go on while a checkpoint is being saved, that the spare is the
+It's *only tested* that writes really go on while a checkpoint is being saved, that the spare is the
 last complete one before it, and that old files do go.
 
 **Restart**
@@ -341,7 +402,7 @@ last complete one before it, and that old files do go.
   every restart.
 - It leaves no transaction open. Repairing a torn end of the log cuts off no whole frame.
 
-*Only tested:* that the redone and undone pages come out as the committed history.
+It's *only tested* that the redone and undone pages come out as the committed history.
 
 **The folder**
 - A run opens its folder once, and reaches every file through that, and never by its path.
@@ -366,6 +427,7 @@ The tests cover all that's marked above, along with the lock and the reports of 
 
 ### Checked at run time
 
-The checksum of every page, log frame and checkpoint that's read, each such page's fingerprint, that
-the log has no gap and reaches its checkpoint and its watermark, and that each new record, or one
-replayed from after the checkpoint, fits the state of its transaction and page.
+The program checks the checksum of every page, log frame and checkpoint that it reads, and each such
+page's fingerprint. It checks that the log has no gap, and reaches its checkpoint and its watermark.
+It also checks that each new record, or one replayed from after the checkpoint, fits the state of
+its transaction and page.
