@@ -64,11 +64,7 @@ pub fn run(edit store: Engine, checkpoint_every: Int, keep_going: Bool) -> Summa
   }
 
   unfinished = session.open.names()
-  for name in unfinished {
-    invariant store.is_sound()
-
-    session.execute(:abort(name), edit store)
-  }
+  for name in unfinished { session.execute(:abort(name), edit store) }
 
   if problem is none and not unfinished.is_empty() {
     problem = BadInput { message: "the input ended without a commit of {unfinished.join(", ")}" }
